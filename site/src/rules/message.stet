@@ -1,0 +1,59 @@
+// What a relay may do to a message.
+
+// A rumor begins with plain words. A relay may swap one for something wild, or drop it. A dropped
+// word keeps its place in the list, so that two versions line up.
+pub type Word = plain(Text) | wild(Text) | dropped
+
+pub type Message = List<Word>
+
+pub fn Word.spelling(self) -> Text? {
+  match self {
+    :plain(text) | :wild(text) => text
+    :dropped => none
+  }
+}
+
+// The message as a flashlight sends it.
+pub fn spell(message: [Word]) -> Text { message.filter_map(word => word.spelling()).join(" ") }
+
+pub fn Word.can_become(self, later: Word) -> Bool {
+  self == later or (self is :plain(_) and later is not :plain(_))
+}
+
+// The places at which two versions of a message differ, in order.
+pub fn differences(a: [Word], b: [Word]) -> List<Int> {
+  require a.size == b.size
+  claim every place in result { 0 <= place < a.size and a[place] != b[place] }
+  claim every place in 0..a.size { a[place] == b[place] or result.has(place) }
+
+  var places = List<Int>()
+  for place in 0..a.size {
+    if a[place] != b[place] { places.push(place) }
+  }
+
+  places
+}
+
+// Whether someone who was sent `heard` might pass it on as `repeated`.
+pub fn can_relay(heard: [Word], repeated: [Word]) -> Bool {
+  // At most one word changes.
+  claim if result {
+    heard.size == repeated.size and every first in 0..heard.size {
+      every second in 0..first {
+        heard[first] == repeated[first] or heard[second] == repeated[second]
+      }
+    }
+  }
+
+  // A change that was made earlier is passed on exactly.
+  claim if result {
+    every place in 0..heard.size { heard[place] is :plain(_) or repeated[place] == heard[place] }
+  }
+
+  if heard.size != repeated.size { return false }
+  match differences(heard, repeated) {
+    [] => true
+    [place] => heard[place].can_become(repeated[place])
+    else => false
+  }
+}
