@@ -1,0 +1,35 @@
+// A small rumor for tests, which is worked out by hand.
+//
+//   Acorn -----> Birch
+//     |       ^    |
+//     v      / \   v
+//   Cedar   /___\ Dipper
+import ./message { Message, Word }
+import ./rumor { Name, Rumor, Tent }
+import ./sight { Coordinate, Crag, Point }
+
+// In this shorthand, "-" is a dropped word and "!" marks a wild one.
+pub fn words(text: Str) -> Message {
+  text.split(' ').list().map(word => {
+    if word == "-" { return Word.dropped }
+    if word.strip_suffix("!") is some(wild) { Word.wild(wild) } else { Word.plain(word) }
+  })
+}
+
+pub fn tent(name: Name, x: Coordinate, y: Coordinate, text: Str) -> Tent {
+  Tent { name, place: Point { x, y }, message: words(text) }
+}
+
+pub fn small_rumor() -> Rumor {
+  crag = Crag {
+    left: Point { x: 30, y: 110 },
+    peak: Point { x: 50, y: 30 },
+    right: Point { x: 70, y: 110 },
+  }
+
+  var made = Rumor([crag], tent(:acorn, 0, 0, "TWO DAMP MICE"))
+  expect made.relay(0, tent(:birch, 100, 0, "TWO DAMP YETIS!"))
+  expect made.relay(0, tent(:cedar, 0, 100, "TWO - MICE"))
+  expect made.relay(1, tent(:dipper, 100, 100, "TWO - YETIS!"))
+  made
+}
