@@ -9,6 +9,10 @@ pub type Coordinate = Int where 0 <= it <= valley_width
 // As in SVG, y grows downward.
 pub data Point { x: Coordinate, y: Coordinate }
 
+pub fn Point.is_beyond(self, distance: Coordinate, other: Point) -> Bool {
+  (@x - other.x).pow(2) + (@y - other.y).pow(2) > distance.pow(2)
+}
+
 pub data Crag { left: Point, peak: Point, right: Point }
 
 // This is positive on one side of the line through `from` and `to`, negative on the other, and zero

@@ -1,0 +1,28 @@
+test "every night can be made, with its tents named from west to east and apart from each other" {
+  night = each(1..=last_night)
+  made = rumor_for(night)
+  tents = made.tents.sorted_by(tent => (tent.place.x, Int(tent.name)))
+  expect tents.map(tent => tent.name) == Name.all[..tent_count(night)]
+  expect made.origin().message.all(word => word is :plain(_))
+  for tent in tents {
+    expect can_see(made.crags, tent.place, tent.place)
+    expect tents.all(other => other == tent or tent.place.is_beyond(170, other.place))
+  }
+}
+
+test "after the first night, the words alone allow a wrong answer, so the ridges matter" {
+  made = rumor_for(each(2..=last_night))
+  var is_misleading = false
+  for listener in 1..made.tents.size {
+    for other in 0..made.tents.size {
+      is_downstream = made.trail(other).has(made.tents[listener])
+      if other != made.tellers[listener]
+          and not is_downstream
+          and can_relay(made.tents[other].message, made.tents[listener].message) {
+        is_misleading = true
+      }
+    }
+  }
+
+  expect is_misleading
+}
