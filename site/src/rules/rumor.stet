@@ -1,5 +1,6 @@
 // What really happened on one night. The claims on Rumor hold for every night that can be played,
 // however it was thought up.
+import json { Json }
 import ./message { Message, can_relay }
 import ./sight { Crag, Point, can_see }
 
@@ -16,6 +17,8 @@ pub type Name =
   | juniper
   | kestrel
   | loon
+
+pub Name is Json
 
 pub fn Name.title(self) -> Text { @name[..1].upper_ascii() + @name[1..] }
 

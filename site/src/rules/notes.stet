@@ -1,0 +1,76 @@
+// What the player has written down on one night: the letters she's caught, and the arrows she's
+// drawn.
+import json { Json }
+import ./message { spell }
+import ./rumor { Name, Tent }
+
+// For each tent, the positions in its message of the letters that she has read.
+pub type Letters { caught: Map<Name, Set<Int>> = Map() }
+Letters is Json
+
+pub fn Letters.new() -> Letters { Letters {} }
+
+pub fn Letters.has(self, name: Name, position: Int) -> Bool {
+  @caught.get(name) is some(positions) and positions.has(position)
+}
+
+pub fn Letters.write(edit self, name: Name, position: Int) {
+  // That letter is added, and no other is gained or lost.
+  claim every other: Name {
+    every at: Int {
+      @has(other, at) == ((old self).has(other, at) or (other == name and at == position))
+    }
+  }
+
+  @caught.get_or_insert(name, Set<Int>()).add(position)
+}
+
+pub fn Letters.has_read(self, tent: Tent) -> Bool { not @transcript(tent).has('_') }
+
+// The tent's message, with an underscore for each letter that she's yet to catch.
+pub fn Letters.transcript(self, tent: Tent) -> Text {
+  var text = ""
+  for position, letter in spell(tent.message).bytes {
+    text.push(if letter == ' ' or @has(tent.name, position) { letter } else { '_' })
+  }
+
+  text
+}
+
+// Her family tree, which gives each listener at most one teller.
+pub type Arrows { pub readonly tellers: Map<Name, Name> = Map() }
+Arrows is Json
+
+pub fn Arrows.new() -> Arrows { Arrows {} }
+
+pub fn Arrows.teller_of(self, listener: Name) -> Name? { @tellers.get(listener) }
+
+// The new arrow replaces the listener's old one, and any that ran the other way between the two.
+// Returns false if it would close a circle.
+pub fn Arrows.draw(edit self, teller: Name, listener: Name) -> Bool {
+  claim if result { @teller_of(listener) == teller } else { identical(self, old self) }
+  claim every other: Name {
+    other == teller or other == listener or @teller_of(other) == (old self).teller_of(other)
+  }
+
+  if @teller_of(teller) == listener {
+    @erase(teller)
+  } else if @descends(teller, listener) {
+    return false
+  }
+
+  @tellers[listener] = teller
+  true
+}
+
+pub fn Arrows.erase(edit self, listener: Name) { _ = @tellers.swap_remove(listener) }
+
+fn Arrows.descends(self, later: Name, earlier: Name) -> Bool {
+  var name = later
+  for _ in Name.all {
+    if name == earlier { return true }
+    name = @teller_of(name) else return false
+  }
+
+  false
+}

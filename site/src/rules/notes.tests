@@ -1,0 +1,50 @@
+import ./samples { tent }
+import ./signal { Signal }
+
+test "a transcript shows just the letters caught from that tent" {
+  var letters = Letters()
+  letters.write(:acorn, 1)
+  letters.write(:acorn, 4)
+  letters.write(:birch, 0)
+  expect letters.transcript(tent(:acorn, 0, 0, "TWO - MICE")) == "_W_ M___"
+}
+
+test "watching for one period reads a whole message, whenever it starts" (start: u32) {
+  acorn = tent(:acorn, 0, 0, "TWO - MICE")
+  light = Signal("TWO MICE")
+  var letters = Letters()
+  expect not letters.has_read(acorn)
+  for position in light.watch(start, Int(start) + light.period()) {
+    letters.write(:acorn, position)
+  }
+
+  expect letters.has_read(acorn)
+}
+
+test "an arrow drawn the other way replaces the first" {
+  var arrows = Arrows()
+  expect arrows.draw(:acorn, :birch) and arrows.draw(:birch, :acorn)
+  expect arrows.teller_of(:acorn) == Name.birch and arrows.teller_of(:birch) is none
+}
+
+test "an arrow that would close a circle is refused" {
+  var arrows = Arrows()
+  expect arrows.draw(:acorn, :birch) and arrows.draw(:birch, :cedar)
+  expect not arrows.draw(:cedar, :acorn)
+  expect not arrows.draw(:elk, :elk)
+}
+
+type Few = Int where 0 <= it < 5
+
+test "whatever is drawn, following the arrows back comes to an end" (pairs: List<(Few, Few)>) {
+  var arrows = Arrows()
+  for (teller, listener) in pairs {
+    _ = arrows.draw(Name.all[teller], Name.all[listener])
+    var name: Name? = Name.all[listener]
+    for _ in 0..5 {
+      if name is some(current) { name = arrows.teller_of(current) }
+    }
+
+    expect name is none
+  }
+}
