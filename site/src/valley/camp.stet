@@ -1,0 +1,39 @@
+// A tent, with the camper who holds its flashlight. The light is at the origin.
+import ../rules/rumor { Name, Tent }
+
+// Names that are close in the alphabet are neighbors in the valley, so they get hues far apart.
+pub fn hue(name: Name) -> Int { (25 + Int(name) * 150) % 360 }
+
+pub view Glow() {
+  <radialGradient id="glow">
+    <stop offset="0" stop-color="#fffbe6"/>
+    <stop offset="0.2" stop-color="#ffe28a" stop-opacity="0.65"/>
+    <stop offset="0.5" stop-color="#ffc94d" stop-opacity="0.16"/>
+    <stop offset="1" stop-color="#ffc94d" stop-opacity="0"/>
+  </radialGradient>
+}
+
+pub view Camp(tent: Tent, is_lit: Bool) {
+  live tint = hue(tent.name)
+
+  <g class="camp" data-tent={tent.name.name} transform="translate({tent.place.x} {tent.place.y})">
+    <ellipse fill="url(#glow)" opacity="0.4" cx="-8" cy="16" rx="70" ry="18"/>
+    <path class="ropes" d="M-38 -12L-58 17M-19 -15v-4M-38 -12v-4"/>
+    <path fill="hsl({@tint} 38% 29%)" d="M-19 -15L-38 -12L-51 14L-34 17Z"/>
+    <path fill="hsl({@tint} 50% 47%)" d="M-19 -15L-34 17H-3Z"/>
+    <path class="doorway" d="M-19 -7Q-20 8 -26 17H-11Q-17 8 -19 -7Z"/>
+    <path class="camper" d="M5 17q-3-6 3-7q-1-9 5-9q7 1 7 16z"/>
+    <path class="arm" d="M11 5L5 5L1 1"/>
+    <circle class="face" cx="12" cy="-3" r="4"/>
+    <path
+      fill="hsl({@tint} 55% 52%)"
+      d="M7.6 -4.2a4.5 4.8 0 0 1 4-4.2a1.3 1.3 0 1 1 1.4 0a4.5 4.8 0 0 1 3.5 5z"
+    />
+    <circle class="lens" r="2.2"/>
+    <g class="light" class.lit={is_lit}>
+      <circle fill="url(#glow)" r="30"/>
+      <path fill="#fffbe6" d="M0 -13L1.5 -1.5L15 0L1.5 1.5L0 13L-1.5 1.5L-15 0L-1.5 -1.5Z"/>
+      <circle fill="#fff" r="3.4"/>
+    </g>
+  </g>
+}

@@ -1,0 +1,22 @@
+svg { display: block; width: 100%; height: 100%; overflow: visible }
+
+.zenith { stop-color: #050818 }
+.mid-sky { stop-color: #131c45 }
+.horizon { stop-color: #56609f }
+.stars { stroke: #e6ecff; stroke-linecap: round }
+.moon { fill: #f1efdc }
+.crater { fill: #d9d8c6 }
+
+.far-range { fill: #222c5c }
+.near-range { fill: #1a234b }
+.hill { stroke: #9db8ff1f; stroke-width: 1.5 }
+
+.gully { fill: #111a2e44 }
+.summit { fill: #c6d4ff; opacity: 0.42 }
+.scrub { fill: #0b1824 }
+
+.lake { fill: #1c2f58; stroke: #8ea8e844; stroke-width: 2 }
+.ripples { stroke: #dfe6ff99; stroke-width: 2.5; stroke-linecap: round }
+.silhouette { fill: #08101d }
+.serpent { fill: none; stroke: #0d1930; stroke-width: 5; stroke-linecap: round }
+.near-shore { fill: #03070d }
