@@ -1,21 +1,15 @@
-// The night that's being played.
-import ./rules/message { spell }
+// The night that's being played, and what the player has found out about it.
 import ./rules/nights { Night }
-import ./rules/signal { Signal }
+import ./rules/notes { Letters }
+import ./rules/rumor { Name }
 
 pub var night: Night = 1
+pub var letters = Letters()
+
 pub live truth = nights.rumor_for(@night)
 
 // These go from west to east, since the order in which they heard would give the answer away.
 pub live tents = @truth.tents.sorted_by(tent => Int(tent.name))
-pub live signals = @tents.map(tent => Signal(spell(tent.message)))
+pub live unread = @tents.filter(tent => not @letters.has_read(tent))
 
-// The campers have been at it for a while, so their lights are out of step.
-pub var time: Size = 5000
-
-task keep_time {
-  loop {
-    await sleep(60ms)
-    @time += 1
-  }
-}
+pub fn write_down(name: Name, position: Int) { @letters.write(name, position) }

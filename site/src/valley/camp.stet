@@ -13,7 +13,7 @@ pub view Glow() {
   </radialGradient>
 }
 
-pub view Camp(tent: Tent, is_lit: Bool) {
+pub view Camp(tent: Tent, is_lit: Bool, is_read: Bool, is_close: Bool, on.choose) {
   live tint = hue(tent.name)
 
   <g class="camp" data-tent={tent.name.name} transform="translate({tent.place.x} {tent.place.y})">
@@ -35,5 +35,9 @@ pub view Camp(tent: Tent, is_lit: Bool) {
       <path fill="#fffbe6" d="M0 -13L1.5 -1.5L15 0L1.5 1.5L0 13L-1.5 1.5L-15 0L-1.5 -1.5Z"/>
       <circle fill="#fff" r="3.4"/>
     </g>
+    <text class="name" class.read={is_read} class.close={is_close} x="-14" y="24">
+      if is_read { "✓ {tent.name.title()}" } else { {tent.name.title()} }
+    </text>
+    <circle class="target" cx="-12" cy="8" r="75" on.click={on.choose()}/>
   </g>
 }

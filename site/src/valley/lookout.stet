@@ -1,15 +1,18 @@
 // The valley as the player sees it from her cabin.
-import extra/zoomable { Zoom, Zoomable }
+import ../binoculars { Lenses }
 import ../game
+import ../rules/aim { reading_scale, ring_radius }
 import ../rules/sight { valley_height, valley_width }
 import ./camp { Camp, Glow }
+import ./readout { Readout }
 import ./scenery { Scenery }
 
 pub view Lookout() {
-  <section class="lookout">
-    <Zoomable label="The valley" fills wheel_zooms>
+  <section class="lookout" id="lookout">
+    <Lenses>
       <div class="picture">
         <Scenery crags={game.truth.crags} clearings={game.tents.map(tent => tent.place)}/>
+        // The lights have an svg of their own, so that a blink doesn't repaint the forest.
         <svg
           class="camps"
           viewBox="0 0 {valley_width} {valley_height}"
@@ -17,11 +20,44 @@ pub view Lookout() {
           aria-label="{game.tents.size} tents, blinking on dark hillsides"
         >
           <Glow/>
-          for i, tent in game.tents {
-            <Camp tent={tent} is_lit={game.signals[i].at(game.time).is_lit}/>
+          for tent in game.tents {
+            <Camp
+              tent={tent}
+              is_lit={binoculars.beat_of(tent.name).is_lit}
+              is_read={game.letters.has_read(tent)}
+              is_close={binoculars.are_raised}
+              on.choose={binoculars.look_at(tent)}
+            />
           }
         </svg>
       </div>
-    </Zoomable>
+    </Lenses>
+    <Eyepieces/>
+    <Readout/>
   </section>
+}
+
+// The dark rim closes in as the player zooms.
+view Eyepieces() {
+  live closeness = ((binoculars.zoom.scale - 1.0) / (reading_scale - 1.0)).clamp(0.0, 1.0)
+  live lenses = "M0 -415A500 500 0 1 0 0 415A500 500 0 1 0 0 -415Z"
+
+  <svg
+    class="eyepieces"
+    viewBox="{-valley_width / 2} {-valley_height / 2} {valley_width} {valley_height}"
+    aria-hidden="true"
+  >
+    <g opacity={@closeness} transform="scale({1.7 - 0.7 * @closeness})">
+      for width in 20..=160 by 20 { <path class="blur" stroke-width={width} d={@lenses}/> }
+      <path class="rim" d="M-9000 -9000H9000V9000H-9000Z{@lenses}"/>
+    </g>
+    if binoculars.are_raised {
+      <g class="ring" class.holding={binoculars.held is not none}>
+        <circle r={ring_radius}/>
+        for angle in 0..360 by 90 {
+          <path d="M{ring_radius - 14.0} 0h44" transform="rotate({angle})"/>
+        }
+      </g>
+    }
+  </svg>
 }

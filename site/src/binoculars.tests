@@ -1,0 +1,75 @@
+import test_tabs { BrowserTab, css, wait }
+import ./playing { light, open_game, spelled }
+
+with test_tabs
+
+test "nothing is read until a light is held, and then it's spelled out a letter at a time" {
+  tab = open_game()
+  wait(20s)
+  tab.click(light("cedar"))
+  wait(4s)
+  expect 12 < spelled(tab).bytes.count(letter => letter == '_') < 24
+  expect tab.is_visible("Hold it there…")
+  wait(11s)
+  expect spelled(tab) == "TWO DAMP MICE FOUND OUR TOAST"
+  expect tab.is_visible("In your notebook")
+}
+
+test "looking away keeps what was read, and the rest comes round again" {
+  tab = open_game()
+  tab.set_reduced_motion(true)
+  tab.click(light("cedar"))
+  wait(4s)
+  partial = spelled(tab)
+  tab.click("Show all")
+  wait(20s)
+  tab.click(light("cedar"))
+  expect spelled(tab) == partial and partial.has('_')
+  wait(15s)
+  expect spelled(tab) == "TWO DAMP MICE FOUND OUR TOAST"
+}
+
+test "a quick pace spells a message sooner" {
+  tab = open_game()
+  tab.click("Quick")
+  tab.click(light("cedar"))
+  wait(7s)
+  expect spelled(tab) == "TWO DAMP MICE FOUND OUR TOAST"
+}
+
+fn middle_of(tab: BrowserTab, target: Str) -> (F64, F64) {
+  box = tab.bounding_box(target)
+  (box.x + box.width / 2.0, box.y + box.height / 2.0)
+}
+
+fn is_centered(tab: BrowserTab, name: Str) -> Bool {
+  (x, y) = middle_of(tab, css("[data-tent={name}] .lens"))
+  (ring_x, ring_y) = middle_of(tab, css(".ring circle"))
+  (x - ring_x).hypot(y - ring_y) < 3.0
+}
+
+test "a chosen light ends up in the ring, in a window of any shape" {
+  set_time_limit(120s)
+  (width, height) = each((1280, 800), (2200, 600), (390, 800), (900, 1400))
+  tab = open_game()
+  tab.resize(width, height)
+  for name in ["acorn", "dipper"] {
+    tab.click(light(name))
+    wait(1.5s)
+    expect is_centered(tab, name)
+    tab.click("Show all")
+  }
+}
+
+test "dragging a light out of the ring stops the reading" {
+  tab = open_game()
+  tab.click(light("cedar"))
+  wait(2s)
+  expect tab.is_visible("Cedar tent")
+  tab.point_at(css(".lookout"), 300.0, 200.0)
+  tab.pointer_down()
+  tab.point_at(css(".lookout"), 500.0, 200.0)
+  tab.pointer_up()
+  expect tab.is_visible("Drag until a light is inside the ring.")
+  expect not tab.is_visible("Cedar tent")
+}
