@@ -7,3 +7,6 @@
   --font-message: ui-monospace, Menlo, Consolas, "DejaVu Sans Mono", monospace;
   --lamp: #ffd978;
 }
+
+/* Toasts keep clear of the notebook's buttons. */
+.toasts { --toasts-inset: auto 1rem 4.5rem auto }

@@ -1,15 +1,26 @@
 // The night that's being played, and what the player has found out about it.
+import ./rules/message { spell }
 import ./rules/nights { Night }
-import ./rules/notes { Letters }
-import ./rules/rumor { Name }
+import ./rules/notes { Arrows, Letters }
+import ./rules/rumor { Name, Tent }
+import ./rules/sight
 
 pub var night: Night = 1
 pub var letters = Letters()
+pub var arrows = Arrows()
 
 pub live truth = nights.rumor_for(@night)
+pub live hearsay = spell(@truth.tents[nights.most_garbled(@truth)].message)
 
 // These go from west to east, since the order in which they heard would give the answer away.
 pub live tents = @truth.tents.sorted_by(tent => Int(tent.name))
 pub live unread = @tents.filter(tent => not @letters.has_read(tent))
 
 pub fn write_down(name: Name, position: Int) { @letters.write(name, position) }
+
+pub fn can_see(a: Tent, b: Tent) -> Bool { sight.can_see(@truth.crags, a.place, b.place) }
+
+// Who told this tent, according to the player.
+pub fn teller_of(listener: Tent) -> Tent? { @truth.tent(try @arrows.teller_of(listener.name)) }
+
+pub fn draw(teller: Name, listener: Name) -> Bool { @arrows.draw(teller, listener) }

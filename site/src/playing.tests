@@ -1,5 +1,5 @@
 // Steps that the page tests share.
-import test_tabs { BrowserTab, css, open_tab }
+import test_tabs { BrowserTab, css, open_tab, wait }
 
 pub fn open_game() -> BrowserTab {
   tab = open_tab("/")
@@ -10,3 +10,20 @@ pub fn open_game() -> BrowserTab {
 pub fn light(name: Str) -> Text { css("[data-tent={name}] .target") }
 
 pub fn spelled(tab: BrowserTab) -> Text { tab.texts(css(".letters")).join("") }
+
+pub const first_tents = ["Acorn", "Birch", "Cedar", "Dipper"]
+
+pub fn read_lights(tab: BrowserTab, names: [Str]) {
+  tab.click("Quick")
+  for name in names {
+    tab.click("Look at {name}")
+    wait(9s)
+  }
+}
+
+pub fn pin(name: Str) -> Text { css(".pin[aria-label*={name}]") }
+
+pub fn draw(tab: BrowserTab, teller: Str, listener: Str) {
+  tab.click(pin(teller))
+  tab.click(pin(listener))
+}

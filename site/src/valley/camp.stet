@@ -38,6 +38,7 @@ pub view Camp(tent: Tent, is_lit: Bool, is_read: Bool, is_close: Bool, on.choose
     <text class="name" class.read={is_read} class.close={is_close} x="-14" y="24">
       if is_read { "✓ {tent.name.title()}" } else { {tent.name.title()} }
     </text>
-    <circle class="target" cx="-12" cy="8" r="75" on.click={on.choose()}/>
+    // The keyboard reaches a tent by its pin on the sketch map.
+    <circle class="target" role="presentation" cx="-12" cy="8" r="75" on.click={on.choose()}/>
   </g>
 }

@@ -1,0 +1,27 @@
+// The player's notebook, which lies open beside the valley.
+import ../game
+import ../pencil
+import ./sketch_map { SketchMap }
+
+pub view Notebook() {
+  <section class="notebook light" aria-label="Notebook">
+    <div class="sheet">
+      <hgroup>
+        <h2>"Who started this, and what did they really say?"</h2>
+        <p class="hearsay">"“{game.hearsay}”"</p>
+      </hgroup>
+      <SketchMap/>
+      <p class="prompt" role="status">{prompt()}</p>
+    </div>
+  </section>
+}
+
+fn prompt() -> Text {
+  if pencil.picked is some(tent) {
+    "{tent.name.title()} can see the lit ground. Choose a tent there that it told."
+  } else if game.tents.size - game.unread.size < 2 {
+    "Read some lights first. Choose a ? to turn your binoculars to it."
+  } else {
+    "Choose a tent to compare it, or drag from it to a tent that it told."
+  }
+}

@@ -1,0 +1,44 @@
+// Drawing arrows in the notebook.
+import widgets/toasts
+import ./binoculars
+import ./game
+import ./rules/rumor { Name, Tent }
+
+var picked_name: Name? = none
+
+// The tent that the others are being compared with, and that the next arrow will start from.
+pub live picked =
+  game.tents.first_where(tent => tent.name == @picked_name and game.letters.has_read(tent))
+
+pub fn put_down() { @picked_name = none }
+
+// A tent that hasn't been read has nothing to compare, so the binoculars turn to it instead.
+pub fn pick(tent: Tent) {
+  if game.letters.has_read(tent) {
+    @picked_name = if @picked == tent { none } else { tent.name }
+  } else {
+    put_down()
+    binoculars.look_at(tent)
+  }
+}
+
+pub fn pick_or_join(tent: Tent) {
+  if @picked is some(teller) and teller != tent and game.letters.has_read(tent) {
+    join(teller, tent)
+  } else {
+    pick(tent)
+  }
+}
+
+pub fn join(teller: Tent, listener: Tent) {
+  if not game.can_see(teller, listener) {
+    toasts.show(
+      "A ridge stands between {teller.name.title()} and {listener.name.title()}.",
+      kind: :warning,
+    )
+  } else if not game.draw(teller.name, listener.name) {
+    toasts.show("That would send the rumor round in a circle.", kind: :warning)
+  }
+
+  put_down()
+}

@@ -1,0 +1,74 @@
+import test_tabs { BrowserTab, css }
+import ./playing { draw, first_tents, open_game, pin, read_lights }
+
+with test_tabs
+
+// Where each arrow starts and ends. Acorn is at 295 601, Birch at 588 733 and Dipper at 1379 700.
+fn shaft(tab: BrowserTab, listener: Str) -> Text {
+  path = tab.attribute(css(".arrow[data-to={listener}]"), "d") else ""
+  path.split('M').list()[1]
+}
+
+test "choosing two tents draws an arrow from the first to the second" {
+  tab = open_game()
+  read_lights(tab, ["Birch", "Dipper"])
+  draw(tab, "Dipper", "Birch")
+  expect shaft(tab, "birch") == "1379 700L634 731"
+  draw(tab, "Birch", "Dipper")
+  expect shaft(tab, "dipper") == "588 733L1333 702" and tab.count(css(".arrow")) == 1
+}
+
+test "a chosen tent shows who is hidden from it, and no arrow crosses a ridge" {
+  tab = open_game()
+  read_lights(tab, first_tents)
+  tab.click(pin("Cedar"))
+  expect tab.texts(css(".out-of-sight span")) == ["Acorn", "Birch"]
+  tab.click("Acorn, behind a ridge")
+  expect tab.is_visible("A ridge stands between Cedar and Acorn.")
+  expect tab.count(css(".arrow")) == 0
+}
+
+test "a circle is refused" {
+  tab = open_game()
+  read_lights(tab, first_tents)
+  draw(tab, "Acorn", "Birch")
+  draw(tab, "Birch", "Dipper")
+  draw(tab, "Dipper", "Acorn")
+  expect tab.is_visible("That would send the rumor round in a circle.")
+  expect tab.count(css(".arrow")) == 2
+}
+
+test "choosing a tent twice, or going on to an unread one, draws nothing" {
+  tab = open_game()
+  read_lights(tab, ["Acorn"])
+  draw(tab, "Acorn", each("Acorn", "Birch"))
+  expect tab.count(css(".arrow")) == 0 and tab.count(css(".pin[aria-pressed=true]")) == 0
+}
+
+test "an arrow can be dragged, and one that's abandoned leaves nothing behind" {
+  set_time_limit(120s)
+  tab = open_game()
+  read_lights(tab, ["Birch"])
+  tab.point_at(pin("Birch"), 10.0, 10.0)
+  tab.pointer_down()
+  tab.point_at(pin("Dipper"), 10.0, 10.0)
+  test_tabs.wait(500ms)
+  expect tab.count(css(".unfinished")) == 1
+  tab.press("escape")
+  tab.pointer_up()
+  tab.drag(pin("Birch"), css(".hearsay"))
+  expect tab.count(css(".arrow")) == 0
+
+  tab.drag(pin("Birch"), pin("Dipper"))
+  expect shaft(tab, "dipper") == "588 733L1333 702" and tab.count(css(".arrow")) == 1
+  expect tab.count(css(".pin[aria-pressed=true]")) == 0
+}
+
+test "a finger draws an arrow too" {
+  tab = open_game()
+  tab.finger_down(pin("Dipper"), 10.0, 10.0)
+  tab.finger_move(css(".sketch-map"), 200.0, 100.0)
+  tab.finger_move(pin("Birch"), 10.0, 10.0)
+  tab.finger_up()
+  expect shaft(tab, "birch") == "1379 700L634 731"
+}
