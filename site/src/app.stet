@@ -1,5 +1,6 @@
 import extra/panes { Pane, Panes }
 import widgets/toasts
+import widgets/tooltips
 import ./notebook/notebook { Notebook }
 import ./valley/lookout { Lookout }
 
@@ -38,5 +39,6 @@ view Page() {
       </Panes>
     </main>
     <toasts.ToastList/>
+    <tooltips.Tooltips/>
   </div>
 }

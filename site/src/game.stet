@@ -24,3 +24,5 @@ pub fn can_see(a: Tent, b: Tent) -> Bool { sight.can_see(@truth.crags, a.place, 
 pub fn teller_of(listener: Tent) -> Tent? { @truth.tent(try @arrows.teller_of(listener.name)) }
 
 pub fn draw(teller: Name, listener: Name) -> Bool { @arrows.draw(teller, listener) }
+
+pub fn erase(listener: Name) { @arrows.erase(listener) }

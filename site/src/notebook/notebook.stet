@@ -1,6 +1,7 @@
 // The player's notebook, which lies open beside the valley.
 import ../game
 import ../pencil
+import ./family_tree { FamilyTree }
 import ./sketch_map { SketchMap }
 
 pub view Notebook() {
@@ -12,6 +13,7 @@ pub view Notebook() {
       </hgroup>
       <SketchMap/>
       <p class="prompt" role="status">{prompt()}</p>
+      <FamilyTree/>
     </div>
   </section>
 }

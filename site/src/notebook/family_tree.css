@@ -1,0 +1,15 @@
+.family-tree { flex: 1 0 auto; border: 0; background: none; color: var(--ink) }
+
+.version { display: flex; gap: 0.5rem; align-items: baseline; padding-block: 0.25rem; font-size: 0.8rem; line-height: 1.35 }
+.partial { color: var(--soft-ink); font-family: var(--font-message); white-space: normal }
+
+b {
+  flex: none;
+  width: 3.7rem;
+  border-radius: 1rem;
+  background: hsl(var(--hue) 62% 78%);
+  font: italic 600 0.88rem / 1.35 var(--font-heading);
+  text-align: center;
+}
+
+.family-tree :global([aria-selected="true"]) { background: #fffaf0; box-shadow: inset 0 0 0 1.5px #263d78 }

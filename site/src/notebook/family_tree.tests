@@ -1,0 +1,48 @@
+import test_tabs { BrowserTab, css }
+import ../playing { draw, first_tents, open_game, pin, read_lights }
+
+with test_tabs
+
+fn row(name: Str) -> Text { css("[data-version={name}]") }
+
+fn depth(tab: BrowserTab, name: Str) -> Text? {
+  tab.attribute(css("[role=treeitem]:has([data-version={name}])"), "aria-level")
+}
+
+test "each version goes under its teller, with the word that changed marked" {
+  tab = open_game()
+  read_lights(tab, first_tents)
+  draw(tab, "Cedar", "Dipper")
+  draw(tab, "Dipper", "Birch")
+  expect tab.texts(css(".version b")) == ["Acorn", "Cedar", "Dipper", "Birch"]
+  expect ["acorn", "cedar", "dipper", "birch"].map(name => depth(tab, name) else "")
+    == ["1", "1", "2", "3"]
+  expect tab.texts(css("[data-version=dipper] mark")) == ["PIRATE"]
+  expect tab.texts(css("[data-version=birch] del")) == ["TWO"]
+  expect tab.count(css("mark, del")) == 2
+
+  tab.hover(row("birch"))
+  tab.click("Rub out the arrow to Birch")
+  expect depth(tab, "birch") == "1" and tab.count(css(".arrow")) == 1
+}
+
+test "choosing a row compares every version with it" {
+  tab = open_game()
+  read_lights(tab, first_tents)
+  tab.click(row("cedar"))
+  expect tab.texts(css("mark, del")) == ["TROLLS", "PIRATE", "TWO", "PIRATE", "PIRATE"]
+  tab.click(pin("Cedar"))
+  expect tab.count(css("mark, del")) == 0
+}
+
+test "a row can be dragged onto its teller, which gives away nothing that hasn't been read" {
+  set_time_limit(120s)
+  tab = open_game()
+  read_lights(tab, ["Birch"])
+  tab.drag(row("birch"), row("cedar"))
+  expect tab.is_visible("A ridge stands between Cedar and Birch.")
+  tab.drag(row("birch"), row("dipper"))
+  expect tab.texts(css(".version b")) == ["Acorn", "Cedar", "Dipper", "Birch"]
+  expect tab.count(css(".arrow[data-to=birch]")) == 1 and tab.count(css("mark, del")) == 0
+  expect tab.texts(css("[data-version=dipper] .partial")) == ["___ ____ ____ _____ ______ _____"]
+}
