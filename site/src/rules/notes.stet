@@ -6,7 +6,7 @@ import ./rumor { Name, Tent }
 
 // For each tent, the positions in its message of the letters that she has read.
 pub type Letters { caught: Map<Name, Set<Int>> = Map() }
-Letters is Json
+pub Letters is Json
 
 pub fn Letters.new() -> Letters { Letters {} }
 
@@ -39,7 +39,7 @@ pub fn Letters.transcript(self, tent: Tent) -> Text {
 
 // Her family tree, which gives each listener at most one teller.
 pub type Arrows { pub readonly tellers: Map<Name, Name> = Map() }
-Arrows is Json
+pub Arrows is Json
 
 pub fn Arrows.new() -> Arrows { Arrows {} }
 

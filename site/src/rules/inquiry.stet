@@ -1,0 +1,44 @@
+// How far the player has got with one night.
+import json { Json }
+import ./notes { Arrows, Letters }
+import ./rumor { Name, Rumor }
+import ./verdict
+
+pub type Stars = Int where 1 <= it <= 3
+
+pub type Inquiry {
+  pub letters: Letters = Letters(),
+  pub readonly arrows: Arrows = Arrows(),
+  pub readonly stars: Stars = 3,
+  // These two last until an arrow changes, so that asking the same thing twice costs only one star.
+  pub readonly is_checked: Bool = false,
+  pub readonly is_hinted: Bool = false,
+  pub readonly is_solved: Bool = false,
+}
+
+pub Inquiry is Json
+
+pub fn Inquiry.new() -> Inquiry { Inquiry {} }
+
+// A tree that's been found right stays as it is.
+pub fn Inquiry.redraw(edit self, take arrows: Arrows) {
+  if @is_solved or arrows == @arrows { return }
+  @arrows = arrows
+  @is_checked = false
+  @is_hinted = false
+}
+
+pub fn Inquiry.check(edit self, truth: Rumor) {
+  if @is_checked { return }
+  @is_checked = true
+  @is_solved = verdict.is_right(truth, @arrows)
+  if not @is_solved { @lose_star() }
+}
+
+pub fn Inquiry.take_hint(edit self) {
+  if @is_hinted or @is_solved { return }
+  @is_hinted = true
+  @lose_star()
+}
+
+fn Inquiry.lose_star(edit self) { @stars = max(@stars - 1, 1) }

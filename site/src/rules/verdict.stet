@@ -1,0 +1,62 @@
+// Judges the player's family tree, and explains what's wrong with it.
+import ./message { Word, differences }
+import ./notes { Arrows }
+import ./rumor { Name, Rumor, Tent }
+
+fn true_teller(truth: Rumor, position: Size) -> Name? {
+  if position == 0 { none } else { truth.tents[truth.tellers[position]].name }
+}
+
+fn positions(truth: Rumor) -> List<Int> { List.filled_by(truth.tents.size, position => position) }
+
+pub fn is_right(truth: Rumor, arrows: Arrows) -> Bool {
+  claim result
+    == (arrows.teller_of(truth.tents[0].name) is none and every i in 1..truth.tents.size {
+      arrows.teller_of(truth.tents[i].name) == truth.tents[truth.tellers[i]].name
+    })
+
+  for position, tent in truth.tents {
+    if arrows.teller_of(tent.name) != true_teller(truth, position) { return false }
+  }
+
+  true
+}
+
+// Each is a teller and a listener.
+pub fn wrong_arrows(truth: Rumor, arrows: Arrows) -> List<(Tent, Tent)> {
+  positions(truth).filter_map(position => {
+    listener = truth.tents[position]
+    teller = try truth.tent(try arrows.teller_of(listener.name))
+    if teller.name == true_teller(truth, position) { none } else { (teller, listener) }
+  })
+}
+
+// Explains a wrong arrow if there is one, and otherwise gives away a missing one.
+pub fn hint(truth: Rumor, arrows: Arrows) -> Text {
+  if wrong_arrows(truth, arrows).last() is some((teller, listener)) {
+    return "{teller.name.title()} didn't tell {listener.name.title()}. {objection(teller.message, listener.message)}"
+  }
+
+  missing = positions(truth)
+      .last_where(position => position > 0 and arrows.teller_of(truth.tents[position].name) is none)
+    else return "Your tree looks right. Go ahead and check it."
+  "{truth.tents[truth.tellers[missing]].name.title()} told {truth.tents[missing].name.title()}."
+}
+
+fn objection(heard: [Word], repeated: [Word]) -> Text {
+  match differences(heard, repeated) {
+    [] => "Their words match, but the message didn't go that way."
+    [place] => objection_to_change(heard[place], repeated[place])
+    places => "They differ in {places.size} words, and a relay changes at most one."
+  }
+}
+
+fn objection_to_change(heard: Word, repeated: Word) -> Text {
+  match (heard, repeated) {
+    (:dropped, :plain(word) | :wild(word)) =>
+      "A relay never adds a word, so {word} came from somewhere else."
+    (:wild(word), :plain(tame)) => "Rumors only get wilder, so {word} wouldn't turn into {tame}."
+    (:wild(word), _) => "{word} had been swapped in, so every later copy would keep it."
+    else => "The words fit, but a ridge is in the way."
+  }
+}
