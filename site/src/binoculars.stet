@@ -60,7 +60,12 @@ pub fn look_at(tent: Tent) {
   )
 }
 
-pub fn lower() { glide_to(Zoom()) }
+// A night begins and ends with the whole valley in view.
+task lower {
+  restart on game.night, game.is_solved
+
+  if @zoom != Zoom() { glide_to(Zoom()) }
+}
 
 action glide_to(goal: Zoom) {
   restart if running

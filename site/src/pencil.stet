@@ -23,7 +23,10 @@ pub fn pick(tent: Tent) {
 }
 
 pub fn pick_or_join(tent: Tent) {
-  if @picked is some(teller) and teller != tent and game.letters.has_read(tent) {
+  if @picked is some(teller)
+      and teller != tent
+      and game.letters.has_read(tent)
+      and not game.is_solved {
     join(teller, tent)
   } else {
     pick(tent)

@@ -27,3 +27,12 @@ pub fn draw(tab: BrowserTab, teller: Str, listener: Str) {
   tab.click(pin(teller))
   tab.click(pin(listener))
 }
+
+pub fn solve_first_night(tab: BrowserTab) {
+  read_lights(tab, first_tents)
+  draw(tab, "Cedar", "Dipper")
+  draw(tab, "Dipper", "Acorn")
+  draw(tab, "Dipper", "Birch")
+  tab.click("Check my tree")
+  wait(2s)
+}

@@ -40,13 +40,16 @@ pub view FamilyTree() {
     label="The rumor's family tree"
     class="family-tree"
     into_leaves
+    locked={if game.is_solved { all_ids } else { [] }}
     on.move={move(value)}
   >
     view text(row) {
       if tent_with(row.id) is some(tent) { <Version tent={tent}/> }
     }
     view buttons(row) {
-      if tent_with(row.id) is some(tent) and game.teller_of(tent) is not none {
+      if tent_with(row.id) is some(tent)
+          and game.teller_of(tent) is not none
+          and not game.is_solved {
         <button
           class="ghost icon small"
           aria-label="Rub out the arrow to {row.label}"

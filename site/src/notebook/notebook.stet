@@ -1,6 +1,7 @@
 // The player's notebook, which lies open beside the valley.
 import ../game
 import ../pencil
+import ./checking { Checking }
 import ./family_tree { FamilyTree }
 import ./sketch_map { SketchMap }
 
@@ -15,11 +16,14 @@ pub view Notebook() {
       <p class="prompt" role="status">{prompt()}</p>
       <FamilyTree/>
     </div>
+    <Checking/>
   </section>
 }
 
 fn prompt() -> Text {
-  if pencil.picked is some(tent) {
+  if game.is_solved {
+    "You've traced it. Here's how it grew, a word at a time."
+  } else if pencil.picked is some(tent) {
     "{tent.name.title()} can see the lit ground. Choose a tent there that it told."
   } else if game.tents.size - game.unread.size < 2 {
     "Read some lights first. Choose a ? to turn your binoculars to it."

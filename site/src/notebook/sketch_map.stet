@@ -90,7 +90,7 @@ pub view SketchMap() {
       <Pin
         tent={tent}
         is_hidden={@lamp is some(other) and not game.can_see(other, tent)}
-        on.pointerdown={@drag.begin(tent, event.handle, on_handle: true)}
+        on.pointerdown={if not game.is_solved { @drag.begin(tent, event.handle, on_handle: true) }}
       />
     }
   </div>

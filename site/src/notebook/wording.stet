@@ -1,6 +1,7 @@
 import ../rules/message { Word }
 
-// A message, with what differs from another version marked. A word that only the other has is struck out.
+// A message, with what differs from another version marked. A word that only the other has is
+// struck out.
 pub view Wording(words: [Word], other: [Word]) {
   <span class="wording">
     for place, word in words key place {

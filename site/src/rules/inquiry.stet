@@ -20,8 +20,22 @@ pub Inquiry is Json
 
 pub fn Inquiry.new() -> Inquiry { Inquiry {} }
 
+// Returns false if the arrow would close a circle.
+pub fn Inquiry.draw(edit self, teller: Name, listener: Name) -> Bool {
+  var arrows = @arrows
+  if not arrows.draw(teller, listener) { return false }
+  @redraw(arrows)
+  true
+}
+
+pub fn Inquiry.erase(edit self, listener: Name) {
+  var arrows = @arrows
+  arrows.erase(listener)
+  @redraw(arrows)
+}
+
 // A tree that's been found right stays as it is.
-pub fn Inquiry.redraw(edit self, take arrows: Arrows) {
+fn Inquiry.redraw(edit self, take arrows: Arrows) {
   if @is_solved or arrows == @arrows { return }
   @arrows = arrows
   @is_checked = false

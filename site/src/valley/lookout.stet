@@ -4,14 +4,19 @@ import ../game
 import ../rules/aim { reading_scale, ring_radius }
 import ../rules/sight { valley_height, valley_width }
 import ./camp { Camp, Glow }
+import ./finale { Replay, Reveal }
 import ./readout { Readout }
 import ./scenery { Scenery }
 
 pub view Lookout() {
-  <section class="lookout" id="lookout">
+  <section class="lookout">
     <Lenses>
       <div class="picture">
-        <Scenery crags={game.truth.crags} clearings={game.tents.map(tent => tent.place)}/>
+        <Scenery
+          crags={game.truth.crags}
+          clearings={game.tents.map(tent => tent.place)}
+          is_dawn={game.is_solved}
+        />
         // The lights have an svg of their own, so that a blink doesn't repaint the forest.
         <svg
           class="camps"
@@ -20,6 +25,7 @@ pub view Lookout() {
           aria-label="{game.tents.size} tents, blinking on dark hillsides"
         >
           <Glow/>
+          if game.is_solved { <Replay key={game.night}/> }
           for tent in game.tents {
             <Camp
               tent={tent}
@@ -34,6 +40,9 @@ pub view Lookout() {
     </Lenses>
     <Eyepieces/>
     <Readout/>
+    <div role="status">
+      if game.is_solved and not binoculars.are_raised { <Reveal/> }
+    </div>
   </section>
 }
 

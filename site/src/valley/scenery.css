@@ -3,6 +3,10 @@ svg { display: block; width: 100%; height: 100%; overflow: visible }
 .zenith { stop-color: #050818 }
 .mid-sky { stop-color: #131c45 }
 .horizon { stop-color: #56609f }
+.dawn .zenith { stop-color: #1a2358 }
+.dawn .mid-sky { stop-color: #5b4a8c }
+.dawn .horizon { stop-color: #ffae7a }
+stop { transition: stop-color 3s }
 .stars { stroke: #e6ecff; stroke-linecap: round }
 .moon { fill: #f1efdc }
 .crater { fill: #d9d8c6 }

@@ -2,8 +2,8 @@
 import ../rules/sight { Crag, Point, valley_height, valley_width }
 import ./shapes { far_below, far_east, far_west }
 
-pub view Scenery(crags: [Crag], clearings: [Point]) {
-  <svg viewBox="0 0 {valley_width} {valley_height}" aria-hidden="true">
+pub view Scenery(crags: [Crag], clearings: [Point], is_dawn: Bool) {
+  <svg class.dawn={is_dawn} viewBox="0 0 {valley_width} {valley_height}" aria-hidden="true">
     <Sky/>
     <path class="far-range" d={shapes.skyline(3, 265)}/>
     <path class="near-range" d={shapes.skyline(8, 315)}/>

@@ -1,0 +1,62 @@
+// The foot of the notebook, where the player has her tree checked.
+import icons { Icon }
+import ../game
+import ../pencil
+import ../rules/verdict
+import ../stars { Stars }
+
+pub view Checking() {
+  live drawn = game.tents.count(tent => game.teller_of(tent) is not none)
+  live needed = game.tents.size - 1
+  live is_ready = game.unread.is_empty() and @drawn == @needed
+
+  fn check() {
+    pencil.put_down()
+    game.check()
+  }
+
+  <footer>
+    <div role="status">
+      if not game.is_solved { <Remarks/> }
+    </div>
+    <div class="row">
+      <div class="tally">
+        <Stars count={game.inquiry.stars}/>
+        <small>
+          if game.unread.is_empty() {
+            "{@drawn} of {@needed} arrows"
+          } else {
+            "{game.tents.size - game.unread.size} of {game.tents.size} lights read"
+          }
+        </small>
+      </div>
+      if not game.is_solved {
+        <button
+          class="ghost"
+          data-tip="A hint costs a star"
+          disabled={not game.unread.is_empty() or game.inquiry.is_hinted}
+          on.click={game.take_hint()}
+        >
+          <Icon name={icons.lightbulb}/>"Hint"
+        </button>
+        <button
+          class="primary"
+          disabled={not @is_ready or game.inquiry.is_checked}
+          on.click={check()}
+        >
+          "Check my tree"
+        </button>
+      }
+    </div>
+  </footer>
+}
+
+view Remarks() {
+  if game.inquiry.is_checked {
+    wrong = verdict.wrong_arrows(game.truth, game.arrows).size
+    <p class="remark">"Not quite: {wrong.with_noun("arrow is", "arrows are")} wrong."</p>
+  }
+  if game.inquiry.is_hinted {
+    <p class="remark">{verdict.hint(game.truth, game.arrows)}</p>
+  }
+}

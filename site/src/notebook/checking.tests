@@ -1,0 +1,48 @@
+import test_tabs { css, role, wait }
+import ../playing { draw, first_tents, open_game, read_lights, solve_first_night }
+
+with test_tabs
+
+test "the right tree reveals who started it and what they said, and then stays as it is" {
+  tab = open_game()
+  solve_first_night(tab)
+  expect tab.is_visible("Cedar started it. All they said was")
+  expect tab.is_visible("“TWO DAMP MICE FOUND OUR TOAST”")
+  expect tab.is_visible(role(:img, "3 of 3 stars")) and tab.count(css(".beam")) == 3
+  for beam in ["M1078 467L1379 700", "M1379 700L295 601", "M1379 700L588 733"] {
+    expect tab.count(css(".beam[d='{beam}']")) == 1
+  }
+
+  draw(tab, "Dipper", "Cedar")
+  expect tab.texts(css(".version b")) == ["Cedar", "Dipper", "Acorn", "Birch"]
+}
+
+test "a tree can't be checked until every light is read and every arrow drawn" {
+  tab = open_game()
+  read_lights(tab, ["Acorn", "Birch", "Cedar"])
+  expect tab.is_visible("3 of 4 lights read") and tab.is_disabled("Hint")
+  read_lights(tab, ["Dipper"])
+  draw(tab, "Dipper", "Acorn")
+  draw(tab, "Dipper", "Birch")
+  expect tab.is_visible("2 of 3 arrows") and tab.is_disabled("Check my tree")
+}
+
+test "a wrong tree and a hint each cost a star, and the tree can then be mended" {
+  tab = open_game()
+  read_lights(tab, first_tents)
+  for listener in ["Acorn", "Birch", "Cedar"] { draw(tab, "Dipper", listener) }
+
+  tab.click("Check my tree")
+  expect tab.is_visible(role(:img, "2 of 3 stars")) and tab.is_disabled("Check my tree")
+  tab.click("Hint")
+  expect tab.texts(css(".remark")) == [
+    "Not quite: 1 arrow is wrong.",
+    "Dipper didn't tell Cedar. Rumors only get wilder, so PIRATE wouldn't turn into OUR.",
+  ]
+
+  draw(tab, "Cedar", "Dipper")
+  expect tab.count(css(".remark")) == 0 and tab.count(css(".reveal")) == 0
+  tab.click("Check my tree")
+  wait(2s)
+  expect tab.is_visible(role(:img, "1 of 3 stars")) and tab.count(css(".reveal")) == 1
+}
