@@ -1,7 +1,9 @@
 import extra/panes { Pane, Panes }
+import widgets/dialog
 import widgets/toasts
 import widgets/tooltips
 import ./notebook/notebook { Notebook }
+import ./top_bar { TopBar }
 import ./valley/lookout { Lookout }
 
 const side_by_side = [
@@ -26,7 +28,7 @@ task follow_window {
 
 view Page() {
   <div class="game dark">
-    <header><h1>"Flashlights Across the Valley"</h1></header>
+    <TopBar/>
     <main>
       <Panes
         key={@is_upright}
@@ -38,6 +40,7 @@ view Page() {
         }
       </Panes>
     </main>
+    <dialog.ConfirmDialog/>
     <toasts.ToastList/>
     <tooltips.Tooltips/>
   </div>

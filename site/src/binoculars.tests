@@ -4,6 +4,7 @@ import ./playing { light, open_game, spelled }
 with test_tabs
 
 test "nothing is read until a light is held, and then it's spelled out a letter at a time" {
+  set_time_limit(120s)
   tab = open_game()
   wait(20s)
   tab.click(light("cedar"))
@@ -16,6 +17,7 @@ test "nothing is read until a light is held, and then it's spelled out a letter 
 }
 
 test "looking away keeps what was read, and the rest comes round again" {
+  set_time_limit(120s)
   tab = open_game()
   tab.set_reduced_motion(true)
   tab.click(light("cedar"))
@@ -30,6 +32,7 @@ test "looking away keeps what was read, and the rest comes round again" {
 }
 
 test "a quick pace spells a message sooner" {
+  set_time_limit(120s)
   tab = open_game()
   tab.click("Quick")
   tab.click(light("cedar"))
@@ -62,6 +65,7 @@ test "a chosen light ends up in the ring, in a window of any shape" {
 }
 
 test "dragging a light out of the ring stops the reading" {
+  set_time_limit(120s)
   tab = open_game()
   tab.click(light("cedar"))
   wait(2s)

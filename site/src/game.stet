@@ -1,13 +1,21 @@
 // The night that's being played, and what the player has found out about it.
+import json { Json }
+import storage
+import ./rules/inquiry { Inquiry, Stars }
 import ./rules/message { spell }
 import ./rules/nights { Night }
-import ./rules/inquiry { Inquiry }
 import ./rules/rumor { Name, Tent }
 import ./rules/sight
 
-pub var night: Night = 1
-pub var inquiry = Inquiry()
+data Progress { latest_night: Night = 1, inquiries: Map<Int, Inquiry> = Map() }
+Progress is Json
 
+live saved = storage.slot("progress", Progress {})
+
+// Each tab keeps to its own night.
+pub var night: Night = @saved.value.latest_night
+
+pub live inquiry = @saved.value.inquiries.get(@night) else Inquiry()
 pub live letters = @inquiry.letters
 pub live arrows = @inquiry.arrows
 pub live is_solved = @inquiry.is_solved
@@ -19,17 +27,40 @@ pub live hearsay = spell(@truth.tents[nights.most_garbled(@truth)].message)
 pub live tents = @truth.tents.sorted_by(tent => Int(tent.name))
 pub live unread = @tents.filter(tent => not @letters.has_read(tent))
 
-pub fn write_down(name: Name, position: Int) { @inquiry.letters.write(name, position) }
-
 pub fn can_see(a: Tent, b: Tent) -> Bool { sight.can_see(@truth.crags, a.place, b.place) }
 
 // Who told this tent, according to the player.
 pub fn teller_of(listener: Tent) -> Tent? { @truth.tent(try @arrows.teller_of(listener.name)) }
 
-pub fn draw(teller: Name, listener: Name) -> Bool { @inquiry.draw(teller, listener) }
+// This is none for a night that hasn't been solved.
+pub fn stars_for(number: Night) -> Stars? {
+  found = try @saved.value.inquiries.get(number)
+  if found.is_solved { found.stars } else { none }
+}
 
-pub fn erase(listener: Name) { @inquiry.erase(listener) }
+pub fn go_to(number: Night) {
+  @night = number
+  @saved.change(it => it.latest_night = number)
+}
 
-pub fn check() { @inquiry.check(@truth) }
+pub fn write_down(name: Name, position: Int) {
+  if not @letters.has(name, position) { update(it => it.letters.write(name, position)) }
+}
 
-pub fn take_hint() { @inquiry.take_hint() }
+pub fn draw(teller: Name, listener: Name) -> Bool { update(it => it.draw(teller, listener)) }
+
+pub fn erase(listener: Name) { update(it => it.erase(listener)) }
+
+pub fn check() {
+  answer = copy @truth
+  update(it => it.check(answer))
+}
+
+pub fn take_hint() { update(it => it.take_hint()) }
+
+pub fn start_over() { update(it => it = Inquiry()) }
+
+fn update<R: Owned>(change: pure fn(edit Inquiry) -> R) -> R {
+  number = copy @night
+  @saved.change(it => change(edit it.inquiries.get_or_insert(number, Inquiry())))
+}

@@ -12,6 +12,14 @@ pub live picked =
 
 pub fn put_down() { @picked_name = none }
 
+// Otherwise a tent that was picked on one night would be picked again as soon as it's read on the
+// next.
+task forget_pick {
+  restart on game.night, game.unread.size == game.tents.size
+
+  put_down()
+}
+
 // A tent that hasn't been read has nothing to compare, so the binoculars turn to it instead.
 pub fn pick(tent: Tent) {
   if game.letters.has_read(tent) {

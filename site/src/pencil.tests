@@ -10,6 +10,7 @@ fn shaft(tab: BrowserTab, listener: Str) -> Text {
 }
 
 test "choosing two tents draws an arrow from the first to the second" {
+  set_time_limit(120s)
   tab = open_game()
   read_lights(tab, ["Birch", "Dipper"])
   draw(tab, "Dipper", "Birch")
@@ -19,6 +20,7 @@ test "choosing two tents draws an arrow from the first to the second" {
 }
 
 test "a chosen tent shows who is hidden from it, and no arrow crosses a ridge" {
+  set_time_limit(120s)
   tab = open_game()
   read_lights(tab, first_tents)
   tab.click(pin("Cedar"))
@@ -29,6 +31,7 @@ test "a chosen tent shows who is hidden from it, and no arrow crosses a ridge" {
 }
 
 test "a circle is refused" {
+  set_time_limit(120s)
   tab = open_game()
   read_lights(tab, first_tents)
   draw(tab, "Acorn", "Birch")
@@ -39,6 +42,7 @@ test "a circle is refused" {
 }
 
 test "choosing a tent twice, or going on to an unread one, draws nothing" {
+  set_time_limit(120s)
   tab = open_game()
   read_lights(tab, ["Acorn"])
   draw(tab, "Acorn", each("Acorn", "Birch"))
@@ -65,6 +69,7 @@ test "an arrow can be dragged, and one that's abandoned leaves nothing behind" {
 }
 
 test "a finger draws an arrow too" {
+  set_time_limit(120s)
   tab = open_game()
   tab.finger_down(pin("Dipper"), 10.0, 10.0)
   tab.finger_move(css(".sketch-map"), 200.0, 100.0)

@@ -2,6 +2,7 @@
 import icons { Icon }
 import ../game
 import ../pencil
+import ../rules/nights { Night }
 import ../rules/verdict
 import ../stars { Stars }
 
@@ -46,6 +47,10 @@ pub view Checking() {
         >
           "Check my tree"
         </button>
+      } else if Night.of(game.night + 1) is some(next) {
+        <button class="primary" on.click={game.go_to(next)}>"Next night"</button>
+      } else {
+        <p>"That was the last night of camp. Sleep well!"</p>
       }
     </div>
   </footer>

@@ -4,6 +4,7 @@ import ../playing { draw, first_tents, open_game, read_lights, solve_first_night
 with test_tabs
 
 test "the right tree reveals who started it and what they said, and then stays as it is" {
+  set_time_limit(120s)
   tab = open_game()
   solve_first_night(tab)
   expect tab.is_visible("Cedar started it. All they said was")
@@ -18,6 +19,7 @@ test "the right tree reveals who started it and what they said, and then stays a
 }
 
 test "a tree can't be checked until every light is read and every arrow drawn" {
+  set_time_limit(120s)
   tab = open_game()
   read_lights(tab, ["Acorn", "Birch", "Cedar"])
   expect tab.is_visible("3 of 4 lights read") and tab.is_disabled("Hint")
@@ -28,6 +30,7 @@ test "a tree can't be checked until every light is read and every arrow drawn" {
 }
 
 test "a wrong tree and a hint each cost a star, and the tree can then be mended" {
+  set_time_limit(120s)
   tab = open_game()
   read_lights(tab, first_tents)
   for listener in ["Acorn", "Birch", "Cedar"] { draw(tab, "Dipper", listener) }

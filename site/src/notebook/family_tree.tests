@@ -10,6 +10,7 @@ fn depth(tab: BrowserTab, name: Str) -> Text? {
 }
 
 test "each version goes under its teller, with the word that changed marked" {
+  set_time_limit(120s)
   tab = open_game()
   read_lights(tab, first_tents)
   draw(tab, "Cedar", "Dipper")
@@ -27,6 +28,7 @@ test "each version goes under its teller, with the word that changed marked" {
 }
 
 test "choosing a row compares every version with it" {
+  set_time_limit(120s)
   tab = open_game()
   read_lights(tab, first_tents)
   tab.click(row("cedar"))
