@@ -60,6 +60,13 @@ pub fn look_at(tent: Tent) {
   )
 }
 
+// The first light to the east that's still to be read, or else the first of all.
+pub live next_light = {
+  others = game.unread.filter(tent => tent != @held)
+  others.first_where(tent => @held is some(current) and tent.place.x >= current.place.x)
+    else others.first()
+}
+
 // A night begins and ends with the whole valley in view.
 task lower {
   restart on game.night, game.is_solved

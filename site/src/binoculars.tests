@@ -40,6 +40,23 @@ test "a quick pace spells a message sooner" {
   expect spelled(tab) == "TWO DAMP MICE FOUND OUR TOAST"
 }
 
+test "pips point to the unread lights, and Next light goes through them all" {
+  set_time_limit(120s)
+  tab = open_game()
+  playing.read_lights(tab, ["Cedar"])
+  for angle in [170, 152, 38] {
+    expect tab.count(css(".pip[transform='rotate({angle})']")) == 1
+  }
+
+  for name in ["Dipper", "Acorn", "Birch"] {
+    tab.click("Next light")
+    wait(9s)
+    expect tab.is_visible("{name} tent")
+  }
+
+  expect not tab.is_visible("Next light") and tab.count(css(".pip")) == 0
+}
+
 fn middle_of(tab: BrowserTab, target: Str) -> (F64, F64) {
   box = tab.bounding_box(target)
   (box.x + box.width / 2.0, box.y + box.height / 2.0)

@@ -15,6 +15,8 @@
 }
 .advice { width: fit-content; text-align: center }
 
+.next { position: absolute; right: 0; bottom: calc(100% + 0.4rem); pointer-events: auto }
+
 .heading { display: grid; grid-template-columns: 1fr auto 1fr; align-items: center }
 .progress { display: flex; gap: 0.3rem; align-items: center; justify-self: end }
 .done { color: #8fe0a8 }

@@ -15,6 +15,7 @@ stop { transition: stop-color 3s }
 .near-range { fill: #1a234b }
 .hill { stroke: #9db8ff1f; stroke-width: 1.5 }
 
+.grass { fill: none; stroke: #9fc4d833; stroke-width: 0.7 }
 .gully { fill: #111a2e44 }
 .summit { fill: #c6d4ff; opacity: 0.42 }
 .scrub { fill: #0b1824 }

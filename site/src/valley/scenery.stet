@@ -8,6 +8,7 @@ pub view Scenery(crags: [Crag], clearings: [Point], is_dawn: Bool) {
     <path class="far-range" d={shapes.skyline(3, 265)}/>
     <path class="near-range" d={shapes.skyline(8, 315)}/>
     for hill in 0..shapes.hill_count { <Hill hill={hill} clearings={clearings}/> }
+    <path class="grass" d={shapes.grass()}/>
     <Ridges crags={crags}/>
     <Lake/>
     <path

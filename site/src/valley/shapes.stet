@@ -63,6 +63,16 @@ pub fn forest(hill: Int, clearings: [Point]) -> Text {
   path
 }
 
+// Tufts of grass, which are too small to make out without binoculars.
+pub fn grass() -> Text {
+  var rng = random.new(9), path = ""
+  for _ in 0..900 {
+    path.add("M{rng.between(0, 1600)} {rng.between(350, 940)}l-2-4m3 4v-6m1 6l3-4")
+  }
+
+  path
+}
+
 // These stand on the near shore, at each side of the player.
 pub fn near_pines() -> Text {
   var rng = random.new(7), path = ""
