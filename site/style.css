@@ -10,3 +10,6 @@
 
 /* Toasts keep clear of the notebook's buttons. */
 .toasts { --toasts-inset: auto 1rem 4.5rem auto }
+
+dialog { background: #0f1730 }
+dialog h2 { color: var(--lamp); font: italic 1.5rem var(--font-heading) }

@@ -1,8 +1,12 @@
 import extra/panes { Pane, Panes }
 import widgets/dialog
+import widgets/shortcuts { Command }
 import widgets/toasts
 import widgets/tooltips
+import ./binoculars
+import ./help { Help }
 import ./notebook/notebook { Notebook }
+import ./pencil
 import ./top_bar { TopBar }
 import ./valley/lookout { Lookout }
 
@@ -16,7 +20,25 @@ const stacked = [
   Pane { label: "Notebook", least: 160 },
 ]
 
+type Shortcut = next_light | put_down | help
+
+const commands = [
+  Command { id: Shortcut.next_light, label: "Turn to the next unread light", keys: "n" },
+  Command { id: Shortcut.put_down, label: "Let go of the chosen tent", keys: "escape" },
+  Command { id: Shortcut.help, label: "Show this help", keys: "?" },
+]
+
+var listener = shortcuts.Listener()
+var shows_help = false
 var is_upright = false
+
+fn run(shortcut: Shortcut) {
+  match shortcut {
+    :next_light => if binoculars.next_light is some(tent) { binoculars.look_at(tent) }
+    :put_down => pencil.put_down()
+    :help => @shows_help = true
+  }
+}
 
 task follow_window {
   loop {
@@ -27,8 +49,8 @@ task follow_window {
 }
 
 view Page() {
-  <div class="game dark">
-    <TopBar/>
+  <div class="game dark" on.keydown={if @listener.press(event, commands) is some(id) { run(id) }}>
+    <TopBar on.help={@shows_help = true}/>
     <main>
       <Panes
         key={@is_upright}
@@ -40,6 +62,7 @@ view Page() {
         }
       </Panes>
     </main>
+    if @shows_help { <Help on.close={@shows_help = false}><shortcuts.Sheet commands={commands}/></Help> }
     <dialog.ConfirmDialog/>
     <toasts.ToastList/>
     <tooltips.Tooltips/>

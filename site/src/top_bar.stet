@@ -2,7 +2,7 @@ import icons { Icon }
 import ./calendar { Calendar }
 import ./game
 
-pub view TopBar() {
+pub view TopBar(on.help) {
   var shows_calendar = false
 
   <header>
@@ -10,6 +10,7 @@ pub view TopBar() {
     <button class="ghost" data-tip="Choose a night" on.click={@shows_calendar = true}>
       <Icon name={icons.moon}/>"Night {game.night}"
     </button>
+    <button class="ghost icon" aria-label="How to play" data-tip="How to play" on.click={on.help()}><Icon name={icons.circle_question_mark}/></button>
   </header>
   if @shows_calendar { <Calendar on.close={@shows_calendar = false}/> }
 }

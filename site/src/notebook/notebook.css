@@ -17,3 +17,5 @@ hgroup { display: grid; gap: 0.1rem }
 h2 { color: var(--soft-ink); font: italic 1rem var(--font-heading); letter-spacing: 0 }
 .hearsay { margin: 0; color: #93301c; font: 700 1rem var(--font-message) }
 .prompt { margin: 0; color: var(--soft-ink); font-size: 0.82rem }
+
+aside { padding-top: 0.5rem; border-top: 1px dashed var(--faint-ink); color: var(--soft-ink); font-size: 0.82rem }

@@ -1,5 +1,6 @@
 // The player's notebook, which lies open beside the valley.
 import ../game
+import ../help { Rules }
 import ../pencil
 import ./checking { Checking }
 import ./family_tree { FamilyTree }
@@ -15,6 +16,7 @@ pub view Notebook() {
       <SketchMap/>
       <p class="prompt" role="status">{prompt()}</p>
       <FamilyTree/>
+      <aside><h2>"How rumors travel"</h2><Rules/></aside>
     </div>
     <Checking/>
   </section>
