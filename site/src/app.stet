@@ -62,7 +62,9 @@ view Page() {
         }
       </Panes>
     </main>
-    if @shows_help { <Help on.close={@shows_help = false}><shortcuts.Sheet commands={commands}/></Help> }
+    if @shows_help {
+      <Help on.close={@shows_help = false}><shortcuts.Sheet commands={commands}/></Help>
+    }
     <dialog.ConfirmDialog/>
     <toasts.ToastList/>
     <tooltips.Tooltips/>

@@ -1,6 +1,6 @@
 .family-tree { flex: 1 0 auto; border: 0; background: none; color: var(--ink) }
 
-.version { display: flex; gap: 0.5rem; align-items: baseline; padding-block: 0.25rem; font-size: 0.8rem; line-height: 1.35 }
+.version { display: flex; gap: 0.5rem; align-items: baseline; padding-block: 0.25rem; font-size: clamp(0.7rem, 2.6cqw, 0.95rem); line-height: 1.35 }
 .partial { color: var(--soft-ink); font-family: var(--font-message); white-space: normal }
 
 b {
@@ -12,4 +12,6 @@ b {
   text-align: center;
 }
 
-.family-tree :global([aria-selected="true"]) { background: #fffaf0; box-shadow: inset 0 0 0 1.5px #263d78 }
+/* A row grows when its message wraps. */
+.family-tree :global([role="treeitem"]) { height: auto; min-height: 1.75rem }
+.family-tree :global([role="treeitem"]:has(.picked)) { background: #fffaf0; box-shadow: inset 0 0 0 1.5px #263d78 }

@@ -18,10 +18,12 @@ pub view FamilyTree() {
     tent => trees.Item { id: tent.name.name, label: tent.name.title() },
     tent => game.teller_of(tent).map(teller => Text(teller.name.name)),
   )
-  live selected = pencil.picked.map(tent => Text(tent.name.name))
+
+  // The tree isn't told which row is picked, since it would scroll there and take the map out of
+  // view.
   live tree = tree_view.tree(
     @outline,
-    selected: @selected,
+
     open: @open,
     selects_branches: true,
     on.select: pick(value),
@@ -82,7 +84,7 @@ fn move(change: Move) {
 view Version(tent: Tent) {
   live other = pencil.picked else game.teller_of(tent) else tent
 
-  <span class="version" data-version={tent.name.name}>
+  <span class="version" class.picked={pencil.picked == tent} data-version={tent.name.name}>
     <b style.--hue={hue(tent.name)}>{tent.name.title()}</b>
     if game.letters.has_read(tent) {
       <Wording

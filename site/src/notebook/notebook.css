@@ -7,6 +7,7 @@
   display: flex;
   flex-direction: column;
   height: 100%;
+  container-type: inline-size;
   background: radial-gradient(130% 90% at 50% 35%, var(--paper) 45%, #dccba0);
   color: var(--ink);
 }
