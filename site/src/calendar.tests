@@ -20,21 +20,22 @@ test "a solved night keeps its stars, and the next begins with an empty notebook
   expect tab.count(css(".camp")) == 12
 }
 
-test "on the second night, a ridge tells apart two tents that made the same slip" {
+test "on the second night, a ridge decides between two tents whose words both fit" {
   set_time_limit(120s)
   tab = open_game()
   tab.click("Night 1")
   tab.click(css("[data-night='2']"))
   read_lights(tab, first_tents + ["Elk", "Fern"])
-  draw(tab, "Acorn", "Elk")
-  for listener in ["Birch", "Dipper", "Fern"] { draw(tab, "Elk", listener) }
-
-  draw(tab, "Fern", "Cedar")
-  expect tab.is_visible("A ridge stands between Fern and Cedar.")
-  draw(tab, "Birch", "Cedar")
+  draw(tab, "Acorn", "Cedar")
+  draw(tab, "Cedar", "Birch")
+  draw(tab, "Cedar", "Fern")
+  draw(tab, "Fern", "Elk")
+  draw(tab, "Birch", "Dipper")
+  expect tab.is_visible("A ridge stands between Birch and Dipper.")
+  draw(tab, "Fern", "Dipper")
   tab.click("Check my tree")
   wait(2s)
-  expect tab.texts(css(".hearsay")) == ["“BIGFOOT TAMED TWO OLD WOOL SHARKS”"]
+  expect tab.texts(css(".hearsay")) == ["“SAM HATCHED FANGED LAVA SOCKS”"]
   expect tab.texts(css(".reveal p")) == ["“SAM LOST TWO OLD WOOL SOCKS”"]
 }
 

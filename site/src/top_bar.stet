@@ -10,7 +10,9 @@ pub view TopBar(on.help) {
     <button class="ghost" data-tip="Choose a night" on.click={@shows_calendar = true}>
       <Icon name={icons.moon}/>"Night {game.night}"
     </button>
-    <button class="ghost icon" aria-label="How to play" data-tip="How to play" on.click={on.help()}><Icon name={icons.circle_question_mark}/></button>
+    <button class="ghost icon" aria-label="How to play" data-tip="How to play" on.click={on.help()}>
+      <Icon name={icons.circle_question_mark}/>
+    </button>
   </header>
   if @shows_calendar { <Calendar on.close={@shows_calendar = false}/> }
 }

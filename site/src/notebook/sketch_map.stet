@@ -78,7 +78,7 @@ pub view SketchMap() {
         teller = game.teller_of(listener) else continue
         <path
           class="arrow"
-          data-to={listener.name.name}
+          data-to={listener.name.name} style.stroke="hsl({hue(teller.name)} 60% 30%)"
           d={strokes.arrow(spot(teller.place), spot(listener.place), 46.0)}
         />
       }

@@ -55,6 +55,7 @@ fn attempt(edit rng: Rng, plan: Plan, story: Story, start: Int) -> Rumor? {
     site = rng.below(sites.size)
     var words = copy spreading.tents[teller].message
     if not (plan.allows_copies and rng.chance(0.3)) { garble(edit rng, edit words, story) }
+    if terrain.passes_over_camp(sites, spreading.tents[teller].place, sites[site]) { continue }
     _ = spreading.relay(teller, Tent { name: Name.all[site], place: sites[site], message: words })
     if spreading.tents.size == plan.tents { return spreading }
   }

@@ -26,3 +26,10 @@ test "after the first night, the words alone allow a wrong answer, so the ridges
 
   expect is_misleading
 }
+
+// Saved notes refer to a night by its number. If this has to change, so does the key that game.stet
+// saves under.
+test "the nights stay the same from one build to the next" {
+  tents = List.filled_by(last_night, i => rumor_for(i + 1)).flat_map(made => made.tents)
+  expect tents.sum(tent => tent.place.x * message.spell(tent.message).size) == 5_846_835
+}

@@ -9,6 +9,7 @@ pub const top = 380
 pub const bottom = 870
 
 const tent_spacing = 175
+const camp_radius = 55
 
 // Each ridge runs down the hillside in a lane of its own. They take turns to leave a pass at the
 // top or at the bottom, so a rumor has to wind its way across.
@@ -67,4 +68,25 @@ fn has_room(crags: [Crag], site: Point) -> Bool {
     y = site.y + down
     sight.can_see(crags, Point { x: site.x - 55, y }, Point { x: site.x + 55, y })
   })
+}
+
+// On the map, an arrow that ran over a third tent would seem to start there.
+pub fn passes_over_camp(sites: [Point], from: Point, to: Point) -> Bool {
+  (across, down) = (to.x - from.x, to.y - from.y)
+  length_squared = across * across + down * down
+  sites.any(site => {
+    along = (site.x - from.x) * across + (site.y - from.y) * down
+    aside = (site.y - from.y) * across - (site.x - from.x) * down
+    0 < along < length_squared and aside.pow(2) < camp_radius.pow(2) * length_squared
+  })
+}
+
+test "a beam passes over a camp only if that's near it, and between its ends" {
+  (from, to) = (Point { x: 100, y: 100 }, Point { x: 500, y: 100 })
+  expect passes_over_camp([Point { x: 300, y: 140 }], from, to)
+  expect not passes_over_camp(
+    [from, to, Point { x: 300, y: 160 }, Point { x: 700, y: 100 }],
+    from,
+    to,
+  )
 }

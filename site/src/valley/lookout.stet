@@ -67,7 +67,11 @@ view Eyepieces() {
         for tent in game.unread {
           if tent == binoculars.held { continue }
           angle = aim.bearing(tent.place, binoculars.zoom.x, binoculars.zoom.y)
-          <path class="pip" d="M{ring_radius + 42.0} -11l22 11l-22 11z" transform="rotate({angle.to_fixed(0)})"/>
+          <path
+            class="pip"
+            d="M{ring_radius + 42.0} -11l22 11l-22 11z"
+            transform="rotate({angle.to_fixed(0)})"
+          />
         }
         for angle in 0..360 by 90 {
           <path d="M{ring_radius - 14.0} 0h44" transform="rotate({angle})"/>

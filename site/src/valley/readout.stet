@@ -20,7 +20,9 @@ pub view Readout() {
     <div class="readout">
       <Spelling tent={tent}/>
       if game.letters.has_read(tent) and binoculars.next_light is some(next) {
-        <button class="primary small next" on.click={binoculars.look_at(next)}>"Next light"<Icon name={icons.arrow_right}/></button>
+        <button class="primary small next" on.click={binoculars.look_at(next)}>
+          "Next light"<Icon name={icons.arrow_right}/>
+        </button>
       }
     </div>
   } else if not game.unread.is_empty() {
