@@ -8,6 +8,7 @@
 .rim { fill: #03050c; fill-rule: evenodd; stroke: #28324f; stroke-width: 4 }
 .blur { fill: none; stroke: #03050c1c; stroke-linejoin: round }
 .ring { fill: none; stroke: #c9d6ff66; stroke-width: 2.5; transition: stroke 0.2s }
+.pip { fill: var(--lamp); stroke: none }
 .ring.holding { stroke: var(--lamp) }
 
 /* The zoom buttons stay in front of the rim. */

@@ -8,7 +8,6 @@ pub view Scenery(crags: [Crag], clearings: [Point], is_dawn: Bool) {
     <path class="far-range" d={shapes.skyline(3, 265)}/>
     <path class="near-range" d={shapes.skyline(8, 315)}/>
     for hill in 0..shapes.hill_count { <Hill hill={hill} clearings={clearings}/> }
-    <path class="grass" d={shapes.grass()}/>
     <Ridges crags={crags}/>
     <Lake/>
     <path
@@ -59,6 +58,7 @@ view Hill(hill: Int, clearings: [Point]) {
     <stop offset="0.85" stop-color="hsl({@hue} 36% {@lightness + 8}%)"/>
   </linearGradient>
   <path class="hill" fill="url(#hill-{hill})" d={shapes.hillside(hill)}/>
+  <path class="grass" d={shapes.grass(hill)}/>
   <path fill="hsl({@hue} 48% {@lightness - 6}%)" d={shapes.forest(hill, clearings)}/>
 }
 

@@ -64,10 +64,11 @@ pub fn forest(hill: Int, clearings: [Point]) -> Text {
 }
 
 // Tufts of grass, which are too small to make out without binoculars.
-pub fn grass() -> Text {
-  var rng = random.new(9), path = ""
-  for _ in 0..900 {
-    path.add("M{rng.between(0, 1600)} {rng.between(350, 940)}l-2-4m3 4v-6m1 6l3-4")
+pub fn grass(hill: Int) -> Text {
+  var rng = random.stream(9, hill), path = ""
+  for _ in 0..130 {
+    x = rng.between(-100, 1700)
+    path.add("M{x} {brow(hill, x) + rng.between(10, 125)}l-2-4m3 4v-6m1 6l3-4")
   }
 
   path
