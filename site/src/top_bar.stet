@@ -1,6 +1,7 @@
 import icons { Icon }
 import ./calendar { Calendar }
 import ./game
+import ./sound { SoundButton }
 
 pub view TopBar(on.help) {
   var shows_calendar = false
@@ -10,6 +11,7 @@ pub view TopBar(on.help) {
     <button class="ghost" data-tip="Choose a night" on.click={@shows_calendar = true}>
       <Icon name={icons.moon}/>"Night {game.night}"
     </button>
+    <SoundButton/>
     <button class="ghost icon" aria-label="How to play" data-tip="How to play" on.click={on.help()}>
       <Icon name={icons.circle_question_mark}/>
     </button>
