@@ -29,7 +29,7 @@ test "on the second night, a ridge decides between two tents whose words both fi
   draw(tab, "Acorn", "Cedar")
   draw(tab, "Cedar", "Birch")
   draw(tab, "Cedar", "Fern")
-  draw(tab, "Fern", "Elk")
+  draw(tab, "Dipper", "Elk")
   draw(tab, "Birch", "Dipper")
   expect tab.is_visible("A ridge stands between Birch and Dipper.")
   draw(tab, "Fern", "Dipper")
