@@ -10,16 +10,6 @@ import ./pencil
 import ./top_bar { TopBar }
 import ./valley/lookout { Lookout }
 
-const side_by_side = [
-  Pane { label: "Valley", least: 320 },
-  Pane { label: "Notebook", size: 490, least: 320 },
-]
-
-const stacked = [
-  Pane { label: "Valley", size: 310, least: 200 },
-  Pane { label: "Notebook", least: 160 },
-]
-
 type Shortcut = next_light | put_down | help
 
 const commands = [
@@ -30,7 +20,6 @@ const commands = [
 
 var listener = shortcuts.Listener()
 var shows_help = false
-var is_upright = false
 
 fn run(shortcut: Shortcut) {
   match shortcut {
@@ -40,28 +29,10 @@ fn run(shortcut: Shortcut) {
   }
 }
 
-task follow_window {
-  loop {
-    (width, height) = Window.size()
-    @is_upright = width < 660 or width < height
-    await Window.wait_for(["resize"])
-  }
-}
-
 view Page() {
   <div class="game dark" on.keydown={if @listener.press(event, commands) is some(id) { run(id) }}>
     <TopBar on.help={@shows_help = true}/>
-    <main>
-      <Panes
-        key={@is_upright}
-        panes={if @is_upright { stacked } else { side_by_side }}
-        is_stacked={@is_upright}
-      >
-        view pane(index) {
-          if index == 0 { <Lookout/> } else { <Notebook/> }
-        }
-      </Panes>
-    </main>
+    <main><Layout/></main>
     if @shows_help {
       <Help on.close={@shows_help = false}><shortcuts.Sheet commands={commands}/></Help>
     }
@@ -69,4 +40,41 @@ view Page() {
     <toasts.ToastList/>
     <tooltips.Tooltips/>
   </div>
+}
+
+// The notebook lies beside the valley, or under it on an upright screen.
+view Layout() {
+  var window_size = Window.size()
+  live is_upright = @window_size.0 < max(660, @window_size.1)
+
+  task follow_window {
+    loop {
+      await Window.wait_for(["resize"])
+      @window_size = Window.size()
+    }
+  }
+
+  <Panes
+    key={@is_upright}
+    panes={if @is_upright { stacked(@window_size.1) } else { side_by_side(@window_size.0) }}
+    is_stacked={@is_upright}
+  >
+    view pane(index) {
+      if index == 0 { <Lookout/> } else { <Notebook/> }
+    }
+  </Panes>
+}
+
+fn side_by_side(width: Int) -> List<Pane> {
+  [
+    Pane { label: "Valley", least: 320 },
+    Pane { label: "Notebook", size: (width * 36 / 100).clamp(380, 620), least: 320 },
+  ]
+}
+
+fn stacked(height: Int) -> List<Pane> {
+  [
+    Pane { label: "Valley", size: (height * 39 / 100).clamp(220, 700), least: 200 },
+    Pane { label: "Notebook", least: 160 },
+  ]
 }

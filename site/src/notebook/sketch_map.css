@@ -1,4 +1,11 @@
-.sketch-map { position: relative; flex: none; container-type: inline-size; user-select: none }
+.sketch-map {
+  position: relative;
+  flex: none;
+  width: min(100%, 38rem);
+  margin-inline: auto;
+  container-type: inline-size;
+  user-select: none;
+}
 svg { display: block; width: 100%; border-radius: 0.4rem; outline: 1px solid var(--faint-ink); background: #e9dcbb }
 
 .crag, .face { stroke: #5d5240; stroke-width: 3.5; stroke-linejoin: round }

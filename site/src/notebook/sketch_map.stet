@@ -78,8 +78,9 @@ pub view SketchMap() {
         teller = game.teller_of(listener) else continue
         <path
           class="arrow"
-          data-to={listener.name.name} style.stroke="hsl({hue(teller.name)} 60% 30%)"
-          d={strokes.arrow(spot(teller.place), spot(listener.place), 46.0)}
+          data-to={listener.name.name}
+          style.stroke="hsl({hue(teller.name)} 60% 30%)"
+          d={strokes.arrow_to_pin(teller.place, listener.place)}
         />
       }
       if @dragged_from is some(teller) and @tip is some(end) {

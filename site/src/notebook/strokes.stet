@@ -23,6 +23,15 @@ pub fn arrow(from: Spot, to: Spot, gap: F64) -> Text {
   "M{from.pair()}L{tip.pair()}M{left.pair()}L{tip.pair()}L{right.pair()}"
 }
 
+// An arrow stops at the edge of a pin, or sooner if it comes from below, where the name would hide
+// its head.
+pub fn arrow_to_pin(from: Point, pin: Point) -> Text {
+  is_from_below = spot(pin).angle_to(spot(from)).sin() > 0.6
+  arrow(spot(from), spot(pin), if is_from_below { 92.0 } else { 46.0 })
+}
+
+expect arrow_to_pin(Point { x: 50, y: 300 }, Point { x: 50, y: 0 }).starts_with("M50 300L50 92M")
+
 // The ground that a crag hides from a light, as one shape behind each of its edges.
 pub fn shadows(light: Point, crag: Crag) -> List<Text> {
   [(crag.left, crag.peak), (crag.peak, crag.right), (crag.right, crag.left)].map(((a, b)) => {
