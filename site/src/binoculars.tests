@@ -94,3 +94,28 @@ test "dragging a light out of the ring stops the reading" {
   expect tab.is_visible("Drag until a light is inside the ring.")
   expect not tab.is_visible("Cedar tent")
 }
+
+test "a light can be found by zooming in and sweeping" {
+  set_time_limit(120s)
+  tab = open_game()
+  tab.resize(1280, 800)
+  for _ in 0..2 { tab.click("Zoom in") }
+
+  // Cedar is 278 units east of the middle and 83 up, and each press moves by about 40.
+  for _ in 0..7 { tab.press_in(css(".zoomable-frame"), "right") }
+
+  expect not tab.is_visible("Cedar tent")
+  for _ in 0..2 { tab.press_in(css(".zoomable-frame"), "up") }
+
+  wait(15s)
+  expect spelled(tab) == "TWO DAMP MICE FOUND OUR TOAST"
+}
+
+test "taking hold of the binoculars stops them from turning by themselves" {
+  tab = open_game()
+  tab.press("n")
+  wait(450ms)
+  tab.press_in(css(".zoomable-frame"), "0")
+  wait(2s)
+  expect tab.is_visible("Choose a light, or zoom in to raise your binoculars.")
+}
