@@ -119,3 +119,20 @@ test "taking hold of the binoculars stops them from turning by themselves" {
   wait(2s)
   expect tab.is_visible("Choose a light, or zoom in to raise your binoculars.")
 }
+
+test "a drag that starts on a tent doesn't count as choosing it" {
+  set_time_limit(120s)
+  tab = open_game()
+  tab.click(light("birch"))
+  wait(2s)
+  frame = tab.bounding_box(css(".lookout"))
+  tab.point_at(css(".lookout"), frame.width / 2.0, frame.height / 2.0)
+  tab.pointer_down()
+  for step in 1..=10 {
+    tab.point_at(css(".lookout"), frame.width / 2.0 + F64(step * 20), frame.height / 2.0)
+  }
+
+  tab.pointer_up()
+  wait(2s)
+  expect tab.is_visible("Drag until a light is inside the ring.")
+}

@@ -49,3 +49,15 @@ test "a wrong tree and a hint each cost a star, and the tree can then be mended"
   wait(2s)
   expect tab.is_visible(role(:img, "1 of 3 stars")) and tab.count(css(".reveal")) == 1
 }
+
+test "a double click on Check doesn't skip the ending" {
+  set_time_limit(120s)
+  tab = open_game()
+  read_lights(tab, first_tents)
+  draw(tab, "Cedar", "Dipper")
+  for listener in ["Acorn", "Birch"] { draw(tab, "Dipper", listener) }
+
+  tab.double_click("Check my tree")
+  wait(2s)
+  expect tab.is_visible("Cedar started it. All they said was")
+}
