@@ -25,6 +25,7 @@ pub fn differences(a: [Word], b: [Word]) -> List<Int> {
   require a.size == b.size
   claim every place in result { 0 <= place < a.size and a[place] != b[place] }
   claim every place in 0..a.size { a[place] == b[place] or result.has(place) }
+  claim every i in 1..result.size { result[i - 1] < result[i] }
 
   var places = List<Int>()
   for place in 0..a.size {
@@ -48,6 +49,16 @@ pub fn can_relay(heard: [Word], repeated: [Word]) -> Bool {
   // A change that was made earlier is passed on exactly.
   claim if result {
     every place in 0..heard.size { heard[place] is :plain(_) or repeated[place] == heard[place] }
+  }
+
+  // Nothing that the rules allow is refused, so no rival answer to a puzzle is overlooked.
+  claim if heard == repeated { result }
+  claim every changed in 0..heard.size {
+    if heard.size == repeated.size
+        and heard[changed] is :plain(_)
+        and repeated[changed] is not :plain(_) {
+      result or any place in 0..heard.size { place != changed and heard[place] != repeated[place] }
+    }
   }
 
   if heard.size != repeated.size { return false }

@@ -14,6 +14,7 @@ pub fn Point.is_beyond(self, distance: Coordinate, other: Point) -> Bool {
 }
 
 pub data Crag { left: Point, peak: Point, right: Point }
+  where left.x < peak.x < right.x and peak.y < left.y and left.y == right.y
 
 // This is positive on one side of the line through `from` and `to`, negative on the other, and zero
 // on the line. Going from a crag's left to its peak to its right, the rock is on the positive side.

@@ -22,6 +22,8 @@ pub type Signal { pub readonly text: Text, beats: List<Beat> }
   claim every position in 0..@text.size { @beats.any(beat => beat.completes == position) }
 
 pub fn Signal.new(text: Str) -> Signal {
+  claim result.text == text
+
   var beats = List.filled(rest, Beat {})
   for position in 0..text.size {
     invariant beats.size > 0
