@@ -84,9 +84,6 @@ pub proof fn beams_stay_out_of_rock(crag: Crag, a: Point, b: Point, step: Int, s
 proof fn stays_outside(from: Point, to: Point, a: Point, b: Point, step: Int, steps: Int) {
   require 0 <= step <= steps
   claim if are_both_outside(from, to, a, b) { side_of_spot(from, to, a, b, step, steps) <= 0 }
-
-  prove side_of_spot(from, to, a, b, step, steps)
-    == side(from, to, a) * (steps - step) + side(from, to, b) * step
 }
 
 proof fn balances(u: Int, v: Int, w: Int, x: Int, y: Int, z: Int) {

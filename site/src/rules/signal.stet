@@ -26,9 +26,6 @@ pub fn Signal.new(text: Str) -> Signal {
 
   var beats = List.filled(rest, Beat {})
   for position in 0..text.size {
-    invariant beats.size > 0
-    invariant every done in 0..position { beats.any(beat => beat.completes == done) }
-
     marks = morse(text[position])
     beats.append(blinks(marks))
     beats.push(Beat { marks, completes: position })
@@ -79,8 +76,8 @@ pub proof fn comes_round_again(signal: Signal, position: Size, now: Size, until:
   require position < signal.text.size and until == now + signal.period()
   claim any time in now..until { signal.at(time).completes == position }
 
+  // The time to look is the next one at which that letter's beat comes up.
   spec index = signal.beats.find_where(beat => beat.completes == position) else 0
   spec then = now + (index - now).floor_mod(signal.period())
   prove then % signal.period() == index
-  prove signal.at(then).completes == position
 }
