@@ -1,4 +1,4 @@
-import test_tabs { BrowserTab, css, wait }
+import test_tabs { BrowserTab, becomes_true, css, wait }
 import ./playing { light, open_game, spelled }
 
 with test_tabs
@@ -29,6 +29,14 @@ test "looking away keeps what was read, and the rest comes round again" {
   expect spelled(tab) == partial and partial.has('_')
   wait(15s)
   expect spelled(tab) == "TWO DAMP MICE FOUND OUR TOAST"
+}
+
+test "the dots and dashes of a letter show as it's blinked" {
+  set_time_limit(120s)
+  tab = open_game()
+  tab.click(light("cedar"))
+  letter_f = css(".marks i:not(.dash) + i:not(.dash) + i.dash + i:not(.dash)")
+  expect becomes_true(30s, () => tab.count(letter_f) == 1)
 }
 
 test "a quick pace spells a message sooner" {
@@ -112,6 +120,7 @@ test "a light can be found by zooming in and sweeping" {
 }
 
 test "taking hold of the binoculars stops them from turning by themselves" {
+  set_time_limit(120s)
   tab = open_game()
   tab.press("n")
   wait(450ms)

@@ -25,6 +25,9 @@ test "a chosen tent shows who is hidden from it, and no arrow crosses a ridge" {
   read_lights(tab, first_tents)
   tab.click(pin("Cedar"))
   expect tab.texts(css(".out-of-sight span")) == ["Acorn", "Birch"]
+
+  // The highest crag's left slope throws its shadow straight away from Cedar, which is at 1078 467.
+  expect tab.count(css(".shadow[d='M712 450L821 313L-6899 -4313L-8278 32Z']")) == 1
   tab.click("Acorn, behind a ridge")
   expect tab.is_visible("A ridge stands between Cedar and Acorn.")
   expect tab.count(css(".arrow")) == 0

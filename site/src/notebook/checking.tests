@@ -10,6 +10,7 @@ test "the right tree reveals who started it and what they said, and then stays a
   expect tab.is_visible("Cedar started it. All they said was")
   expect tab.is_visible("“TWO DAMP MICE FOUND OUR TOAST”")
   expect tab.is_visible(role(:img, "3 of 3 stars")) and tab.count(css(".beam")) == 3
+  expect tab.attribute(css(".confession"), "transform") == "translate(1078 467)"
   for beam in ["M1078 467L1379 700", "M1379 700L295 601", "M1379 700L588 733"] {
     expect tab.count(css(".beam[d='{beam}']")) == 1
   }

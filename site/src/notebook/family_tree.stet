@@ -23,7 +23,6 @@ pub view FamilyTree() {
   // view.
   live tree = tree_view.tree(
     @outline,
-
     open: @open,
     selects_branches: true,
     on.select: pick(value),
