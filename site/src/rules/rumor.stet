@@ -2,7 +2,7 @@
 // however it was thought up.
 import json { Json }
 import ./message { Message, can_relay }
-import ./sight { Crag, Point, can_see }
+import ./sight { Crag, Point, can_see, is_clear }
 
 pub type Name =
   | acorn
@@ -37,7 +37,7 @@ pub type Rumor {
     every j in 0..i { @tents[i].name != @tents[j].name }
   }
   // A message passes only between tents with a clear line of sight.
-  claim every i in 1..@tents.size { can_see(@crags, @tents[@tellers[i]].place, @tents[i].place) }
+  claim every i in 1..@tents.size { is_clear(@crags, @tents[@tellers[i]].place, @tents[i].place) }
   // Each relay changes at most one word, and keeps the changes that were made before it.
   claim every i in 1..@tents.size { can_relay(@tents[@tellers[i]].message, @tents[i].message) }
   // The clues rule out every other teller. The one exception is a listener who copied the message

@@ -1,5 +1,6 @@
 // Who can see whom. The valley is the flat picture that the player looks at, and a ridge is a row
 // of triangular crags in it. All of this is in whole numbers, so no rounding decides a close call.
+part proofs/sight
 
 pub const valley_width = 1600
 pub const valley_height = 1100
@@ -41,6 +42,12 @@ pub fn Crag.blocks(self, a: Point, b: Point) -> Bool {
 }
 
 pub fn can_see(crags: [Crag], a: Point, b: Point) -> Bool {
+  claim result == is_clear(crags, a, b)
+
+  prove every crag in crags { crag.blocks(a, b) == meets_rock(crag, a, b) } by {
+    if crag.blocks(a, b) { blocked_beams_meet_rock(crag, a, b) } else { misses_rock(crag, a, b) }
+  }
+
   crags.all(crag => not crag.blocks(a, b))
 }
 
@@ -48,45 +55,30 @@ pub proof fn sight_is_mutual(crags: [Crag], a: Point, b: Point) {
   claim can_see(crags, a, b) == can_see(crags, b, a)
 }
 
-// Which side of an edge a beam is on, `step` out of `steps` of the way from a to b. The spot's
-// coordinates are multiplied by `steps`, to keep them whole.
+// What a clear line of sight means: no spot along the beam is on any crag, or inside one.
+pub spec fn is_clear(crags: [Crag], a: Point, b: Point) -> Bool {
+  every crag in crags { not meets_rock(crag, a, b) }
+}
+
+spec fn meets_rock(crag: Crag, a: Point, b: Point) -> Bool {
+  any steps: Int {
+    any step: Int { is_rock(crag, a, b, step, steps) }
+  }
+}
+
+// Whether there's rock `step` out of `steps` of the way from a to b.
+spec fn is_rock(crag: Crag, a: Point, b: Point, step: Int, steps: Int) -> Bool {
+  steps > 0
+    and 0 <= step <= steps
+    and side_of_spot(crag.left, crag.peak, a, b, step, steps) >= 0
+    and side_of_spot(crag.peak, crag.right, a, b, step, steps) >= 0
+    and side_of_spot(crag.right, crag.left, a, b, step, steps) >= 0
+}
+
+// Which side of an edge that spot is on. Its coordinates are multiplied by `steps`, to keep them
+// whole.
 spec fn side_of_spot(from: Point, to: Point, a: Point, b: Point, step: Int, steps: Int) -> Int {
   x = a.x * (steps - step) + b.x * step
   y = a.y * (steps - step) + b.y * step
   (to.x - from.x) * (y - from.y * steps) - (to.y - from.y) * (x - from.x * steps)
-}
-
-// Light never goes through rock: no spot along a beam that gets past a crag is inside that crag.
-pub proof fn beams_stay_out_of_rock(crag: Crag, a: Point, b: Point, step: Int, steps: Int) {
-  require 0 <= step <= steps and not crag.blocks(a, b)
-
-  spec left_slope = side_of_spot(crag.left, crag.peak, a, b, step, steps)
-  spec right_slope = side_of_spot(crag.peak, crag.right, a, b, step, steps)
-  spec base = side_of_spot(crag.right, crag.left, a, b, step, steps)
-  claim left_slope <= 0 or right_slope <= 0 or base <= 0
-
-  stays_outside(crag.left, crag.peak, a, b, step, steps)
-  stays_outside(crag.peak, crag.right, a, b, step, steps)
-  stays_outside(crag.right, crag.left, a, b, step, steps)
-
-  // A spot inside the crag is a weighted mean of its corners, so they can't all be on one side of
-  // a beam that goes through that spot.
-  balances(
-    left_slope,
-    right_slope,
-    base,
-    side(a, b, crag.right),
-    side(a, b, crag.left),
-    side(a, b, crag.peak),
-  )
-}
-
-proof fn stays_outside(from: Point, to: Point, a: Point, b: Point, step: Int, steps: Int) {
-  require 0 <= step <= steps
-  claim if are_both_outside(from, to, a, b) { side_of_spot(from, to, a, b, step, steps) <= 0 }
-}
-
-proof fn balances(u: Int, v: Int, w: Int, x: Int, y: Int, z: Int) {
-  require u * x + v * y + w * z == 0
-  claim if u > 0 and v > 0 and w > 0 { min(x, min(y, z)) <= 0 <= max(x, max(y, z)) }
 }
