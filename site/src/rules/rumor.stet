@@ -38,6 +38,8 @@ pub type Rumor {
   }
   // A message passes only between tents with a clear line of sight.
   claim every i in 1..@tents.size { is_clear(@crags, @tents[@tellers[i]].place, @tents[i].place) }
+  // No crag is moved out of a relay's way.
+  claim every method { @crags == old @crags }
   // Each relay changes at most one word, and keeps the changes that were made before it.
   claim every i in 1..@tents.size { can_relay(@tents[@tellers[i]].message, @tents[i].message) }
   // The clues rule out every other teller. The one exception is a listener who copied the message
@@ -56,6 +58,8 @@ pub fn could_tell(crags: [Crag], teller: Tent, listener: Tent) -> Bool {
 }
 
 pub fn Rumor.new(take crags: List<Crag>, take origin: Tent) -> Rumor {
+  claim result.crags == crags and result.tents == [origin]
+
   Rumor { crags, tents: [origin], tellers: [0] }
 }
 
@@ -64,6 +68,7 @@ pub fn Rumor.new(take crags: List<Crag>, take origin: Tent) -> Rumor {
 pub fn Rumor.relay(edit self, teller: Size, take listener: Tent) -> Bool {
   require teller < @tents.size
   claim if result { @tents == old @tents + [listener] } else { identical(self, old self) }
+  claim if result { @tellers == old @tellers + [teller] }
 
   if not could_tell(@crags, @tents[teller], listener) { return false }
   for position, other in @tents {
@@ -81,7 +86,11 @@ pub fn Rumor.relay(edit self, teller: Size, take listener: Tent) -> Bool {
 
 pub fn Rumor.origin(self) -> read Tent { @tents[0] }
 
-pub fn Rumor.tent(self, name: Name) -> read Tent? { @tents.first_where(tent => tent.name == name) }
+pub fn Rumor.tent(self, name: Name) -> read Tent? {
+  claim every tent in @tents { (result == tent) == (tent.name == name) }
+
+  @tents.first_where(tent => tent.name == name)
+}
 
 // The tents through which the rumor reached the one at this position, from the first to that one.
 pub fn Rumor.trail(self, position: Size) -> List<Tent> {
