@@ -1,8 +1,12 @@
 // What a relay may do to a message.
+part proofs/message
+
+// Morse has a code for each of these letters, and none can be taken for the gap between two words.
+pub type Spelling = Text where it.size > 0 and it.bytes.all(letter => letter is 'A'..='Z')
 
 // A rumor begins with plain words. A relay may swap one for something wild, or drop it. A dropped
 // word keeps its place in the list, so that two versions line up.
-pub type Word = plain(Text) | wild(Text) | dropped
+pub type Word = plain(Spelling) | wild(Spelling) | dropped
 
 pub type Message = List<Word>
 
@@ -14,7 +18,25 @@ pub fn Word.spelling(self) -> Text? {
 }
 
 // The message as a flashlight sends it.
-pub fn spell(message: [Word]) -> Text { message.filter_map(word => word.spelling()).join(" ") }
+pub fn spell(message: [Word]) -> Text {
+  // Cutting it at its spaces gives back just the words that weren't dropped, in order.
+  claim words_in(result) == kept_words(message)
+
+  proof spellings_are_kept(message)
+  proof reads_back(kept_words(message))
+  message.filter_map(word => word.spelling()).join(" ")
+}
+
+pub spec fn words_in(text: [u8]) -> [[u8]] {
+  if text.size == 0 { [] } else { text.parts(' ') }
+}
+
+pub spec fn kept_words(message: [Word]) -> [[u8]] {
+  message.flat_map(word => match word {
+    :plain(text) | :wild(text) => [text.bytes]
+    :dropped => []
+  })
+}
 
 pub fn Word.can_become(self, later: Word) -> Bool {
   self == later or (self is :plain(_) and later is not :plain(_))

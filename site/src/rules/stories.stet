@@ -1,14 +1,15 @@
 // The things that get said. In each story the plain words are dull and the wild ones are
 // outlandish, so that anyone can tell which came first.
+import ./message { Spelling }
 
 // One word of a story, and what it may be swapped for. Only a word that the sentence can do without
 // is ever dropped.
-pub data Slot { plain: Text, wild: List<Text>, can_drop: Bool }
+pub data Slot { plain: Spelling, wild: List<Spelling>, can_drop: Bool }
 
 pub type Story = List<Slot>
 
 fn needed(plain: Str, wild: Str) -> Slot {
-  Slot { plain, wild: wild.split(' ').list().map(word => Text(word)), can_drop: false }
+  Slot { plain, wild: wild.split(' ').list().map(word => Spelling(word)), can_drop: false }
 }
 
 fn spare(plain: Str, wild: Str) -> Slot { Slot { ..needed(plain, wild), can_drop: true } }
