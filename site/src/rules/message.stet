@@ -90,3 +90,55 @@ pub fn can_relay(heard: [Word], repeated: [Word]) -> Bool {
     else => false
   }
 }
+
+// Whether it looks that way to the player, who isn't shown where a word was dropped. To her,
+// "TWO _ MICE" seems to have been passed on as "_ GIANT MICE", though they differ in two places.
+pub fn seems_relayed(heard: [Word], repeated: [Word]) -> Bool {
+  claim result == is_one_change(sent(heard), sent(repeated))
+
+  before = heard.filter(word => word is not :dropped)
+  after = repeated.filter(word => word is not :dropped)
+  if before.size != after.size + 1 { return can_relay(before, after) }
+  for place, word in before {
+    if word is :plain(_)
+        and before[..place] == after[..place]
+        and before[place + 1..] == after[place..] {
+      return true
+    }
+  }
+
+  false
+}
+
+// The rule as the player applies it, to two texts' words: they're the same, or one dull word is
+// gone, or one has been swapped for a wild one.
+pub spec fn reads_as_relay(heard: [[u8]], repeated: [[u8]], wild: [[u8]]) -> Bool {
+  heard == repeated or any place in 0..heard.size {
+    not wild.has(heard[place])
+      and (repeated == heard.without(place)
+        or (repeated.size == heard.size
+          and wild.has(repeated[place])
+          and repeated == heard.with_item_at(place, repeated[place])))
+  }
+}
+
+// Whether someone who takes just these words to be wild is right about a message.
+pub spec fn sorts_rightly(wild: [[u8]], message: [Word]) -> Bool {
+  every word in message {
+    match word {
+      :plain(text) => not wild.has(text.bytes)
+      :wild(text) => wild.has(text.bytes)
+      :dropped => true
+    }
+  }
+}
+
+pub proof fn seems_as_it_reads(heard: [Word], repeated: [Word], wild: [[u8]]) {
+  require sorts_rightly(wild, heard) and sorts_rightly(wild, repeated)
+  claim is_one_change(sent(heard), sent(repeated))
+    == reads_as_relay(kept_words(heard), kept_words(repeated), wild)
+
+  sent_words_line_up(heard, wild)
+  sent_words_line_up(repeated, wild)
+  changes_line_up(sent(heard), sent(repeated), kept_words(heard), kept_words(repeated), wild)
+}

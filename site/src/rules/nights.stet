@@ -30,6 +30,8 @@ pub fn tent_count(night: Night) -> Int { plan_for(night).tents }
 
 // A night is the same for everyone who plays it.
 pub fn rumor_for(night: Night) -> Rumor {
+  claim result.is_fair()
+
   plan = plan_for(night)
   story = stories.stories[(night - 1) % stories.stories.size]
   var rng = random.new(night)
@@ -38,7 +40,9 @@ pub fn rumor_for(night: Night) -> Rumor {
   // less.
   start = rng.below(plan.tents)
   loop {
-    if attempt(edit rng, plan, story, start) is some(found) and is_worth_solving(found, plan) {
+    if attempt(edit rng, plan, story, start) is some(found)
+        and is_worth_solving(found, plan)
+        and found.is_fair() {
       return found
     }
   }

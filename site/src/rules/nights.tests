@@ -27,6 +27,15 @@ test "after the first night, the words alone allow a wrong answer, so the ridges
   expect is_misleading
 }
 
+// The proof that a night has one answer supposes this.
+test "a word that's dull on one night is never wild, on that night or another" {
+  tents = List.filled_by(last_night, i => rumor_for(i + 1)).flat_map(made => made.tents)
+  words = Set.of(tents.flat_map(tent => tent.message))
+  for word in words {
+    if word is :plain(text) { expect not words.has(:wild(text)) }
+  }
+}
+
 // Saved notes refer to a night by its number. If this has to change, so does the key that game.stet
 // saves under.
 test "the nights stay the same from one build to the next" {

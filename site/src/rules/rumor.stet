@@ -1,7 +1,9 @@
 // What really happened on one night. The claims on Rumor hold for every night that can be played,
 // however it was thought up.
 import json { Json }
-import ./message { Message, can_relay }
+import ./message {
+  Message, can_relay, reads_as_relay, seems_relayed, sorts_rightly, spell, words_in,
+}
 import ./sight { Crag, Point, can_see, is_clear }
 
 pub type Name =
@@ -84,6 +86,13 @@ pub fn Rumor.relay(edit self, teller: Size, take listener: Tent) -> Bool {
   true
 }
 
+// The player isn't shown where a word was dropped. In a fair rumor, that never misleads her.
+pub fn Rumor.is_fair(self) -> Bool {
+  @tents.all(
+    a => @tents.all(b => seems_relayed(a.message, b.message) == can_relay(a.message, b.message))
+  )
+}
+
 pub fn Rumor.origin(self) -> read Tent { @tents[0] }
 
 pub fn Rumor.tent(self, name: Name) -> read Tent? {
@@ -134,11 +143,61 @@ spec fn fits_the_clues(rumor: Rumor, start: Size, guess: [Size]) -> Bool {
   }
 }
 
-// A player who reasons soundly is never told that she's wrong, since only the truth fits the clues.
+// Only the truth fits the clues, for someone who knows where each word was dropped.
 pub proof fn has_one_answer(rumor: Rumor, start: Size, guess: [Size], position: Size) {
   require fits_the_clues(rumor, start, guess) and 0 < position < guess.size
   claim start == 0 and guess[position] == rumor.tellers[position]
   decreases guess.size - position
 
   if guess[position] > position { has_one_answer(rumor, start, guess, guess[position]) }
+}
+
+// What the player has to go on, apart from the picture: each tent's text, and which words are wild.
+spec data Reading { texts: List<List<u8>>, wild: List<List<u8>> }
+
+spec fn Reading.is_of(self, rumor: Rumor) -> Bool {
+  @texts.size == rumor.tents.size and every i, tent in rumor.tents {
+    spell(tent.message) returns _
+      and spell(tent.message).bytes == @texts[i]
+      and sorts_rightly(@wild, tent.message)
+  }
+}
+
+// This is like `fits_the_clues`, but never looks at a Message.
+spec fn Reading.fits(self, rumor: Rumor, start: Size, guess: [Size]) -> Bool {
+  guess.size == rumor.tents.size == @texts.size and every i, teller in guess {
+    i == start
+      or (teller < guess.size
+        and teller != i
+        and (teller == start or guess[teller] != i)
+        and is_clear(rumor.crags, rumor.tents[teller].place, rumor.tents[i].place)
+        and reads_as_relay(words_in(@texts[teller]), words_in(@texts[i]), @wild))
+  }
+}
+
+// A player who reasons soundly is never told that she's wrong. The truth fits what she reads, and
+// nothing else does.
+pub proof fn reads_as_one_answer(rumor: Rumor, reading: Reading, start: Size, guess: [Size]) {
+  require rumor.is_fair() and reading.is_of(rumor)
+  claim reading.fits(rumor, 0, rumor.tellers)
+  claim if reading.fits(rumor, start, guess) {
+    every position in 1..guess.size { start == 0 and guess[position] == rumor.tellers[position] }
+  }
+
+  prove every i, a in rumor.tents {
+    every j, b in rumor.tents {
+      reads_as_relay(words_in(reading.texts[i]), words_in(reading.texts[j]), reading.wild)
+        == can_relay(a.message, b.message)
+    }
+  } by {
+    message.seems_as_it_reads(a.message, b.message, reading.wild)
+  }
+
+  if reading.fits(rumor, start, guess) {
+    prove every position in 1..guess.size {
+      start == 0 and guess[position] == rumor.tellers[position]
+    } by {
+      has_one_answer(rumor, start, guess, position)
+    }
+  }
 }

@@ -34,3 +34,14 @@ test "an exact copy of the first message is refused, since either tent could hav
 test "no two tents share a name" {
   expect not accepts(2, tent(:birch, 10, 100, "FORTY! - MICE"))
 }
+
+test "a rumor is unfair if the place of a dropped word is all that rules out a teller" {
+  var rumor = Rumor([], tent(:acorn, 0, 0, "TWO DAMP MICE"))
+  expect rumor.relay(0, tent(:birch, 9, 0, "TWO - MICE"))
+  expect rumor.relay(0, tent(:cedar, 0, 9, "TWO GIANT! MICE"))
+  expect rumor.is_fair()
+
+  // Dipper blinks GIANT MICE, which also reads as Birch's TWO MICE with one word swapped.
+  expect rumor.relay(2, tent(:dipper, 9, 9, "- GIANT! MICE"))
+  expect not rumor.is_fair()
+}
