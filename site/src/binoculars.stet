@@ -44,9 +44,7 @@ task keep_watch {
     @beats_passed += min(now - last_frame, 250.0) / @pace.beat_ms
     last_frame = now
     tent = @held else continue
-    for position in @signals[tent.name].watch(before, @time) {
-      game.write_down(tent.name, position)
-    }
+    game.watch(tent.name, @signals[tent.name], before, @time)
   }
 }
 

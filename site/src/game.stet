@@ -6,6 +6,7 @@ import ./rules/message { spell }
 import ./rules/nights { Night }
 import ./rules/rumor { Name, Tent }
 import ./rules/sight
+import ./rules/signal { Signal }
 
 data Progress { latest_night: Night = 1, inquiries: Map<Int, Inquiry> = Map() }
 Progress is Json
@@ -43,8 +44,10 @@ pub fn go_to(number: Night) {
   @saved.change(it => it.latest_night = number)
 }
 
-pub fn write_down(name: Name, position: Int) {
-  if not @letters.has(name, position) { update(it => it.letters.write(name, position)) }
+pub fn watch(name: Name, light: Signal, from: Size, until: Size) {
+  // Most frames bring no new letter, and so need no save.
+  if @letters.has_seen(name, light, from, until) { return }
+  update(it => it.watch(name, light, from, until))
 }
 
 pub fn draw(teller: Name, listener: Name) -> Bool { update(it => it.draw(teller, listener)) }

@@ -2,12 +2,13 @@
 import json { Json }
 import ./notes { Arrows, Letters }
 import ./rumor { Name, Rumor }
+import ./signal { Signal }
 import ./verdict
 
 pub type Stars = Int where 1 <= it <= 3
 
 pub type Inquiry {
-  pub letters: Letters = Letters(),
+  pub readonly letters: Letters = Letters(),
   pub readonly arrows: Arrows = Arrows(),
   pub readonly stars: Stars = 3,
   // These two last until an arrow changes, so that asking the same thing twice costs only one star.
@@ -15,10 +16,18 @@ pub type Inquiry {
   pub readonly is_hinted: Bool = false,
   pub readonly is_solved: Bool = false,
 }
+  // Only watching changes her letters, and that loses none.
+  claim every method except [watch] { identical(@letters, old @letters) }
 
 pub Inquiry is Json
 
 pub fn Inquiry.new() -> Inquiry { Inquiry {} }
+
+pub fn Inquiry.watch(edit self, name: Name, light: Signal, from: Size, until: Size) {
+  claim @letters.keeps(old @letters) and @letters.has_seen(name, light, from, until)
+
+  @letters.watch(name, light, from, until)
+}
 
 // Returns false if the arrow would close a circle.
 pub fn Inquiry.draw(edit self, teller: Name, listener: Name) -> Bool {

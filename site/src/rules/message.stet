@@ -21,6 +21,7 @@ pub fn Word.spelling(self) -> Text? {
 pub fn spell(message: [Word]) -> Text {
   // Cutting it at its spaces gives back just the words that weren't dropped, in order.
   claim words_in(result) == kept_words(message)
+  claim every letter in result.bytes { letter is 'A'..='Z' | ' ' }
 
   proof spellings_are_kept(message)
   proof reads_back(kept_words(message))

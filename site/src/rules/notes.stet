@@ -3,12 +3,21 @@
 import json { Json }
 import ./message { spell }
 import ./rumor { Name, Tent }
+import ./signal { Signal }
 
 // For each tent, the positions in its message of the letters that she has read.
 pub type Letters { caught: Map<Name, Set<Int>> = Map() }
+  claim every method { @keeps(old self) }
+
 pub Letters is Json
 
 pub fn Letters.new() -> Letters { Letters {} }
+
+pub spec fn Letters.keeps(self, earlier: Letters) -> Bool {
+  every name: Name {
+    every position: Int { @has(name, position) or not earlier.has(name, position) }
+  }
+}
 
 pub fn Letters.has(self, name: Name, position: Int) -> Bool {
   @caught.get(name) is some(positions) and positions.has(position)
@@ -25,10 +34,48 @@ pub fn Letters.write(edit self, name: Name, position: Int) {
   @caught.get_or_insert(name, Set<Int>()).add(position)
 }
 
-pub fn Letters.has_read(self, tent: Tent) -> Bool { not @transcript(tent).has('_') }
+// Writes down each letter that a tent's light completes, from one time until another.
+pub fn Letters.watch(edit self, name: Name, light: Signal, from: Size, until: Size) {
+  claim @has_seen(name, light, from, until)
+
+  // She gets no letter that she didn't see.
+  claim every other: Name {
+    every position: Int {
+      if @has(other, position) and not (old self).has(other, position) {
+        other == name and any time in from..until { light.at(time).completes == position }
+      }
+    }
+  }
+
+  for position in light.watch(from, until) { @write(name, position) }
+}
+
+// Whether she already has each of those letters.
+pub fn Letters.has_seen(self, name: Name, light: Signal, from: Size, until: Size) -> Bool {
+  claim result == every time in from..until {
+    if light.at(time).completes is some(position) { @has(name, position) }
+  }
+
+  light.watch(from, until).all(position => @has(name, position))
+}
+
+pub fn Letters.has_read(self, tent: Tent) -> Bool {
+  claim result == every position, letter in spell(tent.message).bytes {
+    letter == ' ' or @has(tent.name, position)
+  }
+
+  claim result == (@transcript(tent) == spell(tent.message))
+
+  not @transcript(tent).has('_')
+}
 
 // The tent's message, with an underscore for each letter that she's yet to catch.
 pub fn Letters.transcript(self, tent: Tent) -> Text {
+  claim result.size == spell(tent.message).size
+  claim every position, letter in spell(tent.message).bytes {
+    result[position] == if letter == ' ' or @has(tent.name, position) { letter } else { '_' }
+  }
+
   var text = ""
   for position, letter in spell(tent.message).bytes {
     text.push(if letter == ' ' or @has(tent.name, position) { letter } else { '_' })

@@ -14,10 +14,7 @@ test "watching for one period reads a whole message, whenever it starts" (start:
   light = Signal("TWO MICE")
   var letters = Letters()
   expect not letters.has_read(acorn)
-  for position in light.watch(start, Int(start) + light.period()) {
-    letters.write(:acorn, position)
-  }
-
+  letters.watch(:acorn, light, start, Int(start) + light.period())
   expect letters.has_read(acorn)
 }
 

@@ -1,16 +1,21 @@
 // Why a spelled message can be cut back into its words, and compared by them alone.
 part of message
 
+spec fn is_word(text: [u8]) -> Bool {
+  text.size > 0 and every letter in text { letter is 'A'..='Z' }
+}
+
 proof fn spellings_are_kept(message: [Word]) {
   claim message.filter_map(word => word.spelling()) == kept_words(message)
-  claim every word in kept_words(message) { word.size > 0 and not word.has(' ') }
+  claim every word in kept_words(message) { is_word(word) }
 
   if message.size > 0 { spellings_are_kept(message[..message.size - 1]) }
 }
 
 proof fn reads_back(words: [[u8]]) {
-  require every word in words { word.size > 0 and not word.has(' ') }
+  require every word in words { is_word(word) }
   claim words_in(words.join(" ")) == words
+  claim every letter in words.join(" ") { letter is 'A'..='Z' | ' ' }
 
   if words.size > 1 {
     reads_back(words[..words.size - 1])
