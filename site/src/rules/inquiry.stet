@@ -18,10 +18,35 @@ pub type Inquiry {
 }
   // Only watching changes her letters, and that loses none.
   claim every method except [watch] { identical(@letters, old @letters) }
+  // Only a check solves a night, and then its tree and its stars are settled.
+  claim every method except [check] { @is_solved == old @is_solved }
+  claim every pub method {
+    if old @is_solved {
+      @is_solved and identical(@arrows, old @arrows) and @stars == old @stars
+    }
+  }
+  // A verdict never outlasts the tree that it was given on.
+  claim every method except [check] {
+    every truth: Rumor {
+      if (old self).is_true_to(truth) { @is_true_to(truth) }
+    }
+  }
+  claim every pub method except [draw, erase] { identical(@arrows, old @arrows) }
+  claim every pub method except [check, take_hint] { @stars == old @stars }
 
 pub Inquiry is Json
 
-pub fn Inquiry.new() -> Inquiry { Inquiry {} }
+pub fn Inquiry.new() -> Inquiry {
+  claim not result.is_solved and result.stars == 3
+  claim every truth: Rumor { result.is_true_to(truth) }
+
+  Inquiry {}
+}
+
+// Whether it counts as solved just if its tree has been checked, and is the right one.
+pub spec fn Inquiry.is_true_to(self, truth: Rumor) -> Bool {
+  @is_solved == (@is_checked and verdict.is_right(truth, @arrows))
+}
 
 pub fn Inquiry.watch(edit self, name: Name, light: Signal, from: Size, until: Size) {
   claim @letters.keeps(old @letters) and @letters.has_seen(name, light, from, until)
@@ -31,6 +56,8 @@ pub fn Inquiry.watch(edit self, name: Name, light: Signal, from: Size, until: Si
 
 // Returns false if the arrow would close a circle.
 pub fn Inquiry.draw(edit self, teller: Name, listener: Name) -> Bool {
+  claim if result and not @is_solved { @arrows.teller_of(listener) == teller }
+
   var arrows = @arrows
   if not arrows.draw(teller, listener) { return false }
   @redraw(arrows)
@@ -38,6 +65,8 @@ pub fn Inquiry.draw(edit self, teller: Name, listener: Name) -> Bool {
 }
 
 pub fn Inquiry.erase(edit self, listener: Name) {
+  claim @is_solved or @arrows.teller_of(listener) is none
+
   var arrows = @arrows
   arrows.erase(listener)
   @redraw(arrows)
@@ -52,13 +81,25 @@ fn Inquiry.redraw(edit self, take arrows: Arrows) {
 }
 
 pub fn Inquiry.check(edit self, truth: Rumor) {
-  if @is_checked { return }
+  claim if @is_solved and not old @is_solved { verdict.is_right(truth, @arrows) }
+
+  // Nor is a right tree ever turned down.
+  claim if (old self).is_true_to(truth) {
+    @is_true_to(truth) and @is_solved == verdict.is_right(truth, @arrows)
+  }
+
+  claim @stars == if @is_solved or old @is_checked { old @stars } else { max(old @stars - 1, 1) }
+
+  if @is_checked or @is_solved { return }
   @is_checked = true
   @is_solved = verdict.is_right(truth, @arrows)
   if not @is_solved { @lose_star() }
 }
 
 pub fn Inquiry.take_hint(edit self) {
+  claim @is_hinted or @is_solved
+  claim @stars == if @is_solved or old @is_hinted { old @stars } else { max(old @stars - 1, 1) }
+
   if @is_hinted or @is_solved { return }
   @is_hinted = true
   @lose_star()

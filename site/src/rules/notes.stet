@@ -110,7 +110,14 @@ pub fn Arrows.draw(edit self, teller: Name, listener: Name) -> Bool {
   true
 }
 
-pub fn Arrows.erase(edit self, listener: Name) { _ = @tellers.swap_remove(listener) }
+pub fn Arrows.erase(edit self, listener: Name) {
+  claim @teller_of(listener) is none
+  claim every other: Name {
+    other == listener or @teller_of(other) == (old self).teller_of(other)
+  }
+
+  _ = @tellers.swap_remove(listener)
+}
 
 fn Arrows.descends(self, later: Name, earlier: Name) -> Bool {
   var name = later
