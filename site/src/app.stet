@@ -7,12 +7,17 @@ import ./binoculars
 import ./help { Help }
 import ./notebook/notebook { Notebook }
 import ./pencil
+import ./rules/progress { Progress }
 import ./top_bar { TopBar }
 import ./valley/lookout { Lookout }
 
+// Starting over is the one move that loses letters, so no handler or task makes it without a yes.
+claim before Progress.start_over(_, _) { dialog.confirm returned true }
+
 type Shortcut = next_light | put_down | help
 
-const commands = [
+// If this were a constant, the proof of that claim couldn't tell that its keys are valid.
+live commands = [
   Command { id: Shortcut.next_light, label: "Turn to the next unread light", keys: "n" },
   Command { id: Shortcut.put_down, label: "Let go of the chosen tent", keys: "escape" },
   Command { id: Shortcut.help, label: "Show this help", keys: "?" },
@@ -30,11 +35,11 @@ fn run(shortcut: Shortcut) {
 }
 
 view Page() {
-  <div class="game dark" on.keydown={if @listener.press(event, commands) is some(id) { run(id) }}>
+  <div class="game dark" on.keydown={if @listener.press(event, @commands) is some(id) { run(id) }}>
     <TopBar on.help={@shows_help = true}/>
     <main><Layout/></main>
     if @shows_help {
-      <Help on.close={@shows_help = false}><shortcuts.Sheet commands={commands}/></Help>
+      <Help on.close={@shows_help = false}><shortcuts.Sheet commands={@commands}/></Help>
     }
     <dialog.ConfirmDialog/>
     <toasts.ToastList/>

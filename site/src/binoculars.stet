@@ -2,10 +2,9 @@
 import extra/zoomable { Zoom }
 import ./game
 import ./rules/aim
-import ./rules/message { spell }
 import ./rules/rumor { Name, Tent }
 import ./rules/sight { valley_height, valley_width }
-import ./rules/signal { Beat, Signal }
+import ./rules/signal { Beat }
 
 const close_scale = 4.5
 const glide_ms = 700.0
@@ -23,7 +22,7 @@ pub var pace = Pace.steady
 var beats_passed = 5000.0
 
 live time = @beats_passed.to_int_clamped(0, 1 << 50)
-live signals = Map.of(game.tents, tent => (tent.name, Signal(spell(tent.message))))
+live signals = Map.of(game.tents, tent => (tent.name, tent.signal()))
 
 pub live are_raised = @zoom.scale >= aim.reading_scale
 

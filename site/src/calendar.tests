@@ -1,5 +1,5 @@
 import test_tabs { css, role, wait }
-import ./playing { draw, first_tents, open_game, pin, read_lights, solve_first_night }
+import ./playing { draw, first_tents, go_to_night, open_game, pin, read_lights, solve_first_night }
 
 with test_tabs
 
@@ -54,6 +54,23 @@ test "notes outlast a reload, until the player agrees to start over" {
   tab.click("Start tonight over")
   tab.click("Start over")
   expect tab.is_visible("0 of 4 lights read") and tab.count(css(".arrow")) == 0
+}
+
+test "a half-read light outlasts a reload, and another night that's started over" {
+  set_time_limit(120s)
+  tab = open_game()
+  tab.click("Look at Cedar")
+  wait(4s)
+  tab.click("Show all")
+  partial = tab.texts(css(".partial"))
+  expect partial.count(text => text.bytes.any(letter => letter is 'A'..='Z')) == 1
+  go_to_night(tab, 2)
+  tab.click("Night 2")
+  tab.click("Start tonight over")
+  tab.click("Start over")
+  tab.reload()
+  go_to_night(tab, 1)
+  expect tab.texts(css(".partial")) == partial
 }
 
 test "two tabs that read at the same time share one notebook" {

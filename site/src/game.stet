@@ -1,22 +1,19 @@
 // The night that's being played, and what the player has found out about it.
-import json { Json }
 import storage
-import ./rules/inquiry { Inquiry, Stars }
+import ./rules/inquiry { Stars }
 import ./rules/message { spell }
 import ./rules/nights { Night }
+import ./rules/progress { Progress }
 import ./rules/rumor { Name, Tent }
 import ./rules/sight
 import ./rules/signal { Signal }
 
-data Progress { latest_night: Night = 1, inquiries: Map<Int, Inquiry> = Map() }
-Progress is Json
-
-live saved = storage.slot("progress", Progress {})
+live saved = storage.slot("progress", Progress())
 
 // Each tab keeps to its own night.
 pub var night: Night = @saved.value.latest_night
 
-pub live inquiry = @saved.value.inquiries.get(@night) else Inquiry()
+pub live inquiry = @saved.value.notes_on(@night)
 pub live letters = @inquiry.letters
 pub live arrows = @inquiry.arrows
 pub live is_solved = @inquiry.is_solved
@@ -35,35 +32,37 @@ pub fn teller_of(listener: Tent) -> Tent? { @truth.tent(try @arrows.teller_of(li
 
 // This is none for a night that hasn't been solved.
 pub fn stars_for(number: Night) -> Stars? {
-  found = try @saved.value.inquiries.get(number)
+  found = @saved.value.notes_on(number)
   if found.is_solved { found.stars } else { none }
 }
 
 pub fn go_to(number: Night) {
   @night = number
-  @saved.change(it => it.latest_night = number)
+  @saved.change(it => it.go_to(number))
 }
 
 pub fn watch(name: Name, light: Signal, from: Size, until: Size) {
   // Most frames bring no new letter, and so need no save.
-  if @letters.has_seen(name, light, from, until) { return }
-  update(it => it.watch(name, light, from, until))
+  if not @letters.would_gain(name, light, from, until) { return }
+  update((edit it, tonight) => it.watch(tonight, name, light, from, until))
 }
 
-pub fn draw(teller: Name, listener: Name) -> Bool { update(it => it.draw(teller, listener)) }
+pub fn draw(teller: Name, listener: Name) -> Bool {
+  update((edit it, tonight) => it.draw(tonight, teller, listener))
+}
 
-pub fn erase(listener: Name) { update(it => it.erase(listener)) }
+pub fn erase(listener: Name) { update((edit it, tonight) => it.erase(tonight, listener)) }
 
 pub fn check() {
   answer = copy @truth
-  update(it => it.check(answer))
+  update((edit it, tonight) => it.check(tonight, answer))
 }
 
-pub fn take_hint() { update(it => it.take_hint()) }
+pub fn take_hint() { update((edit it, tonight) => it.take_hint(tonight)) }
 
-pub fn start_over() { update(it => it = Inquiry()) }
+pub fn start_over() { update((edit it, tonight) => it.start_over(tonight)) }
 
-fn update<R: Owned>(change: pure fn(edit Inquiry) -> R) -> R {
-  number = copy @night
-  @saved.change(it => change(edit it.inquiries.get_or_insert(number, Inquiry())))
+fn update<R: Owned>(change: pure fn(edit Progress, Night) -> R) -> R {
+  tonight = copy @night
+  @saved.change(it => change(edit it, tonight))
 }

@@ -7,6 +7,11 @@ pub fn open_game() -> BrowserTab {
   tab
 }
 
+pub fn go_to_night(tab: BrowserTab, night: Int) {
+  tab.click(css("[data-tip='Choose a night']"))
+  tab.click(css("[data-night='{night}']"))
+}
+
 pub fn light(name: Str) -> Text { css("[data-tent={name}] .target") }
 
 pub fn spelled(tab: BrowserTab) -> Text { tab.texts(css(".letters")).join("") }

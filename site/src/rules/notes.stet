@@ -51,12 +51,16 @@ pub fn Letters.watch(edit self, name: Name, light: Signal, from: Size, until: Si
 }
 
 // Whether she already has each of those letters.
-pub fn Letters.has_seen(self, name: Name, light: Signal, from: Size, until: Size) -> Bool {
-  claim result == every time in from..until {
+pub spec fn Letters.has_seen(self, name: Name, light: Signal, from: Size, until: Size) -> Bool {
+  every time in from..until {
     if light.at(time).completes is some(position) { @has(name, position) }
   }
+}
 
-  light.watch(from, until).all(position => @has(name, position))
+pub fn Letters.would_gain(self, name: Name, light: Signal, from: Size, until: Size) -> Bool {
+  claim result == not @has_seen(name, light, from, until)
+
+  light.watch(from, until).any(position => not @has(name, position))
 }
 
 pub fn Letters.has_read(self, tent: Tent) -> Bool {

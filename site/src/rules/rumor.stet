@@ -5,6 +5,7 @@ import ./message {
   Message, can_relay, reads_as_relay, seems_relayed, sorts_rightly, spell, words_in,
 }
 import ./sight { Crag, Point, can_see, is_clear }
+import ./signal { Signal }
 
 pub type Name =
   | acorn
@@ -25,6 +26,12 @@ pub Name is Json
 pub fn Name.title(self) -> Text { @name[..1].upper_ascii() + @name[1..] }
 
 pub data Tent { key name: Name, place: Point, message: Message }
+
+pub fn Tent.signal(self) -> Signal {
+  claim result.text == spell(@message)
+
+  Signal(spell(@message))
+}
 
 // The tents are in the order in which they heard, and `tellers` has the position of the tent that
 // told each. The first tent started it, and counts as its own teller.

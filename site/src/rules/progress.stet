@@ -1,0 +1,109 @@
+// All that's saved: the night that the player is on, and her notes on each night.
+import json { Json }
+import ./inquiry { Inquiry }
+import ./nights { Night }
+import ./rumor { Name, Rumor, Tent }
+import ./signal { Signal }
+import ./verdict
+
+pub type Progress { pub readonly latest_night: Night = 1, inquiries: Map<Int, Inquiry> = Map() }
+  // No letter is lost, from tonight's notes or another night's, unless she starts over.
+  claim every method except [start_over] {
+    every kept: Night {
+      @notes_on(kept).letters.keeps((old self).notes_on(kept).letters)
+    }
+  }
+  claim every method except [check, start_over] {
+    every kept: Night {
+      @notes_on(kept).is_solved == (old self).notes_on(kept).is_solved
+    }
+  }
+
+pub Progress is Json
+
+pub fn Progress.new() -> Progress { Progress {} }
+
+pub fn Progress.notes_on(self, night: Night) -> Inquiry { @inquiries.get(night) else Inquiry() }
+
+spec fn Progress.differs_only_on(self, night: Night, earlier: Progress) -> Bool {
+  every other: Night {
+    other == night or identical(@notes_on(other), earlier.notes_on(other))
+  }
+}
+
+pub fn Progress.go_to(edit self, night: Night) {
+  claim @latest_night == night and identical(@inquiries, old @inquiries)
+
+  @latest_night = night
+}
+
+pub fn Progress.watch(edit self, night: Night, name: Name, light: Signal, from: Size, until: Size) {
+  claim @notes_on(night).letters.has_seen(name, light, from, until)
+  claim @differs_only_on(night, old self)
+
+  @inquiries.get_or_insert(night, Inquiry()).watch(name, light, from, until)
+}
+
+pub fn Progress.draw(edit self, night: Night, teller: Name, listener: Name) -> Bool {
+  claim @differs_only_on(night, old self)
+
+  @inquiries.get_or_insert(night, Inquiry()).draw(teller, listener)
+}
+
+pub fn Progress.erase(edit self, night: Night, listener: Name) {
+  claim @differs_only_on(night, old self)
+
+  @inquiries.get_or_insert(night, Inquiry()).erase(listener)
+}
+
+pub fn Progress.check(edit self, night: Night, truth: Rumor) {
+  claim if @notes_on(night).is_solved and not (old self).notes_on(night).is_solved {
+    verdict.is_right(truth, @notes_on(night).arrows)
+  }
+
+  claim @differs_only_on(night, old self)
+
+  @inquiries.get_or_insert(night, Inquiry()).check(truth)
+}
+
+pub fn Progress.take_hint(edit self, night: Night) {
+  claim @differs_only_on(night, old self)
+
+  @inquiries.get_or_insert(night, Inquiry()).take_hint()
+}
+
+pub fn Progress.start_over(edit self, night: Night) {
+  claim @differs_only_on(night, old self)
+
+  @inquiries[night] = Inquiry()
+}
+
+// Looking away never loses a clue for good. Whatever she has done so far, and whenever she looks
+// back, one repeat of watching leaves the tent read. This is only here for its claim, and takes the
+// same steps as the page, whose frames come at these times.
+pub fn one_repeat_reads_a_tent(
+  take progress: Progress,
+  night: Night,
+  tent: Tent,
+  frames: [Size],
+) -> Bool {
+  require frames.size > 0
+  require frames[frames.size - 1] - frames[0] >= tent.signal().period()
+  claim result
+
+  light = tent.signal()
+  for frame in 1..frames.size {
+    invariant progress.notes_on(night).letters
+      .has_seen(tent.name, light, frames[0], frames[frame - 1])
+
+    progress.watch(night, tent.name, light, frames[frame - 1], frames[frame])
+  }
+
+  prove every position in 0..light.text.size {
+    progress.notes_on(night).letters.has(tent.name, position)
+  } by {
+    signal.comes_round_again(light, position, frames[0], frames[0] + light.period())
+  }
+
+  progress.notes_on(night).letters.has_read(tent)
+}
