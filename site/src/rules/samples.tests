@@ -7,6 +7,7 @@
 import ./message { Message, Word }
 import ./rumor { Name, Rumor, Tent }
 import ./sight { Coordinate, Crag, Point }
+import ./signal { Signal }
 
 // In this shorthand, "-" is a dropped word and "!" marks a wild one.
 pub fn words(text: Str) -> Message {
@@ -32,4 +33,8 @@ pub fn small_rumor() -> Rumor {
   expect made.relay(0, tent(:cedar, 0, 100, "TWO - MICE"))
   expect made.relay(1, tent(:dipper, 100, 100, "TWO - YETIS!"))
   made
+}
+
+pub fn flashes(signal: Signal, from: Size, until: Size) -> Text {
+  List.filled_by(until - from, i => if signal.at(from + i).is_lit { "#" } else { "_" }).join("")
 }

@@ -1,6 +1,4 @@
-fn flashes(signal: Signal, from: Size, until: Size) -> Text {
-  List.filled_by(until - from, i => if signal.at(from + i).is_lit { "#" } else { "_" }).join("")
-}
+import ./samples { flashes }
 
 test "a light blinks Morse code, rests, and starts again" {
   signal = Signal("AN E")
@@ -32,4 +30,34 @@ test "a letter is read as its last blink ends" {
 test "someone who joins partway reads the end first, and then the beginning" {
   signal = Signal("AN E")
   expect signal.watch(27, 27 + signal.period()) == [2, 3, 0, 1]
+}
+
+// Reads the first whole message, which lies between two rests, from "#" for each lit beat and "_"
+// for each dark one.
+fn read_morse(flashes: Str) -> Text? {
+  [_, whole, _, ..] = flashes.split_text("_".repeat(15)).list() else return none
+  var text = ""
+  for letter in whole.split_text("___") {
+    if letter.is_empty() {
+      text.push(' ')
+      continue
+    }
+
+    var branch = 1
+    for blink in letter.split('_') { branch = 2 * branch + try ["#", "###"].find(blink) }
+
+    text.push(try chart.bytes.get(branch))
+  }
+
+  text
+}
+
+type Letter = u8 where 'A' <= it <= 'Z'
+type Letters = List<Letter> where 1 <= it.size <= 10
+type Words = List<Letters> where 1 <= it.size <= 6
+
+test "any words can be read back from the blinks, from any time on" (words: Words, start: u32) {
+  text = words.map(word => word.map(letter => "{Char(letter)}").join("")).join(" ")
+  signal = Signal(text)
+  expect read_morse(flashes(signal, start, Int(start) + 2 * signal.period() + 15)) == text
 }
