@@ -42,3 +42,25 @@ test "the nights stay the same from one build to the next" {
   tents = List.filled_by(last_night, i => rumor_for(i + 1)).flat_map(made => made.tents)
   expect tents.sum(tent => tent.place.x * message.spell(tent.message).size) == 5_846_835
 }
+
+// A save also holds who told whom, which that sum wouldn't notice a change to.
+test "each night keeps its ridges, its words and its answer" {
+  var text = ""
+  for night in 1..=last_night {
+    made = rumor_for(night)
+    for corner in made.crags.flat_map(crag => [crag.left, crag.peak, crag.right]) {
+      text.add("{corner.x} {corner.y},")
+    }
+
+    for i, tent in made.tents {
+      text.add(
+        "{made.tellers[i]} {tent.name.name} {tent.place.x} {tent.place.y} {message.spell(tent.message)},"
+      )
+    }
+  }
+
+  var checksum = 0
+  for byte in text.bytes { checksum = (checksum * 257 + byte) % 1_000_000_007 }
+
+  expect checksum == 52338149
+}

@@ -45,3 +45,10 @@ test "whatever is drawn, following the arrows back comes to an end" (pairs: List
     expect name is none
   }
 }
+
+test "a circle through all twelve tents is refused" {
+  var arrows = Arrows()
+  for i in 1..Name.all.size { expect arrows.draw(Name.all[i - 1], Name.all[i]) }
+
+  expect not arrows.draw(:loon, :acorn)
+}

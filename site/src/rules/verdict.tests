@@ -1,4 +1,6 @@
+import ./nights { last_night, rumor_for }
 import ./samples { small_rumor, words }
+import ./sight
 
 fn drawn(pairs: [(Name, Name)]) -> Arrows {
   var arrows = Arrows()
@@ -33,4 +35,37 @@ test "an objection names the rule that's broken" {
     ("- MICE", "- MICE", "Their words match"),
   )
   expect objection(words(heard), words(repeated)).contains(reason)
+}
+
+test "on every night, each arrow but the true ones is wrong, and its hint gives a true reason" {
+  truth = rumor_for(each(1..=last_night))
+  for from, teller in truth.tents {
+    for to, listener in truth.tents {
+      if from == to { continue }
+      arrows = drawn([(teller.name, listener.name)])
+      is_wrong = to == 0 or truth.tellers[to] != from
+      expect wrong_arrows(truth, arrows).size == Int(is_wrong)
+      said = hint(truth, arrows)
+      expect said.starts_with("{teller.name.title()} didn't tell {listener.name.title()}.")
+        == is_wrong
+      if said.contains("ridge") {
+        expect not sight.can_see(truth.crags, teller.place, listener.place)
+      }
+
+      if said.contains("match") { expect teller.message == listener.message }
+    }
+  }
+}
+
+test "drawing what the hints say solves every night" {
+  truth = rumor_for(each(1..=last_night))
+  var arrows = Arrows()
+  for _ in 1..truth.tents.size {
+    said = hint(truth, arrows).lower_ascii().replace(".", "")
+    names = said.split_text(" told ").list().filter_map(name => Name.from_name(name))
+    expect arrows.draw(names[0], names[1])
+  }
+
+  expect is_right(truth, arrows)
+  expect hint(truth, arrows) == "Your tree looks right. Go ahead and check it."
 }
