@@ -1,5 +1,6 @@
 import test_tabs { BrowserTab, becomes_true, css, wait }
-import ./playing { light, open_game, spelled }
+import ./playing { go_to_night, light, open_game, spelled }
+import ./rules/nights { last_night, rumor_for }
 
 with test_tabs
 
@@ -28,6 +29,21 @@ test "looking away keeps what was read, and the rest comes round again" {
   tab.click(light("cedar"))
   expect spelled(tab) == partial and partial.has('_')
   wait(15s)
+  expect spelled(tab) == "TWO DAMP MICE FOUND OUR TOAST"
+}
+
+test "a hidden tab reads nothing, and goes on reading once it's shown" {
+  set_time_limit(120s)
+  tab = open_game()
+  tab.click("Quick")
+  tab.click(light("cedar"))
+  wait(2s)
+  tab.hide()
+  wait(1h)
+  tab.show()
+  wait(400ms)
+  expect 12 < spelled(tab).bytes.count(letter => letter == '_') < 24
+  wait(6s)
   expect spelled(tab) == "TWO DAMP MICE FOUND OUR TOAST"
 }
 
@@ -86,6 +102,26 @@ test "a chosen light ends up in the ring, in a window of any shape" {
     wait(1.5s)
     expect is_centered(tab, name)
     tab.click("Show all")
+  }
+}
+
+test "the outermost lights of all the nights can be held, in a wide window or a tall one" {
+  set_time_limit(120s)
+  var all = List<(Int, Tent)>()
+  for night in 1..=last_night {
+    all.append(rumor_for(night).tents.map(tent => (night, tent)))
+  }
+
+  across = all.sorted_by(((_, tent)) => tent.place.x)
+  down = all.sorted_by(((_, tent)) => tent.place.y)
+  (width, height) = each((2200, 600), (390, 800))
+  tab = open_game()
+  tab.resize(width, height)
+  for (night, tent) in [across[0], across[all.size - 1], down[0], down[all.size - 1]] {
+    go_to_night(tab, night)
+    tab.click("Look at {tent.name.title()}")
+    wait(1.5s)
+    expect is_centered(tab, tent.name.name) and tab.is_visible("{tent.name.title()} tent")
   }
 }
 
