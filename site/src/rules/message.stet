@@ -24,7 +24,6 @@ pub fn spell(message: [Word]) -> Text {
   claim every letter in result.bytes { letter is 'A'..='Z' | ' ' }
 
   proof spellings_are_kept(message)
-  proof reads_back(kept_words(message))
   message.filter_map(word => word.spelling()).join(" ")
 }
 
@@ -139,6 +138,7 @@ pub proof fn seems_as_it_reads(heard: [Word], repeated: [Word], wild: [[u8]]) {
   claim is_one_change(sent(heard), sent(repeated))
     == reads_as_relay(kept_words(heard), kept_words(repeated), wild)
 
+  // In each message, a word's spelling says whether it's dull or wild.
   sent_words_line_up(heard, wild)
   sent_words_line_up(repeated, wild)
   changes_line_up(sent(heard), sent(repeated), kept_words(heard), kept_words(repeated), wild)

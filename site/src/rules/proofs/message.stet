@@ -12,17 +12,6 @@ proof fn spellings_are_kept(message: [Word]) {
   if message.size > 0 { spellings_are_kept(message[..message.size - 1]) }
 }
 
-proof fn reads_back(words: [[u8]]) {
-  require every word in words { is_word(word) }
-  claim words_in(words.join(" ")) == words
-  claim every letter in words.join(" ") { letter is 'A'..='Z' | ' ' }
-
-  if words.size > 1 {
-    reads_back(words[..words.size - 1])
-    parts_join(words[..words.size - 1].join(" "), ' ', words[words.size - 1])
-  }
-}
-
 spec fn sent(message: [Word]) -> [Word] { message.filter(word => word is not :dropped) }
 
 spec fn is_one_change(before: [Word], after: [Word]) -> Bool {

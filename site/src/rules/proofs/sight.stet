@@ -45,8 +45,6 @@ proof fn beams_stay_out_of_rock(crag: Crag, a: Point, b: Point, step: Int, steps
 proof fn stays_outside(from: Point, to: Point, a: Point, b: Point, step: Int, steps: Int) {
   require steps > 0 and 0 <= step <= steps
   claim if are_both_outside(from, to, a, b) { side_of_spot(from, to, a, b, step, steps) < 0 }
-
-  changes_evenly(from, to, a, b, step, steps)
 }
 
 proof fn balances(u: Int, v: Int, w: Int, x: Int, y: Int, z: Int) {
@@ -69,10 +67,13 @@ proof fn blocked_beams_meet_rock(crag: Crag, a: Point, b: Point) {
   rounds_corner(crag.peak, crag.right, crag.left, a, b)
   rounds_corner(crag.right, crag.left, crag.peak, a, b)
   spec spot = last_crossing(left, last_left, right, last_right, base, last_base)
-  changes_evenly(crag.left, crag.peak, a, b, spot.0, spot.1)
-  changes_evenly(crag.peak, crag.right, a, b, spot.0, spot.1)
-  changes_evenly(crag.right, crag.left, a, b, spot.0, spot.1)
-  prove is_rock(crag, a, b, spot.0, spot.1)
+
+  // That spot is behind each of the edges.
+  prove is_rock(crag, a, b, spot.0, spot.1) by {
+    changes_evenly(crag.left, crag.peak, a, b, spot.0, spot.1)
+    changes_evenly(crag.peak, crag.right, a, b, spot.0, spot.1)
+    changes_evenly(crag.right, crag.left, a, b, spot.0, spot.1)
+  }
 }
 
 // Whether a beam comes out from behind one edge before it goes behind another.
@@ -97,10 +98,9 @@ proof fn rounds_corner(from: Point, corner: Point, to: Point, a: Point, b: Point
     or (side(a, b, from) > 0 and side(a, b, corner) > 0 and side(a, b, to) > 0)
     or (side(a, b, from) < 0 and side(a, b, corner) < 0 and side(a, b, to) < 0)
 
+  // The order in which it crosses those edges says which side of it the corner is on.
   prove side(from, corner, a) * side(corner, to, b) - side(from, corner, b) * side(corner, to, a)
     == side(from, corner, to) * side(a, b, corner)
-  prove side(a, b, from) - side(a, b, corner) == side(from, corner, b) - side(from, corner, a)
-  prove side(a, b, to) - side(a, b, corner) == side(corner, to, a) - side(corner, to, b)
 
   keeps_sign(side(from, corner, to), side(a, b, corner))
 }
