@@ -30,31 +30,39 @@ Decided here:
 - Sight is judged in the picture. A line between two lights is blocked if it touches a rocky crag. Hills and trees block nothing.
 - "Exactly" means that a word which was swapped or dropped is never changed again.
 - A swap always trades a dull word for a wild one. Otherwise nothing would show which way it went.
-- Each night has exactly one answer.
+- Each night has exactly one answer. So none has two versions in which a drop and a swap would read as one swap, as TWO MICE and GIANT MICE would after TWO DAMP MICE.
 
 ## What's proved
 
-These hold for any rumor that the code can build, and not only for the 24 nights.
+The proofs are about the rules in site/src/rules, and don't depend on which 24 nights were chosen. None says what the page draws.
 
-- No beam between a teller and a listener goes through the inside of a crag. If one tent can see another, that one can see it too.
-- A listener's words differ from its teller's in at most one place, and every copy that descends from it has the same change.
-- Whenever you start watching a light, each letter of its signal comes round within one repeat. Writing a letter down loses no other.
-- Only the true tree fits the words and the lines of sight, given that you can tell the dull words from the wild ones. That part rests on the choice of words in stories.stet.
-- The function that judges a tree accepts the true one, and no other.
+**Sight.** One tent can see another just when no spot on the line between them is on a crag or inside one, and that goes both ways. Every relay has such a line, and is recorded under the tent that told it. That the page draws those same crags is only tested.
+
+**Relays.** A listener's words differ from its teller's in at most one place, and every copy that descends from it has the same change. A message is spelled as just its words, in order, without those that were dropped.
+
+**One answer.** The true tree fits the texts that the player reads and the lines of sight, and no other tree does. She needn't know where a word was dropped, but she has to tell dull words from wild ones. That no word is both is tested, and whether people agree rests on the words in stories.stet.
+
+Those three hold for a night because each relay, and then the whole night, is checked as it's made, and thrown away if it fails. That the search ever finds a night is only tested.
+
+**Looking away.** Whenever you start watching a light, one repeat of it leaves that tent read, however the time is cut into frames. A tent counts as read just when its whole text is written down, and watching gives no letter that wasn't sent in that time. Watching, drawing, rubbing out, checking, a hint and a change of night keep every letter of every night. Starting over touches only its own night, and the page never does that without a yes. It's only tested that the page watches the light in the ring, makes no changes but those moves, and keeps them through a reload.
+
+**The verdict.** A night is solved only by checking the right tree, and a right tree is never turned down. After that, its tree and its stars stay as they are, unless you start over. A wrong check or a hint costs one star, but never the last, and no other move costs any. It's only tested that the page checks against tonight's rumor. A save that was edited by hand is believed.
 
 ## What's only tested
 
-- That a beam is blocked only if it really meets rock.
-- That each of the 24 nights can be made, and that from the second on the words alone allow a wrong answer.
-- That the blinks are correct Morse, and that a tent's words are what it blinks.
-- That the player's arrows never form a circle.
-- Hints, the count of wrong arrows, stars and saving.
-- The page itself: aiming, spelling, dragging, the keys, the marked differences, the ending and the phone layout.
+- That each of the 24 nights can be made and stays the same between builds, and that from the second on the words alone allow a wrong answer.
+- That a signal is correct Morse for its text, and that on night 2 each light in the valley blinks its own tent's signal, beat for beat.
+- That on every night the valley and the map show just that night's crags and tents, each in its place, and that shadows fall on just the tents that are out of sight.
+- That arrows can be drawn, but never across a ridge or in a circle.
+- What hints say, the count of wrong arrows, that asking twice costs one star, and saving.
+- The page itself: aiming, spelling, dragging, the keys, the marked differences and the phone layout. Nights 1, 2, 4 and 24 are played to their ends, and the last two of those have exact copies.
 
-The scenery was checked only by eye. A test turns the sound on, but nobody has listened to it.
+That a word has only the letters A to Z is checked as it's made.
+
+Colors, including the glow of a lit flashlight, and the rest of the scenery were checked only by eye. A test turns the sound on, but nobody has listened to it.
 
 ## The code
 
-In site/src, rules/ has the rules and their proofs, with no vars or views. Start with rumor.stet. The state is in game.stet, binoculars.stet and pencil.stet, and valley/ and notebook/ draw the two halves of the page.
+In site/src, rules/ has the rules and their proofs, with no vars or views. Start with rumor.stet, and then progress.stet. The longer lemmas are in rules/proofs/. The state is in game.stet, binoculars.stet and pencil.stet, and valley/ and notebook/ draw the two halves of the page.
 
 It uses Stet's look, zoomable, panes, tree_view, sortable's dragging, icons, dialog, toasts, tooltips and shortcuts. Two parts that might fit were left. diff_view draws a pair of documents, where the notebook marks single words inside a tree's rows. tabs would hide the valley or the notebook on a phone, and the two are used together.
