@@ -181,3 +181,48 @@ test "a drag that starts on a tent doesn't count as choosing it" {
   wait(2s)
   expect tab.is_visible("Drag until a light is inside the ring.")
 }
+
+// Drags from the middle of the view, until the light is there or the view will go no further.
+fn sweep_to(tab: BrowserTab, name: Str) {
+  pane = tab.bounding_box(css(".lookout"))
+  (x, y) = (pane.width / 2.0, pane.height / 2.0)
+  loop {
+    light_at = middle_of(tab, css("[data-tent={name}] .lens"))
+    across = (pane.x + x - light_at.0).clamp(-0.9 * x, 0.9 * x)
+    down = (pane.y + y - light_at.1).clamp(-0.9 * y, 0.9 * y)
+    if across.hypot(down) < 10.0 { return }
+    drag_by(tab, across, down)
+    after = middle_of(tab, css("[data-tent={name}] .lens"))
+    if (after.0 - light_at.0).hypot(after.1 - light_at.1) < 1.0 { return }
+  }
+}
+
+// The pointer rests before it lets go, so the view isn't flung.
+fn drag_by(tab: BrowserTab, across: F64, down: F64) {
+  pane = tab.bounding_box(css(".lookout"))
+  tab.point_at(css(".lookout"), pane.width / 2.0, pane.height / 2.0)
+  tab.pointer_down()
+  tab.point_at(css(".lookout"), pane.width / 2.0 + across, pane.height / 2.0 + down)
+  wait(400ms)
+  tab.pointer_up()
+}
+
+test "on a small phone held sideways, the first night's farthest light can be dragged into the ring" {
+  set_time_limit(120s)
+  tab = open_game()
+  tab.resize(640, 360)
+  for _ in 0..2 { tab.click("Zoom in") }
+
+  sweep_to(tab, "dipper")
+  expect tab.is_visible("Dipper tent")
+}
+
+test "in a wide window, a nudge doesn't throw a chosen light out of the ring" {
+  set_time_limit(120s)
+  tab = open_game()
+  tab.resize(2200, 600)
+  tab.click("Look at Dipper")
+  wait(1.5s)
+  drag_by(tab, 10.0, 0.0)
+  expect tab.is_visible("Dipper tent")
+}
