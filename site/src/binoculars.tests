@@ -105,8 +105,8 @@ test "a chosen light ends up in the ring, in a window of any shape" {
   }
 }
 
-test "the outermost lights of all the nights can be held, in a wide window or a tall one" {
-  set_time_limit(120s)
+// The tents that lie furthest west, east, north and south, each with its night.
+fn outermost() -> List<(Int, Tent)> {
   var all = List<(Int, Tent)>()
   for night in 1..=last_night {
     all.append(rumor_for(night).tents.map(tent => (night, tent)))
@@ -114,10 +114,15 @@ test "the outermost lights of all the nights can be held, in a wide window or a 
 
   across = all.sorted_by(((_, tent)) => tent.place.x)
   down = all.sorted_by(((_, tent)) => tent.place.y)
+  [across[0], across[all.size - 1], down[0], down[all.size - 1]]
+}
+
+test "the outermost lights of all the nights can be held, in a wide window or a tall one" {
+  set_time_limit(120s)
   (width, height) = each((2200, 600), (390, 800))
   tab = open_game()
   tab.resize(width, height)
-  for (night, tent) in [across[0], across[all.size - 1], down[0], down[all.size - 1]] {
+  for (night, tent) in outermost() {
     go_to_night(tab, night)
     tab.click("Look at {tent.name.title()}")
     wait(1.5s)
@@ -225,4 +230,34 @@ test "in a wide window, a nudge doesn't throw a chosen light out of the ring" {
   wait(1.5s)
   drag_by(tab, 10.0, 0.0)
   expect tab.is_visible("Dipper tent")
+}
+
+// The less the view is magnified, the further from the valley's edge it stops, so these are the
+// hardest lights at the hardest scale.
+test "once the ring shows, any light can be swept into it, and a chosen one follows the hand" {
+  set_time_limit(300s)
+  (width, height) = each((1280, 800), (2200, 600), (390, 800), (1000, 1000))
+  tab = open_game()
+  tab.set_reduced_motion(true)
+  tab.resize(width, height)
+  for (night, tent) in outermost() {
+    go_to_night(tab, night)
+    tab.press_in(css(".zoomable-frame"), "0")
+    tab.click("Zoom in")
+
+    // Each turn of the wheel magnifies by about a twentieth.
+    for _ in 0..20 {
+      if tab.count(css(".ring")) == 0 { tab.scroll_by(css(".zoomable-frame"), 0.0, -5.0) }
+    }
+
+    sweep_to(tab, tent.name.name)
+    expect tab.is_visible("{tent.name.title()} tent")
+
+    tab.click("Look at {tent.name.title()}")
+    lens = css("[data-tent={tent.name.name}] .lens")
+    before = middle_of(tab, lens)
+    drag_by(tab, 8.0, 8.0)
+    after = middle_of(tab, lens)
+    expect (after.0 - before.0 - 8.0).hypot(after.1 - before.1 - 8.0) < 1.0
+  }
 }
