@@ -261,3 +261,15 @@ test "once the ring shows, any light can be swept into it, and a chosen one foll
     expect (after.0 - before.0 - 8.0).hypot(after.1 - before.1 - 8.0) < 1.0
   }
 }
+
+test "a sweep can start at the very edge of a wide window" {
+  set_time_limit(120s)
+  tab = open_game()
+  tab.resize(2200, 600)
+  tab.click("Zoom in")
+  before = middle_of(tab, css("[data-tent=birch] .lens"))
+  tab.point_at(css(".lookout"), 5.0, 300.0)
+  tab.pointer_down()
+  tab.point_at(css(".lookout"), 55.0, 300.0)
+  expect (middle_of(tab, css("[data-tent=birch] .lens")).0 - before.0 - 50.0).abs() < 1.0
+}

@@ -1,8 +1,9 @@
 // Which light the binoculars are holding.
 import ./sight { Point, valley_height, valley_width }
 
-// Below this magnification, the blinks are too small to read.
-pub const reading_scale = 2.5
+// Below this magnification, the blinks are too small to read. It can't be much less, or a sweep
+// would stop at the valley's edge before the outermost lights were in the ring.
+pub const reading_scale = 3.5
 
 // The radius of the ring in the middle of the view, in the valley's units when nothing is
 // magnified.

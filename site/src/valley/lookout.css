@@ -1,7 +1,13 @@
-.lookout { position: relative; height: 100%; overflow: hidden; container-type: size; background: #03070d }
+.lookout { position: relative; height: 100%; overflow: clip; container-type: size; background: #03070d }
 
-/* The whole valley just fits the frame. */
-.picture { position: relative; width: min(100cqw, 100cqh * 16 / 11); aspect-ratio: 16 / 11 }
+/* The whole valley just fits the pane. */
+.picture, .lookout :global(.zoomable-frame) { width: min(100cqw, 100cqh * 16 / 11); aspect-ratio: 16 / 11 }
+.picture { position: relative }
+
+/* A sweep stops when the picture's edge meets the frame's. So the frame is no larger than the
+   picture, or the outermost lights couldn't reach the ring, and the scenery spills out of it. */
+.lookout :global(.zoomable-frame) { position: absolute; inset: 0; height: auto; margin: auto; overflow: visible }
+
 .camps { position: absolute; inset: 0; width: 100%; height: 100%; will-change: opacity }
 
 .eyepieces { position: absolute; inset: 0; width: 100%; height: 100%; pointer-events: none }
