@@ -29,3 +29,14 @@ test "the keyboard is enough to read lights and draw an arrow" {
   tab.press_in(pin("Acorn"), "enter")
   expect tab.count(css(".arrow[data-to=acorn]")) == 1
 }
+
+test "N turns to the next light after one was chosen from the list" {
+  set_time_limit(120s)
+  tab = open_game()
+  tab.click(css("[data-version=acorn]"))
+  wait(1.5s)
+  expect tab.is_visible("Acorn tent")
+  tab.press("n")
+  wait(1.5s)
+  expect tab.is_visible("Birch tent")
+}
