@@ -1,5 +1,5 @@
 import test_tabs { css, wait }
-import ./playing { open_game, pin }
+import ./playing { draw, open_game, pin, read_lights }
 
 with test_tabs
 
@@ -39,4 +39,36 @@ test "N turns to the next light after one was chosen from the list" {
   tab.press("n")
   wait(1.5s)
   expect tab.is_visible("Birch tent")
+}
+
+test "the keys that the help lists work wherever the focus is" {
+  set_time_limit(240s)
+  tab = open_game()
+  tab.set_reduced_motion(true)
+  read_lights(tab, ["Acorn", "Birch"])
+  draw(tab, "Acorn", "Birch")
+  tab.click("Slow")
+  tab.click(css("[data-version=birch]"))
+  tab.focus("Night 1")
+  var stops = List<Text>()
+  while tab.count(css(":focus")) == 1 and not stops.has(tab.name_of(css(":focus"))) {
+    stops.push(tab.name_of(css(":focus")))
+    watched = tab.texts(css(".readout strong"))
+    tab.press("n")
+    expect tab.texts(css(".readout strong")) != watched
+    tab.press("?")
+    expect tab.is_visible("After lights out")
+    tab.press("escape")
+    tab.press("tab")
+  }
+
+  // The round went through the valley, the map and the list.
+  for name in [
+    "The valley",
+    "Look at Dipper",
+    "The rumor's family tree",
+    "Rub out the arrow to Birch",
+  ] {
+    expect stops.has(name)
+  }
 }
