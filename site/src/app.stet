@@ -1,12 +1,11 @@
 import extra/panes { Pane, Panes }
 import widgets/dialog
-import widgets/shortcuts { Command }
+import widgets/shortcuts
 import widgets/toasts
 import widgets/tooltips
-import ./binoculars
 import ./help { Help }
+import ./keys
 import ./notebook/notebook { Notebook }
-import ./pencil
 import ./rules/progress { Progress }
 import ./top_bar { TopBar }
 import ./valley/lookout { Lookout }
@@ -14,32 +13,12 @@ import ./valley/lookout { Lookout }
 // Starting over is the one move that loses letters, so no handler or task makes it without a yes.
 claim before Progress.start_over(_, _) { dialog.confirm returned true }
 
-type Shortcut = next_light | put_down | help
-
-// If this were a constant, the proof of that claim couldn't tell that its keys are valid.
-live commands = [
-  Command { id: Shortcut.next_light, label: "Turn to the next unread light", keys: "n" },
-  Command { id: Shortcut.put_down, label: "Let go of the chosen tent", keys: "escape" },
-  Command { id: Shortcut.help, label: "Show this help", keys: "?" },
-]
-
-var listener = shortcuts.Listener()
-var shows_help = false
-
-fn run(shortcut: Shortcut) {
-  match shortcut {
-    :next_light => if binoculars.next_light is some(tent) { binoculars.look_at(tent) }
-    :put_down => pencil.put_down()
-    :help => @shows_help = true
-  }
-}
-
 view Page() {
-  <div class="game dark" on.keydown={if @listener.press(event, @commands) is some(id) { run(id) }}>
-    <TopBar on.help={@shows_help = true}/>
+  <div class="game dark" on.keydown={keys.press(event)}>
+    <TopBar on.help={help.open()}/>
     <main><Layout/></main>
-    if @shows_help {
-      <Help on.close={@shows_help = false}><shortcuts.Sheet commands={@commands}/></Help>
+    if help.is_open {
+      <Help on.close={help.close()}><shortcuts.Sheet commands={keys.commands}/></Help>
     }
     <dialog.ConfirmDialog/>
     <toasts.ToastList/>

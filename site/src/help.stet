@@ -1,6 +1,12 @@
 // The rules of the game, and how to work the page.
 import widgets/dialog
 
+pub var is_open = false
+
+pub fn open() { @is_open = true }
+
+pub fn close() { @is_open = false }
+
 pub view Rules() {
   <ul class="rules">
     <li>

@@ -4,6 +4,7 @@ import extra/tree_view
 import extra/tree_view/movable { Movable, Move }
 import extra/viewers/trees
 import ../game
+import ../keys
 import ../pencil
 import ../rules/rumor { Name, Tent }
 import ../valley/camp { hue }
@@ -36,6 +37,7 @@ pub view FamilyTree() {
     @open = all_ids
   }
 
+  // The tree takes any letter as the start of a row's name, and the page would never hear of it.
   <Movable
     tree={@tree}
     label="The rumor's family tree"
@@ -43,6 +45,7 @@ pub view FamilyTree() {
     into_leaves
     locked={if game.is_solved { all_ids } else { [] }}
     on.move={move(value)}
+    on.keydown={if event.target_is_self { keys.press(event) }}
   >
     view text(row) {
       if tent_with(row.id) is some(tent) { <Version tent={tent}/> }

@@ -48,3 +48,19 @@ test "a row can be dragged onto its teller, which gives away nothing that hasn't
   expect tab.count(css(".arrow[data-to=birch]")) == 1 and tab.count(css("mark, del")) == 0
   expect tab.texts(css("[data-version=dipper] .partial")) == ["___ ____ ____ _____ ______ _____"]
 }
+
+test "the keyboard moves a row under a teller, compares it, and rubs its arrow out" {
+  set_time_limit(120s)
+  tab = open_game()
+  read_lights(tab, ["Birch"])
+  tab.press_in(css("[role=tree]"), "down")
+  tab.press("alt+shift+right")
+  expect depth(tab, "birch") == "2" and tab.count(css(".arrow[data-to=birch]")) == 1
+  tab.press("enter")
+  expect tab.texts(css(".picked b")) == ["Birch"]
+  tab.press("escape")
+  expect tab.count(css(".picked")) == 0
+  tab.press("tab")
+  tab.press("enter")
+  expect depth(tab, "birch") == "1" and tab.count(css(".arrow")) == 0
+}
