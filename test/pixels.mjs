@@ -1,0 +1,60 @@
+#!/usr/bin/env node
+// A page test can't see color, so this takes screenshots and reads their pixels.
+import assert from "node:assert";
+import { execFileSync } from "node:child_process";
+import { readFileSync } from "node:fs";
+import { inflateSync } from "node:zlib";
+
+// The page's clock stands still unless a step waits, so no light blinks between two screenshots.
+function play(steps) {
+  const start = `tab = open_tab("/"); tab.resize(1280, 800); tab.set_frame_rate(5); wait(1s)`;
+  execFileSync("stet", ["eval", "site/src/app.stet"], { input: [start, ...steps].join("; ") });
+}
+
+// How bright each pixel of a screenshot is, from 0 to 255, row by row.
+function brightness(name) {
+  const file = readFileSync(`tmp/screenshots/${name}.png`);
+  const width = file.readUInt32BE(16), height = file.readUInt32BE(20);
+  const channels = { 2: 3, 6: 4 }[file[25]], stride = width * channels;
+  const chunks = [];
+  for (let at = 8; at < file.length; at += file.readUInt32BE(at) + 12) {
+    if (file.toString("ascii", at + 4, at + 8) == "IDAT") {
+      chunks.push(file.subarray(at + 8, at + 8 + file.readUInt32BE(at)));
+    }
+  }
+
+  // PNG stores each byte as its difference from a guess, and each row says how it guesses.
+  const stored = inflateSync(Buffer.concat(chunks)), bytes = new Uint8Array(stride * height);
+  const byte = (i, y) => (i < 0 || y < 0 ? 0 : bytes[y * stride + i]);
+  for (let y = 0; y < height; y++) {
+    for (let i = 0; i < stride; i++) {
+      const left = byte(i - channels, y), up = byte(i, y - 1), corner = byte(i - channels, y - 1);
+      const miss = guess => Math.abs(left + up - corner - guess);
+      const nearest = [left, up, corner].reduce((best, it) => (miss(it) < miss(best) ? it : best));
+      const guess = [0, left, up, (left + up) >> 1, nearest][stored[y * (stride + 1)]];
+      bytes[y * stride + i] = stored[y * (stride + 1) + 1 + i] + guess;
+    }
+  }
+
+  return Array.from({ length: width * height }, (_, pixel) => {
+    const at = pixel * channels;
+    return (bytes[at] + bytes[at + 1] + bytes[at + 2]) / 3;
+  });
+}
+
+function changedPixels(before, after) {
+  return before.filter((level, pixel) => Math.abs(level - after[pixel]) > 40).length;
+}
+
+function theValleyShowsItsFocus() {
+  play([
+    `tab.screenshot("unfocused")`,
+    `tab.press_in("How to play", "tab")`,
+    `tab.screenshot("valley-focused")`,
+  ]);
+
+  const changed = changedPixels(brightness("unfocused"), brightness("valley-focused"));
+  assert(changed > 100, `focusing the valley changes only ${changed} pixels`);
+}
+
+theValleyShowsItsFocus();
