@@ -46,15 +46,18 @@ function changedPixels(before, after) {
   return before.filter((level, pixel) => Math.abs(level - after[pixel]) > 40).length;
 }
 
-function theValleyShowsItsFocus() {
+// The round begins in the top bar, goes through the valley and the map, and ends in the list.
+function theFocusAlwaysShows() {
+  const stops = Array.from({ length: 16 }, (_, i) => `tab-stop-${i + 1}`);
   play([
     `tab.screenshot("unfocused")`,
-    `tab.press_in("How to play", "tab")`,
-    `tab.screenshot("valley-focused")`,
+    ...stops.map(name => `tab.press("tab"); tab.screenshot("${name}")`),
+    `expect tab.is_focused(css("[role=tree]"))`,
   ]);
 
-  const changed = changedPixels(brightness("unfocused"), brightness("valley-focused"));
-  assert(changed > 100, `focusing the valley changes only ${changed} pixels`);
+  const unfocused = brightness("unfocused");
+  const unseen = stops.filter(name => changedPixels(unfocused, brightness(name)) < 100);
+  assert(unseen.length == 0, `the focus doesn't show in ${unseen}`);
 }
 
-theValleyShowsItsFocus();
+theFocusAlwaysShows();
