@@ -6,7 +6,8 @@ import ./pencil
 
 pub type Shortcut = next_light | put_down | help
 
-// If this were a constant, the proof of the claim in app.stet couldn't tell that its keys are valid.
+// If this were a constant, the proof of the claim in app.stet couldn't tell that its keys are
+// valid.
 pub live commands = [
   Command { id: Shortcut.next_light, label: "Turn to the next unread light", keys: "n" },
   Command { id: Shortcut.put_down, label: "Let go of the chosen tent", keys: "escape" },

@@ -17,5 +17,8 @@
 .pip { fill: var(--lamp); stroke: none }
 .ring.holding { stroke: var(--lamp) }
 
+/* The scenery covers the frame's own focus ring, so the eyepieces show it. */
+.lookout:has(:global(.zoomable-frame):focus-visible) .eyepieces { outline: 2px solid var(--lamp); outline-offset: -2px }
+
 /* The zoom buttons stay in front of the rim. */
 .lookout :global(.zoomable-buttons) { z-index: 1; inset: 0.6rem 0.6rem auto auto }
