@@ -60,4 +60,20 @@ function theFocusAlwaysShows() {
   assert(unseen.length == 0, `the focus doesn't show in ${unseen}`);
 }
 
+function aBlinkCanBeSeen() {
+  const until = count =>
+    `expect becomes_true(5s, () => tab.count(css("[data-tent=cedar] .lit")) == ${count})`;
+  play([
+    `tab.click(css("[data-tent=cedar] .target")); wait(2s)`,
+    `${until(1)}; tab.screenshot("lit")`,
+    `${until(0)}; tab.screenshot("dark")`,
+  ]);
+
+  // The light is in the middle of the valley's pane.
+  const lens = 421 * 1280 + 409;
+  const lit = brightness("lit")[lens], dark = brightness("dark")[lens];
+  assert(lit > 240 && dark < 140, `the light's brightness is ${lit} when lit, and ${dark} when dark`);
+}
+
 theFocusAlwaysShows();
+aBlinkCanBeSeen();
