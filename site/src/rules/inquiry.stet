@@ -20,11 +20,7 @@ pub type Inquiry {
   claim every method except [watch] { identical(@letters, old @letters) }
   // Only a check solves a night, and then its tree and its stars are settled.
   claim every method except [check] { @is_solved == old @is_solved }
-  claim every pub method {
-    if old @is_solved {
-      @is_solved and identical(@arrows, old @arrows) and @stars == old @stars
-    }
-  }
+  claim every pub method { @keeps_solution(old self) }
   // A verdict never outlasts the tree that it was given on.
   claim every method except [check] {
     every truth: Rumor {
@@ -33,6 +29,10 @@ pub type Inquiry {
   }
   claim every pub method except [draw, erase] { identical(@arrows, old @arrows) }
   claim every pub method except [check, take_hint] { @stars == old @stars }
+  // One star buys a hint for one tree, and no other.
+  claim every pub method except [take_hint] {
+    @is_hinted == (old @is_hinted and @arrows == old @arrows)
+  }
 
 pub Inquiry is Json
 
@@ -43,6 +43,11 @@ pub fn Inquiry.new() -> Inquiry {
   Inquiry {}
 }
 
+pub spec fn Inquiry.keeps_solution(self, earlier: Inquiry) -> Bool {
+  not earlier.is_solved
+    or (@is_solved and identical(@arrows, earlier.arrows) and @stars == earlier.stars)
+}
+
 // Whether it counts as solved just if its tree has been checked, and is the right one.
 pub spec fn Inquiry.is_true_to(self, truth: Rumor) -> Bool {
   @is_solved == (@is_checked and verdict.is_right(truth, @arrows))
@@ -50,6 +55,7 @@ pub spec fn Inquiry.is_true_to(self, truth: Rumor) -> Bool {
 
 pub fn Inquiry.watch(edit self, name: Name, light: Signal, from: Size, until: Size) {
   claim @letters.keeps(old @letters) and @letters.has_seen(name, light, from, until)
+  claim @letters.gained_only(old @letters, name, light, from, until)
 
   @letters.watch(name, light, from, until)
 }

@@ -37,15 +37,7 @@ pub fn Letters.write(edit self, name: Name, position: Int) {
 // Writes down each letter that a tent's light completes, from one time until another.
 pub fn Letters.watch(edit self, name: Name, light: Signal, from: Size, until: Size) {
   claim @has_seen(name, light, from, until)
-
-  // She gets no letter that she didn't see.
-  claim every other: Name {
-    every position: Int {
-      if @has(other, position) and not (old self).has(other, position) {
-        other == name and any time in from..until { light.at(time).completes == position }
-      }
-    }
-  }
+  claim @gained_only(old self, name, light, from, until)
 
   for position in light.watch(from, until) { @write(name, position) }
 }
@@ -54,6 +46,24 @@ pub fn Letters.watch(edit self, name: Name, light: Signal, from: Size, until: Si
 pub spec fn Letters.has_seen(self, name: Name, light: Signal, from: Size, until: Size) -> Bool {
   every time in from..until {
     if light.at(time).completes is some(position) { @has(name, position) }
+  }
+}
+
+// Whether those are the only letters that she didn't have earlier.
+pub spec fn Letters.gained_only(
+  self,
+  earlier: Letters,
+  name: Name,
+  light: Signal,
+  from: Size,
+  until: Size,
+) -> Bool {
+  every other: Name {
+    every position: Int {
+      not @has(other, position)
+        or earlier.has(other, position)
+        or (other == name and any time in from..until { light.at(time).completes == position })
+    }
   }
 }
 

@@ -18,6 +18,26 @@ pub type Progress { pub readonly latest_night: Night = 1, inquiries: Map<Int, In
       @notes_on(kept).is_solved == (old self).notes_on(kept).is_solved
     }
   }
+  // Only a check or a hint costs a star, and only she changes her tree.
+  claim every method except [check, take_hint, start_over] {
+    every kept: Night { @notes_on(kept).stars == (old self).notes_on(kept).stars }
+  }
+  claim every method except [draw, erase, start_over] {
+    every kept: Night {
+      identical(@notes_on(kept).arrows, (old self).notes_on(kept).arrows)
+    }
+  }
+  claim every method except [start_over] {
+    every kept: Night { @notes_on(kept).keeps_solution((old self).notes_on(kept)) }
+  }
+  // A verdict never outlasts the tree that it was given on.
+  claim every method except [check] {
+    every kept: Night {
+      every truth: Rumor {
+        if (old self).notes_on(kept).is_true_to(truth) { @notes_on(kept).is_true_to(truth) }
+      }
+    }
+  }
 
 pub Progress is Json
 
@@ -39,6 +59,8 @@ pub fn Progress.go_to(edit self, night: Night) {
 
 pub fn Progress.watch(edit self, night: Night, name: Name, light: Signal, from: Size, until: Size) {
   claim @notes_on(night).letters.has_seen(name, light, from, until)
+  claim @notes_on(night).letters
+    .gained_only((old self).notes_on(night).letters, name, light, from, until)
   claim @differs_only_on(night, old self)
 
   @inquiries.get_or_insert(night, Inquiry()).watch(name, light, from, until)
@@ -57,9 +79,23 @@ pub fn Progress.erase(edit self, night: Night, listener: Name) {
 }
 
 pub fn Progress.check(edit self, night: Night, truth: Rumor) {
-  claim if @notes_on(night).is_solved and not (old self).notes_on(night).is_solved {
+  spec earlier = (old self).notes_on(night)
+  claim if @notes_on(night).is_solved and not earlier.is_solved {
     verdict.is_right(truth, @notes_on(night).arrows)
   }
+
+  // Nor is a right tree ever turned down.
+  claim if earlier.is_true_to(truth) {
+    @notes_on(night).is_true_to(truth)
+      and @notes_on(night).is_solved == verdict.is_right(truth, earlier.arrows)
+  }
+
+  claim @notes_on(night).stars
+    == if @notes_on(night).is_solved or earlier.is_checked {
+      earlier.stars
+    } else {
+      max(earlier.stars - 1, 1)
+    }
 
   claim @differs_only_on(night, old self)
 
@@ -67,12 +103,22 @@ pub fn Progress.check(edit self, night: Night, truth: Rumor) {
 }
 
 pub fn Progress.take_hint(edit self, night: Night) {
+  spec earlier = (old self).notes_on(night)
+  claim @notes_on(night).is_hinted or earlier.is_solved
+  claim @notes_on(night).stars
+    == if earlier.is_solved or earlier.is_hinted {
+      earlier.stars
+    } else {
+      max(earlier.stars - 1, 1)
+    }
+
   claim @differs_only_on(night, old self)
 
   @inquiries.get_or_insert(night, Inquiry()).take_hint()
 }
 
 pub fn Progress.start_over(edit self, night: Night) {
+  claim identical(@notes_on(night), Inquiry())
   claim @differs_only_on(night, old self)
 
   @inquiries[night] = Inquiry()
