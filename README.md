@@ -5,9 +5,18 @@ After lights out, campers pass a rumor from tent to tent in Morse code, and it g
 The page is HTML and SVG, written in Stet. Stet's pages are experimental, and this one has been tried only in Chromium.
 
     stet run --watch    # serves it on port 8080, and needs Node 22.15 or later
-    stet test           # the page tests need Chromium
+    stet test --scripts # the page tests need Chromium
     stet prove
     stet release        # writes the site to site/dist
+
+## Questions for the owner
+
+The brief is silent on each of these.
+
+1. **Should a hint last until it has been used?** It goes as soon as any arrow changes, and asking again costs another star, even for the same sentence. A tree that's changed and then put back also costs a star to check again. The notebook could keep the hints and the trees that have been paid for.
+2. **Is it plain enough which word is the wild one?** On 14 nights, only that tells the first tent from one that it told. The least plain are OUR to ANCIENT on night 6, TWO to EIGHTY on night 10, ENDED to CRUSHED on night 14 and TOAST to GOLD on night 17. The notebook could mark wild words, which would make the game easier.
+3. **Should the list turn an arrow round, as the map does?** Dragging a message onto one that's under it in the tree does nothing, and doesn't say why. The arrow has to be rubbed out first.
+4. **Should the page say so when a save can't be read?** All 24 nights then start afresh without a word. A save that can be read is believed, even if it was edited by hand.
 
 ## How to play
 
@@ -44,9 +53,9 @@ The proofs are about the rules in site/src/rules, and don't depend on which 24 n
 
 Those three hold for a night because each relay, and then the whole night, is checked as it's made, and thrown away if it fails. That the search ever finds a night is only tested.
 
-**Looking away.** Whenever you start watching a light, one repeat of it leaves that tent read, however the time is cut into frames. A tent counts as read just when its whole text is written down, and watching gives no letter that wasn't sent in that time. Watching, drawing, rubbing out, checking, a hint and a change of night keep every letter of every night. Starting over touches only its own night, and the page never does that without a yes. It's only tested that the page watches the light in the ring, makes no changes but those moves, and keeps them through a reload.
+**Looking away.** Whenever you start watching a light, one repeat of it leaves that tent read, however the time is cut into frames. A tent counts as read just when its whole text is written down, and watching gives only the letters that end in that time, though she may have missed their blinks. Watching, drawing, rubbing out, checking, a hint and a change of night keep every letter of every night. Starting over clears its own night and no other, and the page never does that without a yes. It's only tested that the page watches the light in the ring, makes no changes but those moves, and keeps them through a reload.
 
-**The verdict.** A night is solved only by checking the right tree, and a right tree is never turned down. After that, its tree and its stars stay as they are, unless you start over. A wrong check or a hint costs one star, but never the last, and no other move costs any. It's only tested that the page checks against tonight's rumor. A save that was edited by hand is believed.
+**The verdict.** A night is solved only by checking the right tree, and a right tree is never turned down. After that, its tree and its stars stay as they are, unless you start over. A wrong check or a hint costs one star, but never the last, and no other move costs any. Asking again is free until an arrow changes. It's only tested that the page checks against tonight's rumor.
 
 ## What's only tested
 
@@ -54,12 +63,14 @@ Those three hold for a night because each relay, and then the whole night, is ch
 - That a signal is correct Morse for its text, and that on night 2 each light in the valley blinks its own tent's signal, beat for beat.
 - That on every night the valley and the map show just that night's crags and tents, each in its place, and that shadows fall on just the tents that are out of sight.
 - That arrows can be drawn, but never across a ridge or in a circle.
-- What hints say, the count of wrong arrows, that asking twice costs one star, and saving.
+- What hints say, the count of wrong arrows, and saving.
+- That whenever the ring shows, the outermost lights can be swept into it, in four shapes of window.
+- That wherever Tab stops, the focus can be seen, and N and ? work.
 - The page itself: aiming, spelling, dragging, the keys, the marked differences and the phone layout. Nights 1, 2, 4 and 24 are played to their ends, and the last two of those have exact copies.
 
 That a word has only the letters A to Z is checked as it's made.
 
-Colors, including the glow of a lit flashlight, and the rest of the scenery were checked only by eye. A test turns the sound on, but nobody has listened to it.
+test/pixels.mjs reads screenshots, to see the focus and the glow of a lit flashlight. Other colors and the scenery were checked only by eye. A test turns the sound on, and one message's beeps were timed once and were right, but nobody has listened to them.
 
 ## The code
 
