@@ -14,7 +14,7 @@ The page is HTML and SVG, written in Stet. Stet's pages are experimental, and th
 The brief is silent on each of these.
 
 1. **Should a hint last until it has been used?** It goes as soon as any arrow changes, and asking again costs another star, even for the same sentence. A tree that's changed and then put back also costs a star to check again. The notebook could keep the hints and the trees that have been paid for.
-2. **Is it plain enough which word is the wild one?** On 14 nights, only that tells the first tent from one that it told. The least plain are OUR to ANCIENT on night 6, TWO to EIGHTY on night 10, ENDED to CRUSHED on night 14 and TOAST to GOLD on night 17. The notebook could mark wild words, which would make the game easier.
+2. **Is it plain enough which word is the wild one?** On 15 nights, only that tells the first tent from one that it told. The least plain are OUR to ANCIENT on night 6, TWO to EIGHTY on night 10, ENDED to CRUSHED on night 14 and TOAST to GOLD on night 17. The notebook could mark wild words, which would make the game easier.
 3. **Should the list turn an arrow round, as the map does?** Dragging a message onto one that's under it in the tree does nothing, and doesn't say why. The arrow has to be rubbed out first.
 4. **Should the page say so when a save can't be read?** All 24 nights then start afresh without a word. A save that can be read is believed, even if it was edited by hand.
 
