@@ -33,6 +33,13 @@ pub fn draw(tab: BrowserTab, teller: Str, listener: Str) {
   tab.click(pin(listener))
 }
 
+pub fn row(name: Str) -> Text { css("[data-version={name.lower_ascii()}]") }
+
+pub fn rub_out(tab: BrowserTab, listener: Str) {
+  tab.hover(row(listener))
+  tab.click("Rub out the arrow to {listener}")
+}
+
 pub fn solve_first_night(tab: BrowserTab) {
   read_lights(tab, first_tents)
   draw(tab, "Cedar", "Dipper")

@@ -1,9 +1,7 @@
 import test_tabs { BrowserTab, css }
-import ../playing { draw, first_tents, open_game, pin, read_lights }
+import ../playing { draw, first_tents, open_game, pin, read_lights, row }
 
 with test_tabs
-
-fn row(name: Str) -> Text { css("[data-version={name}]") }
 
 fn depth(tab: BrowserTab, name: Str) -> Text? {
   tab.attribute(css("[role=treeitem]:has([data-version={name}])"), "aria-level")

@@ -1,0 +1,74 @@
+// What a hint or a wrong tree costs, and how long it lasts.
+import test_tabs { BrowserTab, css }
+import ./playing { draw, first_tents, go_to_night, open_game, read_lights, rub_out }
+
+with test_tabs
+
+fn remarks(tab: BrowserTab) -> List<Text> { tab.texts(css(".remark")) }
+
+fn stars(tab: BrowserTab) -> Int { tab.count(css(".tally .earned")) }
+
+test "a hint stays until its arrow is drawn, and is free the second time" {
+  set_time_limit(120s)
+  tab = open_game()
+  read_lights(tab, first_tents)
+  tab.click("Hint")
+  expect remarks(tab) == ["Dipper told Birch."] and stars(tab) == 2
+  draw(tab, "Cedar", "Dipper")
+  tab.reload()
+  expect remarks(tab) == ["Dipper told Birch."] and tab.is_disabled("Hint")
+  draw(tab, "Dipper", "Birch")
+  expect remarks(tab) == []
+  rub_out(tab, "Birch")
+  expect remarks(tab) == []
+  tab.click("Hint")
+  expect remarks(tab) == ["Dipper told Birch."] and stars(tab) == 2
+  draw(tab, "Dipper", "Birch")
+  tab.click("Hint")
+  expect remarks(tab) == ["Dipper told Acorn."] and stars(tab) == 1
+}
+
+test "a hint against an arrow stays until that's gone, and starting over forgets it" {
+  set_time_limit(120s)
+  said = "Acorn didn't tell Birch. They differ in 2 words, and a relay changes at most one."
+  tab = open_game()
+  read_lights(tab, first_tents)
+  draw(tab, "Acorn", "Birch")
+  tab.click("Hint")
+  expect remarks(tab) == [said]
+  draw(tab, "Cedar", "Dipper")
+  expect remarks(tab) == [said]
+  draw(tab, "Dipper", "Birch")
+  expect remarks(tab) == [] and stars(tab) == 2
+
+  tab.click("Night 1")
+  tab.click("Start tonight over")
+  tab.click("Start over")
+  read_lights(tab, first_tents)
+  draw(tab, "Acorn", "Birch")
+  expect stars(tab) == 3
+  tab.click("Hint")
+  expect remarks(tab) == [said] and stars(tab) == 2
+}
+
+test "a wrong tree is free to check again, in whatever order it's drawn" {
+  set_time_limit(120s)
+  arrows = [("Cedar", "Dipper"), ("Dipper", "Acorn"), ("Acorn", "Birch")]
+  tab = open_game()
+  read_lights(tab, first_tents)
+  for (teller, listener) in arrows { draw(tab, teller, listener) }
+
+  tab.click("Check my tree")
+  expect remarks(tab) == ["Not quite: 1 arrow is wrong."] and stars(tab) == 2
+  for (_, listener) in arrows { rub_out(tab, listener) }
+
+  go_to_night(tab, 2)
+  go_to_night(tab, 1)
+  for (teller, listener) in arrows.reversed() { draw(tab, teller, listener) }
+
+  tab.click("Check my tree")
+  expect remarks(tab) == ["Not quite: 1 arrow is wrong."] and stars(tab) == 2
+  draw(tab, "Dipper", "Birch")
+  tab.click("Check my tree")
+  expect tab.is_visible("Next night") and stars(tab) == 2
+}
