@@ -1,0 +1,98 @@
+// Plays at random beside a plain record of the sentences and the trees that she has paid for.
+import json
+import ./nights { Night }
+import ./notes { Arrows }
+import ./progress { Progress }
+import ./rumor { Name }
+import ./samples { small_rumor }
+import ./verdict
+
+type Few = Int where 0 <= it < 4
+type Third = Int where 0 <= it < 3
+
+const true_arrows: List<(Name, Name)> = [(:acorn, :birch), (:acorn, :cedar), (:birch, :dipper)]
+
+type Step =
+  | draw(Few, Few)
+  | erase(Few)
+  | hint
+  | check
+  | draw_true(Third)
+  | change_night
+  | start_over
+
+data Receipts { sentences: List<Text> = [], trees: List<List<Text>> = [], showing: Text? = none }
+
+// Each arrow is written as "Acorn Birch", in the order of the listeners.
+fn tree_of(arrows: Arrows) -> List<Text> {
+  Name.all.filter_map(listener => "{(try arrows.teller_of(listener)).title()} {listener.title()}")
+}
+
+fn is_used(sentence: Str, before: [Text], after: [Text]) -> Bool {
+  words = sentence.replace(".", "").split(' ').list().map(word => Text(word))
+  match words[1] {
+    "told" => after.has("{words[0]} {words[2]}")
+    "didn't" => not after.has("{words[0]} {words[3]}")
+    else => after != before
+  }
+}
+
+// The last star is never taken, so this gives all three back, and then every charge can be seen.
+fn reloaded_with_full_stars(saved: Progress) -> Progress {
+  json.decode<Progress>(json.encode(saved).replace(`"stars":2`, `"stars":3`))
+}
+
+test "she pays once for each sentence and each wrong tree, and a hint shows until it's used" (
+  steps: [Step; 40],
+) {
+  truth = small_rumor()
+  var game = Progress(), night: Night = 1, records = [Receipts {}, Receipts {}]
+  for step in steps {
+    earlier = game.notes_on(night)
+    tree = tree_of(earlier.arrows)
+    edit record = records[night - 1]
+    var cost = 0
+    match step {
+      :draw(teller, listener) => _ = game.draw(night, Name.all[teller], Name.all[listener])
+      :erase(listener) => game.erase(night, Name.all[listener])
+      :draw_true(which) => {
+        (teller, listener) = true_arrows[which]
+        _ = game.draw(night, teller, listener)
+      }
+      :hint => {
+        game.take_hint(night)
+        if record.showing is none and not earlier.is_solved {
+          sentence = verdict.hint(truth, earlier.arrows)
+          cost = Int(not record.sentences.has(sentence))
+          record.sentences.push(sentence)
+          record.showing = sentence
+        }
+      }
+      :check => {
+        game.check(night, truth)
+        is_right = tree == ["Acorn Birch", "Acorn Cedar", "Birch Dipper"]
+        expect game.notes_on(night).is_solved == is_right
+        cost = Int(not is_right and not record.trees.has(tree))
+        record.trees.push(tree)
+      }
+      :change_night => {
+        night = 3 - night
+        game.go_to(night)
+        continue
+      }
+      :start_over => {
+        game.start_over(night)
+        record = Receipts {}
+      }
+    }
+
+    expect game.notes_on(night).stars == 3 - cost
+    game = reloaded_with_full_stars(game)
+    now = game.notes_on(night)
+    if record.showing is some(sentence) and is_used(sentence, tree, tree_of(now.arrows)) {
+      record.showing = none
+    }
+
+    expect record.showing == if now.is_hinted { verdict.hint(truth, now.arrows) } else { none }
+  }
+}
