@@ -9,20 +9,28 @@ The page is HTML and SVG, written in Stet. Stet's pages are experimental, and th
     stet prove
     stet release        # writes the site to site/dist
 
+## The owner's rules
+
+**She pays only once.** Until she starts a night over, she never pays twice for the same hint or the same tree.
+
+- A hint stays on the page until it's used, and Hint is off meanwhile. "A told B" is used when that arrow is drawn, and "A didn't tell B" when that arrow is gone. "Your tree looks right" goes when an arrow changes.
+- A used hint doesn't come back by itself. If Hint gives a sentence that she has already had on this night, it's free.
+- Checking a tree that she has already checked on this night gives the same verdict, free. The same arrows make the same tree, in whatever order they were drawn.
+- What she has paid for outlasts a reload and a visit to another night. Starting over forgets it, for that night alone. In a save from before these rules, a hint or a verdict that's showing counts as paid for.
+
 ## Questions for the owner
 
 The brief is silent on each of these.
 
-1. **Should a hint last until it has been used?** It goes as soon as any arrow changes, and asking again costs another star, even for the same sentence. A tree that's changed and then put back also costs a star to check again. The notebook could keep the hints and the trees that have been paid for.
-2. **Is it plain enough which word is the wild one?** On 15 nights, only that tells the first tent from one that it told. The least plain are OUR to ANCIENT on night 6, TWO to EIGHTY on night 10, ENDED to CRUSHED on night 14 and TOAST to GOLD on night 17. The notebook could mark wild words, which would make the game easier.
-3. **Should the list turn an arrow round, as the map does?** Dragging a message onto one that's under it in the tree does nothing, and doesn't say why. The arrow has to be rubbed out first.
-4. **Should the page say so when a save can't be read?** All 24 nights then start afresh without a word. A save that can be read is believed, even if it was edited by hand.
+1. **Is it plain enough which word is the wild one?** On 15 nights, only that tells the first tent from one that it told. The least plain are OUR to ANCIENT on night 6, TWO to EIGHTY on night 10, ENDED to CRUSHED on night 14 and TOAST to GOLD on night 17. The notebook could mark wild words, which would make the game easier.
+2. **Should the list turn an arrow round, as the map does?** Dragging a message onto one that's under it in the tree does nothing, and doesn't say why. The arrow has to be rubbed out first.
+3. **Should the page say so when a save can't be read?** All 24 nights then start afresh without a word. A save that can be read is believed, even if it was edited by hand.
 
 ## How to play
 
 1. **Read the lights.** Choose a tent, or zoom and drag until its light is in the ring. Hold it there, and its blinks become letters. N turns to the next unread light.
 2. **Draw who told whom.** Choosing a tent in the notebook lights up the ground that it can see, and marks how the other versions differ from its own. On the map, drag from a teller to a listener, or choose one and then the other. In the list, drag a message onto the one that it came from.
-3. **Check your tree.** A wrong tree or a hint costs one of three stars, but never the last.
+3. **Check your tree.** A new wrong tree or a new hint costs one of three stars, but never the last.
 
 The lights blink quickly. They can be slowed, and they only flicker gently on a device that asks for reduced motion.
 
@@ -55,7 +63,9 @@ Those three hold for a night because each relay, and then the whole night, is ch
 
 **Looking away.** Whenever you start watching a light, one repeat of it leaves that tent read, however the time is cut into frames. A tent counts as read just when its whole text is written down, and watching gives only the letters that end in that time, though she may have missed their blinks. Watching, drawing, rubbing out, checking, a hint and a change of night keep every letter of every night. Starting over clears its own night and no other, and the page never does that without a yes. It's only tested that the page watches the light in the ring, makes no changes but those moves, and keeps them through a reload.
 
-**The verdict.** A night is solved only by checking the right tree, and a right tree is never turned down. After that, its tree and its stars stay as they are, unless you start over. A wrong check or a hint costs one star, but never the last, and no other move costs any. Asking again is free until an arrow changes. It's only tested that the page checks against tonight's rumor.
+**The verdict.** A night is solved only by checking the right tree, and a right tree is never turned down. After that, its tree and its stars stay as they are, unless you start over. It's only tested that the page checks against tonight's rumor.
+
+**Paying once.** A wrong tree or a hint costs one star the first time, but never the last star, and no other move costs any. It's then free until she starts that night over, in whatever order the arrows were drawn. A hint goes just when it's used, and only asking brings one. It's only tested that two different hints never have the same sentence, that payments outlast a reload, and that an older save's hint and verdict count as paid for.
 
 ## What's only tested
 

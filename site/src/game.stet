@@ -8,7 +8,7 @@ import ./rules/rumor { Name, Tent }
 import ./rules/sight
 import ./rules/signal { Signal }
 
-live saved = storage.slot("progress", Progress())
+live saved = storage.slot("progress", Progress(), from_text: progress.from_text)
 
 // Each tab keeps to its own night.
 pub var night: Night = @saved.value.latest_night
@@ -58,7 +58,10 @@ pub fn check() {
   update((edit it, tonight) => it.check(tonight, answer))
 }
 
-pub fn take_hint() { update((edit it, tonight) => it.take_hint(tonight)) }
+pub fn take_hint() {
+  answer = copy @truth
+  update((edit it, tonight) => it.take_hint(tonight, answer))
+}
 
 pub fn start_over() { update((edit it, tonight) => it.start_over(tonight)) }
 

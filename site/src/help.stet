@@ -45,7 +45,7 @@ pub view Help(children: view(), on.close) {
       </li>
       <li>
         <b>"Check your tree. "</b>
-        "Just one tree fits the clues. A wrong tree or a hint costs a star, but never your last."
+        "Just one tree fits the clues. A wrong tree or a hint costs a star, but never your last, and you never pay twice for the same one."
       </li>
     </ol>
     <h3>"How rumors travel"</h3>

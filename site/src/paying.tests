@@ -1,6 +1,8 @@
 // What a hint or a wrong tree costs, and how long it lasts.
 import test_tabs { BrowserTab, css }
-import ./playing { draw, first_tents, go_to_night, open_game, read_lights, rub_out }
+import ./playing {
+  draw, first_tents, go_to_night, open_game, open_read_night, read_lights, rub_out,
+}
 
 with test_tabs
 
@@ -71,4 +73,37 @@ test "a wrong tree is free to check again, in whatever order it's drawn" {
   draw(tab, "Dipper", "Birch")
   tab.click("Check my tree")
   expect tab.is_visible("Next night") and stars(tab) == 2
+}
+
+test "an older save opens with its letters, arrows, stars, verdict and hint" {
+  set_time_limit(120s)
+  tab = open_read_night(1, [
+    `"arrows":{"tellers":[["dipper","cedar"],["acorn","dipper"],["birch","acorn"]]}`,
+    `"stars":2,"is_checked":true,"is_hinted":true,"is_solved":false`,
+  ])
+
+  showing: List<Text> = [
+    "Not quite: 1 arrow is wrong.",
+    "Acorn didn't tell Birch. They differ in 2 words, and a relay changes at most one.",
+  ]
+
+  expect remarks(tab) == showing and stars(tab) == 2 and tab.is_visible("3 of 3 arrows")
+  rub_out(tab, "Birch")
+  tab.reload()
+  draw(tab, "Acorn", "Birch")
+  expect remarks(tab) == []
+  tab.click("Hint")
+  tab.click("Check my tree")
+  expect remarks(tab) == showing and stars(tab) == 2
+}
+
+test "a hint that was paid for in one tab is free in another" {
+  set_time_limit(120s)
+  (first, second) = (open_read_night(1), open_game())
+  first.click("Hint")
+  expect remarks(second) == ["Dipper told Birch."] and second.is_disabled("Hint")
+  draw(second, "Dipper", "Birch")
+  rub_out(first, "Birch")
+  second.click("Hint")
+  expect remarks(first) == ["Dipper told Birch."] and stars(first) == 2
 }

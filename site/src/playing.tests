@@ -1,8 +1,26 @@
 // Steps that the page tests share.
-import test_tabs { BrowserTab, css, open_tab, wait }
+import test_tabs { BrowserTab, css, open_blank_tab, open_tab, wait }
+import ./rules/rumor { Name }
 
 pub fn open_game() -> BrowserTab {
   tab = open_tab("/")
+  tab.set_frame_rate(5)
+  tab
+}
+
+// Opens a night with all its lights read, from a save in the first release's format. `fields` are
+// the other fields of that night's notes.
+pub fn open_read_night(night: Int, fields: [Str] = []) -> BrowserTab {
+  positions = List.filled_by(64, position => "{position}").join(",")
+  caught = Name.all.map(name => "[\"{name.name}\",[{positions}]]").join(",")
+  notes = fields.map(field => ",{field}").join("")
+  tab = open_blank_tab()
+  tab.store(
+    :local,
+    "progress",
+    "\{\"latest_night\":{night},\"inquiries\":[[{night},\{\"letters\":\{\"caught\":[{caught}]}{notes}}]]}",
+  )
+  tab.visit("/")
   tab.set_frame_rate(5)
   tab
 }

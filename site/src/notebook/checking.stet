@@ -34,8 +34,8 @@ pub view Checking() {
       if not game.is_solved {
         <button
           class="ghost"
-          data-tip="A hint costs a star"
-          disabled={not game.unread.is_empty() or game.inquiry.is_hinted}
+          data-tip="A new hint costs a star"
+          disabled={not game.unread.is_empty() or game.inquiry.hint is not none}
           on.click={game.take_hint()}
         >
           <Icon name={icons.lightbulb}/>"Hint"
@@ -61,7 +61,7 @@ view Remarks() {
     wrong = verdict.wrong_arrows(game.truth, game.arrows).size
     <p class="remark">"Not quite: {wrong.with_noun("arrow is", "arrows are")} wrong."</p>
   }
-  if game.inquiry.is_hinted {
-    <p class="remark">{verdict.hint(game.truth, game.arrows)}</p>
+  if game.inquiry.hint is some(hint) {
+    <p class="remark">{hint.sentence(game.truth)}</p>
   }
 }

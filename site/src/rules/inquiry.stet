@@ -1,9 +1,10 @@
 // How far the player has got with one night.
 import json { Json }
+import ./nights { Night }
 import ./notes { Arrows, Letters }
 import ./rumor { Name, Rumor }
 import ./signal { Signal }
-import ./verdict
+import ./verdict { Hint }
 
 pub type Stars = Int where 1 <= it <= 3
 
@@ -11,10 +12,15 @@ pub type Inquiry {
   pub readonly letters: Letters = Letters(),
   pub readonly arrows: Arrows = Arrows(),
   pub readonly stars: Stars = 3,
-  // These two last until an arrow changes, so that asking the same thing twice costs only one star.
+  // Whether the verdict on this tree is showing.
   pub readonly is_checked: Bool = false,
-  pub readonly is_hinted: Bool = false,
   pub readonly is_solved: Bool = false,
+  // The hint that's showing.
+  pub readonly hint: Hint? = none,
+  pub readonly paid_hints: List<Hint> = [],
+  pub readonly paid_trees: List<Arrows> = [],
+  // An older save has this in place of `hint`. Only `catch_up` reads it.
+  is_hinted: Bool = false,
 }
   // Only watching changes her letters, and that loses none.
   claim every method except [watch] { identical(@letters, old @letters) }
@@ -29,15 +35,17 @@ pub type Inquiry {
   }
   claim every pub method except [draw, erase] { identical(@arrows, old @arrows) }
   claim every pub method except [check, take_hint] { @stars == old @stars }
-  // One star buys a hint for one tree, and no other.
-  claim every pub method except [take_hint] {
-    @is_hinted == (old @is_hinted and @arrows == old @arrows)
-  }
+  claim every pub method { @keeps_payments(old self) }
+  claim every pub method except [take_hint, catch_up] { @keeps_hint_until_used(old self) }
+  // Nothing is free that she hasn't had.
+  claim every pub method except [take_hint, catch_up] { @paid_hints == old @paid_hints }
+  claim every pub method except [check, catch_up] { identical(@paid_trees, old @paid_trees) }
 
 pub Inquiry is Json
 
 pub fn Inquiry.new() -> Inquiry {
   claim not result.is_solved and result.stars == 3
+  claim result.hint is none and result.paid_hints.is_empty() and result.paid_trees.is_empty()
   claim every truth: Rumor { result.is_true_to(truth) }
 
   Inquiry {}
@@ -46,6 +54,22 @@ pub fn Inquiry.new() -> Inquiry {
 pub spec fn Inquiry.keeps_solution(self, earlier: Inquiry) -> Bool {
   not earlier.is_solved
     or (@is_solved and identical(@arrows, earlier.arrows) and @stars == earlier.stars)
+}
+
+pub spec fn Inquiry.keeps_payments(self, earlier: Inquiry) -> Bool {
+  (every hint in earlier.paid_hints { @paid_hints.has(hint) })
+    and every tree in earlier.paid_trees { @paid_trees.has(tree) }
+}
+
+// A hint goes just when it's used, and none appears by itself.
+pub spec fn Inquiry.keeps_hint_until_used(self, earlier: Inquiry) -> Bool {
+  is_used = @arrows != earlier.arrows and match earlier.hint {
+    some(:told(teller, listener)) => @arrows.teller_of(listener) == teller
+    some(:did_not_tell(teller, listener)) => @arrows.teller_of(listener) != teller
+    else => true
+  }
+
+  @hint == if is_used { none } else { earlier.hint }
 }
 
 // Whether it counts as solved just if its tree has been checked, and is the right one.
@@ -83,7 +107,7 @@ fn Inquiry.redraw(edit self, take arrows: Arrows) {
   if @is_solved or arrows == @arrows { return }
   @arrows = arrows
   @is_checked = false
-  @is_hinted = false
+  if @hint is some(hint) and hint.is_used_in(@arrows) { @hint = none }
 }
 
 pub fn Inquiry.check(edit self, truth: Rumor) {
@@ -94,21 +118,91 @@ pub fn Inquiry.check(edit self, truth: Rumor) {
     @is_true_to(truth) and @is_solved == verdict.is_right(truth, @arrows)
   }
 
-  claim @stars == if @is_solved or old @is_checked { old @stars } else { max(old @stars - 1, 1) }
+  claim @was_charged_for_check(old self)
 
-  if @is_checked or @is_solved { return }
+  if @is_solved { return }
   @is_checked = true
   @is_solved = verdict.is_right(truth, @arrows)
-  if not @is_solved { @lose_star() }
-}
-
-pub fn Inquiry.take_hint(edit self) {
-  claim @is_hinted or @is_solved
-  claim @stars == if @is_solved or old @is_hinted { old @stars } else { max(old @stars - 1, 1) }
-
-  if @is_hinted or @is_solved { return }
-  @is_hinted = true
+  if @is_solved or @paid_trees.has(@arrows) { return }
+  @paid_trees.push(@arrows)
   @lose_star()
 }
 
+// A wrong tree costs a star unless she has paid for it before, and then it's paid for.
+pub spec fn Inquiry.was_charged_for_check(self, earlier: Inquiry) -> Bool {
+  if @is_solved or earlier.paid_trees.has(@arrows) {
+    @stars == earlier.stars and identical(@paid_trees, earlier.paid_trees)
+  } else {
+    @stars == max(earlier.stars - 1, 1) and @paid_trees == earlier.paid_trees + [@arrows]
+  }
+}
+
+pub fn Inquiry.take_hint(edit self, truth: Rumor) {
+  claim @was_charged_for_hint(old self)
+
+  if @hint is not none or @is_solved { return }
+  hint = verdict.hint(truth, @arrows)
+  @hint = hint
+  if @paid_hints.has(hint) { return }
+  @paid_hints.push(hint)
+  @lose_star()
+}
+
+// The same goes for the hint that now shows. Asking does nothing if one was showing already.
+pub spec fn Inquiry.was_charged_for_hint(self, earlier: Inquiry) -> Bool {
+  if earlier.is_solved or earlier.hint is not none { return identical(self, earlier) }
+  hint = @hint else return false
+  if earlier.paid_hints.has(hint) {
+    @stars == earlier.stars and @paid_hints == earlier.paid_hints
+  } else {
+    @stars == max(earlier.stars - 1, 1) and @paid_hints == earlier.paid_hints + [hint]
+  }
+}
+
+// An older save says only that a hint or a verdict is showing. Each counts as paid for.
+pub fn Inquiry.catch_up(edit self, night: Night) {
+  if @is_solved { return }
+  if @is_checked and not @paid_trees.has(@arrows) { @paid_trees.push(@arrows) }
+  if @is_hinted {
+    hint = verdict.hint(nights.rumor_for(night), @arrows)
+    @hint = hint
+    @paid_hints.push(hint)
+    @is_hinted = false
+  }
+}
+
 fn Inquiry.lose_star(edit self) { @stars = max(@stars - 1, 1) }
+
+// She has a tree turned down, makes any moves that keep her payments, and checks the same arrows.
+pub proof fn a_tree_is_paid_for_once(
+  before_first: Inquiry,
+  first: Inquiry,
+  before_second: Inquiry,
+  second: Inquiry,
+) {
+  require first.was_charged_for_check(before_first) and not first.is_solved
+  require before_second.keeps_payments(first) and second.was_charged_for_check(before_second)
+  require every listener: Name {
+    second.arrows.teller_of(listener) == first.arrows.teller_of(listener)
+  }
+
+  claim second.stars == before_second.stars
+
+  // The order in which the arrows were drawn makes no difference.
+  prove second.arrows == first.arrows
+  prove first.paid_trees.has(first.arrows)
+  prove before_second.paid_trees.has(first.arrows)
+}
+
+// She is given a hint, makes any moves that keep her payments, and is given the same one.
+pub proof fn a_hint_is_paid_for_once(
+  before_first: Inquiry,
+  first: Inquiry,
+  before_second: Inquiry,
+  second: Inquiry,
+) {
+  require first.was_charged_for_hint(before_first) and first.hint != before_first.hint
+  require before_second.keeps_payments(first) and second.was_charged_for_hint(before_second)
+  require second.hint == first.hint
+  claim second.stars == before_second.stars
+}

@@ -1,6 +1,6 @@
 import ./samples { small_rumor }
 
-test "asking again costs nothing until the tree changes, and the last star is never lost" {
+test "checking the same tree again costs nothing, and the last star is never lost" {
   var inquiry = Inquiry()
   for _ in 0..2 {
     expect inquiry.draw(:birch, :acorn)
@@ -11,7 +11,7 @@ test "asking again costs nothing until the tree changes, and the last star is ne
   expect inquiry.draw(:birch, :dipper)
   inquiry.check(small_rumor())
   expect inquiry.stars == 1
-  inquiry.take_hint()
+  inquiry.take_hint(small_rumor())
   expect inquiry.stars == 1 and not inquiry.is_solved
 }
 
@@ -23,6 +23,6 @@ test "a solved night can't be spoiled" {
   inquiry.check(small_rumor())
   solved = copy inquiry
   expect inquiry.draw(:birch, :acorn)
-  inquiry.take_hint()
+  inquiry.take_hint(small_rumor())
   expect inquiry == solved and inquiry.is_solved and inquiry.stars == 3
 }

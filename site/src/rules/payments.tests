@@ -39,7 +39,8 @@ fn is_used(sentence: Str, before: [Text], after: [Text]) -> Bool {
 
 // The last star is never taken, so this gives all three back, and then every charge can be seen.
 fn reloaded_with_full_stars(saved: Progress) -> Progress {
-  json.decode<Progress>(json.encode(saved).replace(`"stars":2`, `"stars":3`))
+  progress.from_text(json.encode(saved).replace(`"stars":2`, `"stars":3`))
+    else panic("the save can't be read")
 }
 
 test "she pays once for each sentence and each wrong tree, and a hint shows until it's used" (
@@ -60,9 +61,9 @@ test "she pays once for each sentence and each wrong tree, and a hint shows unti
         _ = game.draw(night, teller, listener)
       }
       :hint => {
-        game.take_hint(night)
+        game.take_hint(night, truth)
         if record.showing is none and not earlier.is_solved {
-          sentence = verdict.hint(truth, earlier.arrows)
+          sentence = verdict.hint(truth, earlier.arrows).sentence(truth)
           cost = Int(not record.sentences.has(sentence))
           record.sentences.push(sentence)
           record.showing = sentence
@@ -93,6 +94,6 @@ test "she pays once for each sentence and each wrong tree, and a hint shows unti
       record.showing = none
     }
 
-    expect record.showing == if now.is_hinted { verdict.hint(truth, now.arrows) } else { none }
+    expect record.showing == now.hint.map(hint => hint.sentence(truth))
   }
 }

@@ -1,7 +1,7 @@
 // All that's saved: the night that the player is on, and her notes on each night.
 import json { Json }
 import ./inquiry { Inquiry }
-import ./nights { Night }
+import ./nights { Night, last_night }
 import ./rumor { Name, Rumor, Tent }
 import ./signal { Signal }
 import ./verdict
@@ -30,6 +30,15 @@ pub type Progress { pub readonly latest_night: Night = 1, inquiries: Map<Int, In
   claim every method except [start_over] {
     every kept: Night { @notes_on(kept).keeps_solution((old self).notes_on(kept)) }
   }
+  // What she has paid for stays paid for, and a hint shows until it's used.
+  claim every method except [start_over] {
+    every kept: Night { @notes_on(kept).keeps_payments((old self).notes_on(kept)) }
+  }
+  claim every method except [take_hint, start_over] {
+    every kept: Night {
+      @notes_on(kept).keeps_hint_until_used((old self).notes_on(kept))
+    }
+  }
   // A verdict never outlasts the tree that it was given on.
   claim every method except [check] {
     every kept: Night {
@@ -42,6 +51,16 @@ pub type Progress { pub readonly latest_night: Night = 1, inquiries: Map<Int, In
 pub Progress is Json
 
 pub fn Progress.new() -> Progress { Progress {} }
+
+// Reads a save, which may be from before the notes recorded what she had paid for.
+pub fn from_text(text: Str) -> Progress? {
+  var progress = try json.try_decode<Progress>(text)
+  for night in 1..=last_night {
+    if edit progress.inquiries.get(night) is some(notes) { notes.catch_up(night) }
+  }
+
+  progress
+}
 
 pub fn Progress.notes_on(self, night: Night) -> Inquiry { @inquiries.get(night) else Inquiry() }
 
@@ -90,31 +109,17 @@ pub fn Progress.check(edit self, night: Night, truth: Rumor) {
       and @notes_on(night).is_solved == verdict.is_right(truth, earlier.arrows)
   }
 
-  claim @notes_on(night).stars
-    == if @notes_on(night).is_solved or earlier.is_checked {
-      earlier.stars
-    } else {
-      max(earlier.stars - 1, 1)
-    }
-
+  claim @notes_on(night).was_charged_for_check(earlier)
   claim @differs_only_on(night, old self)
 
   @inquiries.get_or_insert(night, Inquiry()).check(truth)
 }
 
-pub fn Progress.take_hint(edit self, night: Night) {
-  spec earlier = (old self).notes_on(night)
-  claim @notes_on(night).is_hinted or earlier.is_solved
-  claim @notes_on(night).stars
-    == if earlier.is_solved or earlier.is_hinted {
-      earlier.stars
-    } else {
-      max(earlier.stars - 1, 1)
-    }
-
+pub fn Progress.take_hint(edit self, night: Night, truth: Rumor) {
+  claim @notes_on(night).was_charged_for_hint((old self).notes_on(night))
   claim @differs_only_on(night, old self)
 
-  @inquiries.get_or_insert(night, Inquiry()).take_hint()
+  @inquiries.get_or_insert(night, Inquiry()).take_hint(truth)
 }
 
 pub fn Progress.start_over(edit self, night: Night) {

@@ -14,3 +14,21 @@ test "a save from the first release reads back, and can be played on" {
 }
 
 expect one_repeat_reads_a_tent(Progress(), 1, tent(:acorn, 0, 0, "AN - E"), [27, 27, 40, 62])
+
+test "in an older save, each night's hint and verdict count as paid for" {
+  showing = `{"arrows":{"tellers":[["birch","acorn"]]},"stars":3,`
+    + `"is_checked":true,"is_hinted":true,"is_solved":false}`
+  older = from_text(`{"latest_night":1,"inquiries":[[1,` + showing + `],[2,` + showing + `]]}`)
+  var progress = older else panic("the save can't be read")
+  night: Night = each(1, 2)
+  truth = nights.rumor_for(night)
+  said = progress.notes_on(night).hint
+  expect said == verdict.Hint.did_not_tell(:acorn, :birch)
+  progress.erase(night, :birch)
+  progress = from_text(json.encode(progress)) else panic("the save can't be read")
+  expect progress.notes_on(night).hint is none
+  expect progress.draw(night, :acorn, :birch)
+  progress.take_hint(night, truth)
+  progress.check(night, truth)
+  expect progress.notes_on(night).hint == said and progress.notes_on(night).stars == 3
+}

@@ -1,4 +1,5 @@
 // Judges the player's family tree, and explains what's wrong with it.
+import json { Json }
 import ./message { Word, differences }
 import ./notes { Arrows }
 import ./rumor { Name, Rumor, Tent }
@@ -31,16 +32,44 @@ pub fn wrong_arrows(truth: Rumor, arrows: Arrows) -> List<(Tent, Tent)> {
   })
 }
 
+// An arrow's teller comes before its listener. On one night, each hint has a sentence of its own.
+pub type Hint = told(Name, Name) | did_not_tell(Name, Name) | looks_right
+pub Hint is Json
+
 // Explains a wrong arrow if there is one, and otherwise gives away a missing one.
-pub fn hint(truth: Rumor, arrows: Arrows) -> Text {
+pub fn hint(truth: Rumor, arrows: Arrows) -> Hint {
   if wrong_arrows(truth, arrows).last() is some((teller, listener)) {
-    return "{teller.name.title()} didn't tell {listener.name.title()}. {objection(teller.message, listener.message)}"
+    return :did_not_tell(teller.name, listener.name)
   }
 
   missing = positions(truth)
       .last_where(position => position > 0 and arrows.teller_of(truth.tents[position].name) is none)
-    else return "Your tree looks right. Go ahead and check it."
-  "{truth.tents[truth.tellers[missing]].name.title()} told {truth.tents[missing].name.title()}."
+    else return :looks_right
+  :told(truth.tents[truth.tellers[missing]].name, truth.tents[missing].name)
+}
+
+// Whether she has used this hint, once she has changed her tree to this one.
+pub fn Hint.is_used_in(self, changed: Arrows) -> Bool {
+  match self {
+    :told(teller, listener) => changed.teller_of(listener) == teller
+    :did_not_tell(teller, listener) => changed.teller_of(listener) != teller
+    :looks_right => true
+  }
+}
+
+pub fn Hint.sentence(self, truth: Rumor) -> Text {
+  match self {
+    :told(teller, listener) => "{teller.title()} told {listener.title()}."
+    :did_not_tell(teller, listener) => {
+      denial = "{teller.title()} didn't tell {listener.title()}."
+
+      // A save that was edited by hand can name a tent that isn't there.
+      heard = truth.tent(teller) else return denial
+      repeated = truth.tent(listener) else return denial
+      "{denial} {objection(heard.message, repeated.message)}"
+    }
+    :looks_right => "Your tree looks right. Go ahead and check it."
+  }
 }
 
 fn objection(heard: [Word], repeated: [Word]) -> Text {

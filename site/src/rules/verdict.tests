@@ -9,6 +9,8 @@ fn drawn(pairs: [(Name, Name)]) -> Arrows {
   arrows
 }
 
+fn hint_for(truth: Rumor, arrows: Arrows) -> Text { hint(truth, arrows).sentence(truth) }
+
 test "only the whole true tree is right" {
   expect is_right(small_rumor(), drawn([(:acorn, :birch), (:acorn, :cedar), (:birch, :dipper)]))
   expect not is_right(small_rumor(), drawn([(:acorn, :birch), (:acorn, :cedar)]))
@@ -20,8 +22,8 @@ test "a backward arrow is wrong, and a missing one isn't" {
 }
 
 test "a hint takes a wrong arrow before a missing one" {
-  expect hint(small_rumor(), drawn([(:birch, :dipper)])) == "Acorn told Cedar."
-  expect hint(small_rumor(), drawn([(:cedar, :dipper)]))
+  expect hint_for(small_rumor(), drawn([(:birch, :dipper)])) == "Acorn told Cedar."
+  expect hint_for(small_rumor(), drawn([(:cedar, :dipper)]))
     == "Cedar didn't tell Dipper. The words fit, but a ridge is in the way."
 }
 
@@ -45,7 +47,7 @@ test "on every night, each arrow but the true ones is wrong, and its hint gives 
       arrows = drawn([(teller.name, listener.name)])
       is_wrong = to == 0 or truth.tellers[to] != from
       expect wrong_arrows(truth, arrows).size == Int(is_wrong)
-      said = hint(truth, arrows)
+      said = hint_for(truth, arrows)
       expect said.starts_with("{teller.name.title()} didn't tell {listener.name.title()}.")
         == is_wrong
       if said.contains("ridge") {
@@ -61,11 +63,13 @@ test "drawing what the hints say solves every night" {
   truth = rumor_for(each(1..=last_night))
   var arrows = Arrows()
   for _ in 1..truth.tents.size {
-    said = hint(truth, arrows).lower_ascii().replace(".", "")
+    said = hint_for(truth, arrows).lower_ascii().replace(".", "")
     names = said.split_text(" told ").list().filter_map(name => Name.from_name(name))
     expect arrows.draw(names[0], names[1])
   }
 
   expect is_right(truth, arrows)
-  expect hint(truth, arrows) == "Your tree looks right. Go ahead and check it."
+  expect hint_for(truth, arrows) == "Your tree looks right. Go ahead and check it."
 }
+
+expect Hint.did_not_tell(:loon, :acorn).sentence(small_rumor()) == "Loon didn't tell Acorn."
