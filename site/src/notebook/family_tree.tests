@@ -1,10 +1,15 @@
 import test_tabs { BrowserTab, css }
-import ../playing { draw, first_tents, open_game, pin, read_lights, row }
+import ../playing { draw, first_tents, open_game, open_read_night, pin, read_lights, row }
 
 with test_tabs
 
 fn depth(tab: BrowserTab, name: Str) -> Text? {
   tab.attribute(css("[role=treeitem]:has([data-version={name}])"), "aria-level")
+}
+
+// Each row's name and its depth, from the top down.
+fn outline(tab: BrowserTab) -> List<Text> {
+  tab.texts(css(".version b")).map(name => "{name} {depth(tab, name.lower_ascii()) else ""}")
 }
 
 test "each version goes under its teller, with the word that changed marked" {
@@ -61,4 +66,28 @@ test "the keyboard moves a row under a teller, compares it, and rubs its arrow o
   tab.press("tab")
   tab.press("enter")
   expect depth(tab, "birch") == "1" and tab.count(css(".arrow")) == 0
+}
+
+test "dropping a row on one that it told turns the arrow round" {
+  set_time_limit(120s)
+  tab = open_read_night(1)
+  draw(tab, "Dipper", "Cedar")
+  tab.drag(row("dipper"), row("cedar"))
+  expect outline(tab) == ["Acorn 1", "Birch 1", "Cedar 1", "Dipper 2"]
+  expect tab.count(css(".arrow")) == 1 and tab.count(css(".arrow[data-to=dipper]")) == 1
+}
+
+test "dropping a row on one further under it is refused in the map's words" {
+  set_time_limit(120s)
+  (dragged, refusal) = each(
+    ("dipper", "That would send the rumor round in a circle."),
+    ("cedar", "A ridge stands between Birch and Cedar."),
+  )
+  tab = open_read_night(1)
+  draw(tab, "Cedar", "Dipper")
+  draw(tab, "Dipper", "Acorn")
+  draw(tab, "Acorn", "Birch")
+  tab.drag(row(dragged), row("birch"))
+  expect tab.is_visible(refusal)
+  expect outline(tab) == ["Cedar 1", "Dipper 2", "Acorn 3", "Birch 4"]
 }
