@@ -91,3 +91,31 @@ test "dropping a row on one further under it is refused in the map's words" {
   expect tab.is_visible(refusal)
   expect outline(tab) == ["Cedar 1", "Dipper 2", "Acorn 3", "Birch 4"]
 }
+
+// The tree that a drag leaves, and what the page says about it. Then the save is put back.
+fn result_of_drag(tab: BrowserTab, from: Str, to: Str) -> (List<Text>, List<Text>) {
+  saved = tab.stored(:local, "progress")
+  tab.drag(from, to)
+  found = (outline(tab), tab.texts(css(".toast")))
+  if not found.1.is_empty() { tab.click("Dismiss") }
+  tab.store(:local, "progress", saved)
+  found
+}
+
+test "every arrow has the same result in the list as on the map" {
+  set_time_limit(300s)
+  notes = each(
+    `"arrows":{"tellers":[["dipper","cedar"],["acorn","dipper"],["birch","acorn"]]}`,
+    `"arrows":{"tellers":[["acorn","dipper"],["birch","dipper"],["cedar","dipper"]]}`,
+    `"arrows":{"tellers":[["acorn","birch"],["cedar","dipper"]]}`,
+    `"arrows":{"tellers":[["dipper","cedar"],["acorn","dipper"],["birch","dipper"]]},"is_solved":true`,
+  )
+  tab = open_read_night(1, [notes])
+  for teller in first_tents {
+    for listener in first_tents {
+      if teller == listener { continue }
+      on_map = result_of_drag(tab, pin(teller), pin(listener))
+      expect result_of_drag(tab, row(listener), row(teller)) == on_map
+    }
+  }
+}
