@@ -18,13 +18,14 @@ The page is HTML and SVG, written in Stet. Stet's pages are experimental, and th
 - Checking a tree that she has already checked on this night gives the same verdict, free. The same arrows make the same tree, in whatever order they were drawn.
 - What she has paid for outlasts a reload and a visit to another night. Starting over forgets it, for that night alone. In a save from before these rules, a hint or a verdict that's showing counts as paid for.
 
+**An arrow has the same result in the list as on the map.** Dropping a row on one that's under it in the tree turns the arrow round, or is refused in the map's words.
+
 ## Questions for the owner
 
 The brief is silent on each of these.
 
 1. **Is it plain enough which word is the wild one?** On 15 nights, only that tells the first tent from one that it told. The least plain are OUR to ANCIENT on night 6, TWO to EIGHTY on night 10, ENDED to CRUSHED on night 14 and TOAST to GOLD on night 17. The notebook could mark wild words, which would make the game easier.
-2. **Should the list turn an arrow round, as the map does?** Dragging a message onto one that's under it in the tree does nothing, and doesn't say why. The arrow has to be rubbed out first.
-3. **Should the page say so when a save can't be read?** All 24 nights then start afresh without a word. A save that can be read is believed, even if it was edited by hand.
+2. **Should the page say so when a save can't be read?** All 24 nights then start afresh without a word. A save that can be read is believed, even if it was edited by hand.
 
 ## How to play
 
@@ -72,7 +73,7 @@ Those three hold for a night because each relay, and then the whole night, is ch
 - That each of the 24 nights can be made and stays the same between builds, and that from the second on the words alone allow a wrong answer.
 - That a signal is correct Morse for its text, and that on night 2 each light in the valley blinks its own tent's signal, beat for beat.
 - That on every night the valley and the map show just that night's crags and tents, each in its place, and that shadows fall on just the tents that are out of sight.
-- That arrows can be drawn, but never across a ridge or in a circle.
+- That arrows can be drawn, but never across a ridge or in a circle, and that from four trees on night 1, each arrow has the same result in the list as on the map.
 - What hints say, the count of wrong arrows, and saving.
 - That whenever the ring shows, the outermost lights can be swept into it, in four shapes of window.
 - That wherever Tab stops, the focus can be seen, and N and ? work.

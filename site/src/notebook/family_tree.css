@@ -15,3 +15,6 @@ b {
 /* A row grows when its message wraps. */
 .family-tree :global([role="treeitem"]) { height: auto; min-height: 1.75rem }
 .family-tree :global([role="treeitem"]:has(.picked)) { background: #fffaf0; box-shadow: inset 0 0 0 1.5px #263d78 }
+
+/* This matches the ring that Movable puts round any other row that a drag is over. */
+.family-tree :global([role="treeitem"]:has(.target)) { box-shadow: inset 0 0 0 2px #8f5f00 }

@@ -1,5 +1,6 @@
 // Every version of the rumor, each under the one that the player thinks it came from.
 import icons { Icon }
+import page
 import extra/tree_view
 import extra/tree_view/movable { Movable, Move }
 import extra/viewers/trees
@@ -37,6 +38,36 @@ pub view FamilyTree() {
     @open = all_ids
   }
 
+  // Movable never offers a row a place inside its own branch, so those drops are followed here. It
+  // has let go of the row by the time that the release is heard.
+  var held: Tent? = none
+  var target: Tent? = none
+
+  fn follow(event: PointerEvent) {
+    @held = game.tents.first_where(tent => page.exists("{row_of(tent)}.is-held"))
+    @target = if @held is some(listener) { row_in_branch(listener, event) } else { none }
+  }
+
+  fn drop(event: PointerEvent) {
+    if @held is some(listener) and row_in_branch(listener, event) is some(teller) {
+      pencil.join(teller, listener)
+    }
+
+    let_go()
+  }
+
+  fn let_go() {
+    @held = none
+    @target = none
+  }
+
+  task cancel_on_escape {
+    run while @held is not none
+
+    await Window.wait_for_key("Escape")
+    let_go()
+  }
+
   // The tree takes any letter as the start of a row's name, and the page would never hear of it.
   <Movable
     tree={@tree}
@@ -44,11 +75,18 @@ pub view FamilyTree() {
     class="family-tree"
     into_leaves
     locked={if game.is_solved { all_ids } else { [] }}
-    on.move={move(value)}
+    on.move={
+      // This moves the rows, so the release mustn't count as a second drop.
+      let_go()
+      move(value)
+    }
+    on.pointermove={follow(event)}
+    on.pointerup={drop(event)}
+    on.pointercancel={let_go()}
     on.keydown={if event.target_is_self { keys.press(event) }}
   >
     view text(row) {
-      if tent_with(row.id) is some(tent) { <Version tent={tent}/> }
+      if tent_with(row.id) is some(tent) { <Version tent={tent} is_target={@target == tent}/> }
     }
     view buttons(row) {
       if tent_with(row.id) is some(tent)
@@ -69,6 +107,22 @@ pub view FamilyTree() {
 
 fn tent_with(id: Str) -> Tent? { game.truth.tent(try Name.from_name(id)) }
 
+fn row_of(tent: Tent) -> Text { "[role=treeitem]:has([data-version={tent.name.name}])" }
+
+// The row that the pointer is on, if that's somewhere under `top` in the tree.
+fn row_in_branch(top: Tent, pointer: PointerEvent) -> Tent? {
+  // A row that has scrolled out of the sheet still has a box.
+  if not is_on(pointer, ".sheet") { return none }
+  game.tents.first_where(tent => {
+    tent != top and game.arrows.descends(tent.name, top.name) and is_on(pointer, row_of(tent))
+  })
+}
+
+fn is_on(pointer: PointerEvent, selector: Str) -> Bool {
+  box = page.rect(selector) else return false
+  box.x <= pointer.client_x < box.x + box.width and box.y <= pointer.client_y < box.y + box.height
+}
+
 fn pick(id: Str) {
   if tent_with(id) is some(tent) { pencil.pick(tent) }
 }
@@ -83,10 +137,15 @@ fn move(change: Move) {
 }
 
 // A version is compared with the picked tent's, or else with its teller's.
-view Version(tent: Tent) {
+view Version(tent: Tent, is_target: Bool) {
   live other = pencil.picked else game.teller_of(tent) else tent
 
-  <span class="version" class.picked={pencil.picked == tent} data-version={tent.name.name}>
+  <span
+    class="version"
+    class.picked={pencil.picked == tent}
+    class.target={is_target}
+    data-version={tent.name.name}
+  >
     <b style.--hue={hue(tent.name)}>{tent.name.title()}</b>
     if game.letters.has_read(tent) {
       <Wording

@@ -119,3 +119,58 @@ test "every arrow has the same result in the list as on the map" {
     }
   }
 }
+
+test "a drag into a row's own branch draws nothing if it's canceled, or ends anywhere else" {
+  set_time_limit(120s)
+  ending = each("escape", "own row", "outside")
+  tab = open_read_night(1)
+  draw(tab, "Dipper", "Cedar")
+  tab.point_at(row("dipper"), 20.0, 12.0)
+  tab.pointer_down()
+  tab.point_at(row("cedar"), 20.0, 12.0)
+  expect tab.texts(css(".version.target b")) == ["Cedar"]
+  match ending {
+    "escape" => tab.press("escape")
+    "own row" => tab.point_at(row("dipper"), 40.0, 12.0)
+    else => tab.point_at(row("cedar"), -300.0, 12.0)
+  }
+
+  expect tab.count(css(".version.target")) == 0
+  tab.pointer_up()
+  expect tab.count(css(".arrow[data-to=cedar]")) == 1 and tab.count(css(".toast")) == 0
+}
+
+test "Escape cancels any other drag of a row too" {
+  set_time_limit(120s)
+  tab = open_read_night(1)
+  tab.point_at(row("dipper"), 20.0, 12.0)
+  tab.pointer_down()
+  tab.point_at(row("cedar"), 20.0, 12.0)
+  tab.press("escape")
+  tab.pointer_up()
+  expect tab.count(css(".arrow")) == 0
+}
+
+test "a finger turns an arrow round once it has rested on the row, and otherwise only scrolls" {
+  set_time_limit(120s)
+  (rest, listener) = each((1s, "dipper"), (0s, "cedar"))
+  tab = open_read_night(1)
+  draw(tab, "Dipper", "Cedar")
+  tab.finger_down(row("dipper"), 20.0, 12.0)
+  test_tabs.wait(rest)
+  tab.finger_move(row("cedar"), 20.0, 12.0)
+  tab.finger_up()
+  expect tab.count(css(".arrow")) == 1 and tab.count(css(".arrow[data-to={listener}]")) == 1
+}
+
+test "a touch that's interrupted draws nothing, and nor does the next tap" {
+  set_time_limit(120s)
+  tab = open_read_night(1)
+  draw(tab, "Dipper", "Cedar")
+  tab.finger_down(row("dipper"), 20.0, 12.0)
+  test_tabs.wait(1s)
+  tab.finger_move(row("cedar"), 20.0, 12.0)
+  tab.cancel_touch()
+  tab.tap(row("cedar"))
+  expect tab.count(css(".arrow[data-to=cedar]")) == 1
+}

@@ -133,7 +133,7 @@ pub fn Arrows.erase(edit self, listener: Name) {
   _ = @tellers.swap_remove(listener)
 }
 
-fn Arrows.descends(self, later: Name, earlier: Name) -> Bool {
+pub fn Arrows.descends(self, later: Name, earlier: Name) -> Bool {
   var name = later
   for _ in Name.all {
     if name == earlier { return true }
