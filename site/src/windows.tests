@@ -1,6 +1,6 @@
 // The game in windows of different sizes.
 import test_tabs { BrowserTab, css, open_blank_tab, role }
-import ./playing { solve_first_night }
+import ./playing { draw, first_tents, read_lights, solve_first_night }
 
 with test_tabs
 
@@ -33,4 +33,42 @@ test "on a phone held sideways, the stars and the buttons show, and a night can 
   expect tab.is_visible("Cedar started it. All they said was")
   expect tab.is_visible(role(:img, "3 of 3 stars"))
     and is_in_window(tab, "Next night", width, height)
+}
+
+// The smallest phone is 320 by 568, and held sideways its browser's bars may leave it 280 high.
+fn window_sizes() -> List<(Int, Int)> {
+  var sizes = List<(Int, Int)>()
+  for width in [320, 390, 568, 600, 640, 659, 660, 700, 844, 1280] {
+    for height in [280, 320, 360, 400, 440, 479, 480, 568, 660, 800] {
+      if max(width, height) >= 568 { sizes.push((width, height)) }
+    }
+  }
+
+  sizes
+}
+
+test "in a window of any size, the stars and the buttons show, and both halves have room" {
+  set_time_limit(240s)
+  has_remarks = each(false, true)
+  tab = open_phone(1280, 800)
+  if has_remarks {
+    read_lights(tab, first_tents)
+    for listener in ["Acorn", "Birch", "Cedar"] { draw(tab, "Dipper", listener) }
+
+    tab.click("Check my tree")
+    tab.click("Hint")
+  }
+
+  for (width, height) in window_sizes() {
+    tab.resize(width, height)
+    expect_controls_in_window(tab, width, height)
+    for half in [".lookout", ".notebook"] { expect is_in_window(tab, css(half), width, height) }
+
+    valley = tab.bounding_box(css(".lookout"))
+    expect valley.width >= 260.0 and valley.height >= 200.0
+    expect not tab.bounding_box(css(".pace")).overlaps(tab.bounding_box(css(".zoomable-buttons")))
+
+    // There's room for three rows of the list, even under a verdict and a hint.
+    expect tab.bounding_box(css(".sheet")).height >= 84.0
+  }
 }
