@@ -20,6 +20,8 @@ The page is HTML and SVG, written in Stet. Stet's pages are experimental, and th
 
 **An arrow has the same result in the list as on the map.** Dropping a row on one that's under it in the tree turns the arrow round, or is refused in the map's words.
 
+**The buttons are always in sight.** The stars, Hint and "Check my tree" show without scrolling. On a phone held sideways, the notebook lies beside the valley.
+
 ## Questions for the owner
 
 The brief is silent on each of these.
@@ -76,6 +78,7 @@ Those three hold for a night because each relay, and then the whole night, is ch
 - That arrows can be drawn, but never across a ridge or in a circle, and that from four trees on night 1, each arrow has the same result in the list as on the map.
 - What hints say, the count of wrong arrows, and saving.
 - That whenever the ring shows, the outermost lights can be swept into it, in four shapes of window.
+- That the stars and the buttons are in the window, at about a hundred sizes from 568 by 280 or 320 by 568 upward.
 - That wherever Tab stops, the focus can be seen, and N and ? work.
 - The page itself: aiming, spelling, dragging, the keys, the marked differences and the phone layout. Nights 1, 2, 4 and 24 are played to their ends, and the last two of those have exact copies.
 

@@ -11,5 +11,10 @@
 /* Toasts keep clear of the notebook's buttons. */
 .toasts { --toasts-inset: auto 1rem 4.5rem auto }
 
+/* On a phone held sideways they would cover the map there, so they go over the valley. */
+@media (orientation: landscape) and (height < 520px) {
+  .toasts { --toasts-inset: auto auto 0.5rem 0.5rem; max-width: 44vw }
+}
+
 dialog { background: #0f1730 }
 dialog h2 { color: var(--lamp); font: italic 1.5rem var(--font-heading) }

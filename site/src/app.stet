@@ -26,10 +26,12 @@ view Page() {
   </div>
 }
 
-// The notebook lies beside the valley, or under it on an upright screen.
+// The notebook lies beside the valley. It goes under it if the window is upright, or is narrow and
+// has the height for both.
 view Layout() {
   var window_size = Window.size()
-  live is_upright = @window_size.0 < max(660, @window_size.1)
+  live is_stacked =
+    @window_size.0 < @window_size.1 or (@window_size.0 < 660 and @window_size.1 >= 520)
 
   task follow_window {
     loop {
@@ -39,9 +41,9 @@ view Layout() {
   }
 
   <Panes
-    key={@is_upright}
-    panes={if @is_upright { stacked(@window_size.1) } else { side_by_side(@window_size.0) }}
-    is_stacked={@is_upright}
+    key={@is_stacked}
+    panes={if @is_stacked { stacked(@window_size.1) } else { side_by_side(@window_size.0) }}
+    is_stacked={@is_stacked}
   >
     view pane(index) {
       if index == 0 { <Lookout/> } else { <Notebook/> }
@@ -49,10 +51,12 @@ view Layout() {
   </Panes>
 }
 
+// The least widths have to fit, with a pixel for the divider, or the panes would scroll.
 fn side_by_side(width: Int) -> List<Pane> {
+  notebook_least = min(320, width * 53 / 100)
   [
-    Pane { label: "Valley", least: 320 },
-    Pane { label: "Notebook", size: (width * 36 / 100).clamp(380, 620), least: 320 },
+    Pane { label: "Valley", least: (width - notebook_least - 1).clamp(0, 320) },
+    Pane { label: "Notebook", size: (width * 36 / 100).clamp(380, 620), least: notebook_least },
   ]
 }
 

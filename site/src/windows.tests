@@ -1,6 +1,6 @@
 // The game in windows of different sizes.
 import test_tabs { BrowserTab, css, open_blank_tab, role }
-import ./playing { draw, first_tents, read_lights, solve_first_night }
+import ./playing { draw, first_tents, pin, read_lights, solve_first_night }
 
 with test_tabs
 
@@ -35,11 +35,20 @@ test "on a phone held sideways, the stars and the buttons show, and a night can 
     and is_in_window(tab, "Next night", width, height)
 }
 
+test "on a phone held sideways, a refusal doesn't cover the notebook" {
+  set_time_limit(120s)
+  (width, height) = each((640, 360), (844, 390))
+  tab = open_phone(width, height)
+  tab.drag(pin("Cedar"), pin("Acorn"))
+  expect tab.is_visible("A ridge stands between Cedar and Acorn.")
+  expect not tab.bounding_box(css(".toast")).overlaps(tab.bounding_box(css(".notebook")))
+}
+
 // The smallest phone is 320 by 568, and held sideways its browser's bars may leave it 280 high.
 fn window_sizes() -> List<(Int, Int)> {
   var sizes = List<(Int, Int)>()
   for width in [320, 390, 568, 600, 640, 659, 660, 700, 844, 1280] {
-    for height in [280, 320, 360, 400, 440, 479, 480, 568, 660, 800] {
+    for height in [280, 320, 360, 400, 440, 479, 480, 519, 520, 568, 660, 800] {
       if max(width, height) >= 568 { sizes.push((width, height)) }
     }
   }

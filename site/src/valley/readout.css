@@ -1,5 +1,10 @@
 .pace { position: absolute; top: 0.6rem; left: 0.6rem }
 
+/* In a narrow valley, this keeps clear of the zoom buttons. */
+@container (width < 315px) {
+  .pace button { padding-inline: 0.3rem; font-size: 0.75rem }
+}
+
 .readout {
   position: absolute;
   inset: auto 0.5rem clamp(0.4rem, 3cqh - 0.4rem, 1.5rem);
