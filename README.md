@@ -22,17 +22,18 @@ The page is HTML and SVG, written in Stet. Stet's pages are experimental, and th
 
 **The buttons are always in sight.** The stars, Hint and "Check my tree" show without scrolling. On a phone held sideways, the notebook lies beside the valley.
 
+**Nothing is a matter of taste.** Wherever the notebook marks a word as different, it labels that word "dull" or "wild", in text that a screen reader reads too. Words that aren't marked have no label, so the starter isn't given away at a glance, and nor do struck-out words.
+
 ## Questions for the owner
 
 The brief is silent on each of these.
 
-1. **Is it plain enough which word is the wild one?** On 15 nights, only that tells the first tent from one that it told. The least plain are OUR to ANCIENT on night 6, TWO to EIGHTY on night 10, ENDED to CRUSHED on night 14 and TOAST to GOLD on night 17. The notebook could mark wild words, which would make the game easier.
-2. **Should the page say so when a save can't be read?** All 24 nights then start afresh without a word. A save that can be read is believed, even if it was edited by hand.
+1. **Should the page say so when a save can't be read?** All 24 nights then start afresh without a word. A save that can be read is believed, even if it was edited by hand.
 
 ## How to play
 
 1. **Read the lights.** Choose a tent, or zoom and drag until its light is in the ring. Hold it there, and its blinks become letters. N turns to the next unread light.
-2. **Draw who told whom.** Choosing a tent in the notebook lights up the ground that it can see, and marks how the other versions differ from its own. On the map, drag from a teller to a listener, or choose one and then the other. In the list, drag a message onto the one that it came from.
+2. **Draw who told whom.** Choosing a tent in the notebook lights up the ground that it can see, and marks each word that differs from its version as dull or wild. On the map, drag from a teller to a listener, or choose one and then the other. In the list, drag a message onto the one that it came from.
 3. **Check your tree.** A new wrong tree or a new hint costs one of three stars, but never the last.
 
 The lights blink quickly. They can be slowed, and they only flicker gently on a device that asks for reduced motion.
@@ -60,7 +61,7 @@ The proofs are about the rules in site/src/rules, and don't depend on which 24 n
 
 **Relays.** A listener's words differ from its teller's in at most one place, and every copy that descends from it has the same change. A message is spelled as just its words, in order, without those that were dropped.
 
-**One answer.** The true tree fits the texts that the player reads and the lines of sight, and no other tree does. She needn't know where a word was dropped, but she has to tell dull words from wild ones. That no word is both is tested, and whether people agree rests on the words in stories.stet.
+**One answer.** The true tree fits the notebook's marks and the lines of sight, and no other tree does, whatever the player thinks of the words. A word is marked just when it differs from the version that it's compared with, and its label is its true kind. That the page draws those marks is only tested. The same holds for the bare texts, without knowing where a word was dropped, for someone who can tell dull words from wild ones. That no word is both is tested.
 
 Those three hold for a night because each relay, and then the whole night, is checked as it's made, and thrown away if it fails. That the search ever finds a night is only tested.
 
@@ -73,6 +74,7 @@ Those three hold for a night because each relay, and then the whole night, is ch
 ## What's only tested
 
 - That each of the 24 nights can be made and stays the same between builds, and that from the second on the words alone allow a wrong answer.
+- That on every night, the marks and shadows on the page lead to the one answer, without a word being read.
 - That a signal is correct Morse for its text, and that on night 2 each light in the valley blinks its own tent's signal, beat for beat.
 - That on every night the valley and the map show just that night's crags and tents, each in its place, and that shadows fall on just the tents that are out of sight.
 - That arrows can be drawn, but never across a ridge or in a circle, and that from four trees on night 1, each arrow has the same result in the list as on the map.

@@ -24,6 +24,13 @@ pub view Rules() {
       <b>"wilder"</b>
       ". Frogs become dinosaurs, and never the reverse."
     </li>
+    <li>
+      "Choose a tent, and the notebook marks each word that differs from its version as "
+      <b>"dull"</b>
+      " or "
+      <b>"wild"</b>
+      ". A dull word may still be swapped or dropped. A wild one was swapped in, and stays."
+    </li>
   </ul>
 }
 

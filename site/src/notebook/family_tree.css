@@ -1,6 +1,9 @@
 .family-tree { flex: 1 0 auto; border: 0; background: none; color: var(--ink) }
 
-.version { display: flex; gap: 0.5rem; align-items: baseline; padding-block: 0.25rem; font-size: clamp(0.7rem, 2.6cqw, 0.95rem); line-height: 1.35 }
+.version { display: flex; flex-wrap: wrap; gap: 0.1rem 0.5rem; align-items: baseline; padding-block: 0.25rem; font-size: clamp(0.7rem, 2.6cqw, 0.95rem); line-height: 1.35 }
+
+/* Deep in a narrow tree, a message goes under its name. */
+.version > :global(span) { flex: 1 1 7rem }
 .partial { color: var(--soft-ink); font-family: var(--font-message); white-space: normal }
 
 b {
@@ -15,6 +18,12 @@ b {
 /* A row grows when its message wraps. */
 .family-tree :global([role="treeitem"]) { height: auto; min-height: 1.75rem }
 .family-tree :global([role="treeitem"]:has(.picked)) { background: #fffaf0; box-shadow: inset 0 0 0 1.5px #263d78 }
+
+/* The eraser's room is kept for it, or a row would wrap anew as a drag passed over it. */
+.family-tree { --eraser: 1.625rem }
+@media (pointer: coarse) { .family-tree { --eraser: 2.25rem } }
+.family-tree :global(.tree-buttons) { position: absolute; right: 0.25rem }
+.version.erasable { padding-right: var(--eraser) }
 
 /* This matches the ring that Movable puts round any other row that a drag is over. */
 .family-tree :global([role="treeitem"]:has(.target)) { box-shadow: inset 0 0 0 2px #8f5f00 }

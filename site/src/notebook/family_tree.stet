@@ -89,9 +89,7 @@ pub view FamilyTree() {
       if tent_with(row.id) is some(tent) { <Version tent={tent} is_target={@target == tent}/> }
     }
     view buttons(row) {
-      if tent_with(row.id) is some(tent)
-          and game.teller_of(tent) is not none
-          and not game.is_solved {
+      if tent_with(row.id) is some(tent) and is_erasable(tent) {
         <button
           class="ghost icon small"
           aria-label="Rub out the arrow to {row.label}"
@@ -106,6 +104,8 @@ pub view FamilyTree() {
 }
 
 fn tent_with(id: Str) -> Tent? { game.truth.tent(try Name.from_name(id)) }
+
+fn is_erasable(tent: Tent) -> Bool { game.teller_of(tent) is not none and not game.is_solved }
 
 fn row_of(tent: Tent) -> Text { "[role=treeitem]:has([data-version={tent.name.name}])" }
 
@@ -143,6 +143,7 @@ view Version(tent: Tent, is_target: Bool) {
   <span
     class="version"
     class.picked={pencil.picked == tent}
+    class.erasable={is_erasable(tent)}
     class.target={is_target}
     data-version={tent.name.name}
   >

@@ -174,3 +174,15 @@ test "a touch that's interrupted draws nothing, and nor does the next tap" {
   tab.tap(row("cedar"))
   expect tab.count(css(".arrow[data-to=cedar]")) == 1
 }
+
+test "no row moves when an eraser appears" {
+  set_time_limit(120s)
+  tab = open_read_night(1, [`"arrows":{"tellers":[["acorn","birch"],["cedar","dipper"]]}`])
+  rows = tab.bounding_boxes(css(".version"))
+  for name in ["Acorn", "Cedar"] {
+    tab.hover(row(name))
+    expect tab.bounding_boxes(css(".version")) == rows
+    eraser = tab.bounding_box("Rub out the arrow to {name}")
+    expect tab.bounding_boxes(css(".wording")).all(words => not words.overlaps(eraser))
+  }
+}

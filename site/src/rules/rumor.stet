@@ -1,6 +1,7 @@
 // What really happened on one night. The claims on Rumor hold for every night that can be played,
 // however it was thought up.
 import json { Json }
+import ./marks { compare, shows_as_relay }
 import ./message {
   Message, can_relay, reads_as_relay, seems_relayed, sorts_rightly, spell, words_in,
 }
@@ -201,6 +202,55 @@ pub proof fn reads_as_one_answer(rumor: Rumor, reading: Reading, start: Size, gu
   }
 
   if reading.fits(rumor, start, guess) {
+    prove every position in 1..guess.size {
+      start == 0 and guess[position] == rumor.tellers[position]
+    } by {
+      has_one_answer(rumor, start, guess, position)
+    }
+  }
+}
+
+// This is like `fits_the_clues` too, but goes by the notebook's marks, and by no opinion of a word.
+spec fn fits_the_marks(rumor: Rumor, start: Size, guess: [Size]) -> Bool {
+  guess.size == rumor.tents.size and every i, teller in guess {
+    i == start
+      or (teller < guess.size
+        and teller != i
+        and (teller == start or guess[teller] != i)
+        and is_clear(rumor.crags, rumor.tents[teller].place, rumor.tents[i].place)
+        and is_marked_as_relay(rumor.tents[teller].message, rumor.tents[i].message))
+  }
+}
+
+spec fn is_marked_as_relay(heard: Message, repeated: Message) -> Bool {
+  heard.size == repeated.size and shows_as_relay(compare(heard, repeated), compare(repeated, heard))
+}
+
+// Any two versions line up, so the notebook can compare them.
+pub proof fn versions_line_up(rumor: Rumor, position: Size) {
+  require position < rumor.tents.size
+  claim rumor.tents[position].message.size == rumor.tents[0].message.size
+  decreases position
+
+  if position > 0 { versions_line_up(rumor, rumor.tellers[position]) }
+}
+
+// The truth fits the marks, and nothing else does.
+pub proof fn marks_leave_one_answer(rumor: Rumor, start: Size, guess: [Size]) {
+  claim fits_the_marks(rumor, 0, rumor.tellers)
+  claim if fits_the_marks(rumor, start, guess) {
+    every position in 1..guess.size { start == 0 and guess[position] == rumor.tellers[position] }
+  }
+
+  prove every a in rumor.tents {
+    every b in rumor.tents {
+      is_marked_as_relay(a.message, b.message) == can_relay(a.message, b.message)
+    }
+  } by {
+    if a.message.size == b.message.size { marks.marks_show_each_relay(a.message, b.message) }
+  }
+
+  if fits_the_marks(rumor, start, guess) {
     prove every position in 1..guess.size {
       start == 0 and guess[position] == rumor.tellers[position]
     } by {

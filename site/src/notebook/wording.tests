@@ -1,0 +1,94 @@
+import test_tabs { BrowserTab, css }
+import ../playing { draw, open_read_night, pin, row }
+import ../rules/nights { last_night, rumor_for }
+
+with test_tabs
+
+fn marked(tab: BrowserTab, name: Str) -> List<Text> {
+  tab.texts(css("[data-version={name}] .marked"))
+}
+
+test "a word shows as dull or wild just where it's marked as different" {
+  set_time_limit(120s)
+  tab = open_read_night(14)
+  expect tab.count(css(".marked")) == 0
+  tab.click(row("Heron"))
+  expect marked(tab, "grouse") == ["CRUSHED wild"] and marked(tab, "heron") == []
+  expect tab.texts(css("[data-version=acorn] .wording"))
+    == ["LIGHT CUSTARD wild JUST CRUSHED wild OUR HIKE"]
+  expect tab.texts(css("[data-version=acorn] del")) == ["OUR"]
+  tab.click(row("Grouse"))
+  expect marked(tab, "heron") == ["ENDED dull"]
+  expect marked(tab, "juniper") == ["ENDED dull", "PLANET wild"]
+  expect marked(tab, "elk") == ["CUSTARD wild"]
+  expect tab.name_of(css("[role=treeitem]:has([data-version=juniper])"))
+    .ends_with("LIGHT RAIN JUST ENDED dull OUR PLANET wild")
+  expect tab.has_text(css("aside"), "marks each word that differs from its version as dull or wild")
+}
+
+test "an arrow that's drawn backward shows a dull word under its teller" {
+  set_time_limit(120s)
+  tab = open_read_night(14)
+  draw(tab, "Grouse", "Heron")
+  expect tab.texts(css(".marked")) == ["ENDED dull"]
+}
+
+// What the page shows while one tent is chosen: each row's marks, and the tents that it can't see.
+data Comparison { marks: List<List<Text>>, hidden: List<Text> }
+
+fn comparison_with(tab: BrowserTab, name: Str) -> Comparison {
+  tab.click(row(name))
+  var marks = List<List<Text>>()
+  for text in tab.texts(css(".version b, .version small, .version del")) {
+    if text == "dull" or text == "wild" {
+      marks[marks.size - 1].push(text)
+    } else if text == text.upper_ascii() {
+      marks[marks.size - 1].push("struck")
+    } else {
+      marks.push([])
+    }
+  }
+
+  Comparison { marks, hidden: tab.texts(css(".out-of-sight span")) }
+}
+
+test "each night's answer follows from its marks and shadows, with no word being read" {
+  set_time_limit(120s)
+  night = each(1..=last_night)
+  tab = open_read_night(night)
+  names = tab.texts(css(".version b"))
+  seen = names.map(name => comparison_with(tab, name))
+
+  // Each tent's possible tellers, by the rules under "How rumors travel".
+  tents = List.filled_by(names.size, tent => tent)
+  tellers = tents.map(listener => tents.filter(teller => {
+    (was, became) = (seen[listener].marks[teller], seen[teller].marks[listener])
+    teller != listener
+      and not seen[teller].hidden.has(names[listener])
+      and (was == [] or (was == ["dull"] and (became == ["wild"] or became == ["struck"])))
+  }))
+
+  // One tent has no possible teller. From there, the rumor has just one way to reach each other.
+  var reached = tents.filter(tent => tellers[tent].is_empty()), arrows = Set<(Text, Text)>()
+  expect reached.size == 1
+  for _ in tents {
+    for listener in tents {
+      if reached.has(listener) { continue }
+      teller = tellers[listener].first_where(teller => reached.has(teller)) else continue
+      arrows.add((names[teller], names[listener]))
+      reached.push(listener)
+    }
+  }
+
+  for listener in tents {
+    for teller in tellers[listener] {
+      expect arrows.has((names[teller], names[listener]))
+        or arrows.has((names[listener], names[teller]))
+    }
+  }
+
+  truth = rumor_for(night)
+  expect arrows == Set.of(List.filled_by(truth.tents.size - 1, i => {
+    (truth.tents[truth.tellers[i + 1]].name.title(), truth.tents[i + 1].name.title())
+  }))
+}
