@@ -24,11 +24,7 @@ The page is HTML and SVG, written in Stet. Stet's pages are experimental, and th
 
 **Nothing is a matter of taste.** Wherever the notebook marks a word as different, it labels that word "dull" or "wild", in text that a screen reader reads too. Words that aren't marked have no label, so the starter isn't given away at a glance, and nor do struck-out words.
 
-## Questions for the owner
-
-The brief is silent on each of these.
-
-1. **Should the page say so when a save can't be read?** All 24 nights then start afresh without a word. A save that can be read is believed, even if it was edited by hand.
+**A save that can't be read isn't passed over.** The page says that her notes couldn't be read and that the nights start afresh, until she dismisses the notice, even after a reload. A save that can be read is believed, even if it was edited by hand.
 
 ## How to play
 
@@ -78,7 +74,7 @@ Those three hold for a night because each relay, and then the whole night, is ch
 - That a signal is correct Morse for its text, and that on night 2 each light in the valley blinks its own tent's signal, beat for beat.
 - That on every night the valley and the map show just that night's crags and tents, each in its place, and that shadows fall on just the tents that are out of sight.
 - That arrows can be drawn, but never across a ridge or in a circle, and that from four trees on night 1, each arrow has the same result in the list as on the map.
-- What hints say, the count of wrong arrows, and saving.
+- What hints say, the count of wrong arrows, saving, and the notice of a save that can't be read.
 - That whenever the ring shows, the outermost lights can be swept into it, in four shapes of window.
 - That the stars and the buttons are in the window, at about a hundred sizes from 568 by 280 or 320 by 568 upward.
 - That wherever Tab stops, the focus can be seen, and N and ? work.
@@ -92,4 +88,4 @@ test/pixels.mjs reads screenshots, to see the focus and the glow of a lit flashl
 
 In site/src, rules/ has the rules and their proofs, with no vars or views. Start with rumor.stet, and then progress.stet. The longer lemmas are in rules/proofs/. The state is in game.stet, binoculars.stet and pencil.stet, and valley/ and notebook/ draw the two halves of the page.
 
-It uses Stet's look, zoomable, panes, tree_view, sortable's dragging, icons, dialog, toasts, tooltips and shortcuts. Two parts that might fit were left. diff_view draws a pair of documents, where the notebook marks single words inside a tree's rows. tabs would hide the valley or the notebook on a phone, and the two are used together.
+It uses Stet's look, zoomable, panes, tree_view, sortable's dragging, icons, dialog, toasts, tooltips and shortcuts. Two parts that might fit were left. diff_view draws a pair of documents, where the notebook marks single words inside a tree's rows. tabs would hide the valley or the notebook on a phone, and the two are used together. The notice of lost notes is the look's alert and not a toast, which would cover a hint or the map for as long as it stayed.

@@ -5,6 +5,7 @@ import widgets/toasts
 import widgets/tooltips
 import ./help { Help }
 import ./keys
+import ./lost_notes { LostNotes }
 import ./notebook/notebook { Notebook }
 import ./rules/progress { Progress }
 import ./top_bar { TopBar }
@@ -16,6 +17,7 @@ claim before Progress.start_over(_, _) { dialog.confirm returned true }
 view Page() {
   <div class="game dark" on.keydown={keys.press(event)}>
     <TopBar on.help={help.open()}/>
+    <LostNotes/>
     <main><Layout/></main>
     if help.is_open {
       <Help on.close={help.close()}><shortcuts.Sheet commands={keys.commands}/></Help>

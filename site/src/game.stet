@@ -8,7 +8,14 @@ import ./rules/rumor { Name, Tent }
 import ./rules/sight
 import ./rules/signal { Signal }
 
-live saved = storage.slot("progress", Progress(), from_text: progress.from_text)
+const save_key = "progress"
+
+// The fresh notes that stand in for an unreadable save say so, and go on saying so once they've
+// been saved in its place.
+var was_unreadable = Storage.get(:local, save_key) is some(text) and progress.from_text(text) is none
+live saved = storage.slot(save_key, Progress(has_lost_notes: @was_unreadable), from_text: progress.from_text)
+
+pub live has_lost_notes = @saved.value.has_lost_notes
 
 // Each tab keeps to its own night.
 pub var night: Night = @saved.value.latest_night
@@ -64,6 +71,8 @@ pub fn take_hint() {
 }
 
 pub fn start_over() { update((edit it, tonight) => it.start_over(tonight)) }
+
+pub fn dismiss_lost_notes() { @saved.change(it => it.dismiss_lost_notes()) }
 
 fn update<R: Owned>(change: pure fn(edit Progress, Night) -> R) -> R {
   tonight = copy @night

@@ -44,6 +44,16 @@ test "on a phone held sideways, a refusal doesn't cover the notebook" {
   expect not tab.bounding_box(css(".toast")).overlaps(tab.bounding_box(css(".notebook")))
 }
 
+test "on a small phone, the notice of lost notes leaves the buttons in sight" {
+  set_time_limit(120s)
+  (width, height) = each((640, 360), (568, 280), (640, 520), (320, 568))
+  tab = open_phone(width, height)
+  tab.store(:local, "progress", "oops")
+  tab.reload()
+  expect is_in_window(tab, "Dismiss", width, height)
+  expect_controls_in_window(tab, width, height)
+}
+
 // The smallest phone is 320 by 568, and held sideways its browser's bars may leave it 280 high.
 fn window_sizes() -> List<(Int, Int)> {
   var sizes = List<(Int, Int)>()

@@ -6,7 +6,13 @@ import ./rumor { Name, Rumor, Tent }
 import ./signal { Signal }
 import ./verdict
 
-pub type Progress { pub readonly latest_night: Night = 1, inquiries: Map<Int, Inquiry> = Map() }
+pub type Progress {
+  pub readonly latest_night: Night = 1,
+  inquiries: Map<Int, Inquiry> = Map(),
+  // This took the place of a save that couldn't be read, and she has yet to dismiss the notice.
+  pub readonly has_lost_notes: Bool = false,
+}
+  claim every method except [dismiss_lost_notes] { @has_lost_notes == old @has_lost_notes }
   // No letter is lost, from tonight's notes or another night's, unless she starts over.
   claim every method except [start_over] {
     every kept: Night {
@@ -50,7 +56,7 @@ pub type Progress { pub readonly latest_night: Night = 1, inquiries: Map<Int, In
 
 pub Progress is Json
 
-pub fn Progress.new() -> Progress { Progress {} }
+pub fn Progress.new(has_lost_notes: Bool = false) -> Progress { Progress { has_lost_notes } }
 
 // Reads a save, which may be from before the notes recorded what she had paid for.
 pub fn from_text(text: Str) -> Progress? {
@@ -75,6 +81,8 @@ pub fn Progress.go_to(edit self, night: Night) {
 
   @latest_night = night
 }
+
+pub fn Progress.dismiss_lost_notes(edit self) { @has_lost_notes = false }
 
 pub fn Progress.watch(edit self, night: Night, name: Name, light: Signal, from: Size, until: Size) {
   claim @notes_on(night).letters.has_seen(name, light, from, until)
