@@ -12,8 +12,10 @@ const save_key = "progress"
 
 // The fresh notes that stand in for an unreadable save say so, and go on saying so once they've
 // been saved in its place.
-var was_unreadable = Storage.get(:local, save_key) is some(text) and progress.from_text(text) is none
-live saved = storage.slot(save_key, Progress(has_lost_notes: @was_unreadable), from_text: progress.from_text)
+var was_unreadable = Storage.get(:local, save_key) is some(text) and not progress.is_readable(text)
+
+live saved =
+  storage.slot(save_key, Progress(has_lost_notes: @was_unreadable), from_text: progress.from_text)
 
 pub live has_lost_notes = @saved.value.has_lost_notes
 

@@ -31,7 +31,8 @@ pub fn compare(words: [Word], other: [Word]) -> List<Mark> {
 }
 
 // The rule as the player applies it to two rows, each compared with the other. It takes no view of
-// any word: the teller has at most one marked, which is dull, and the listener has none that's dull.
+// any word: the teller has at most one marked, which is dull, and the listener has none that's
+// dull.
 pub spec fn shows_as_relay(teller: [Mark], listener: [Mark]) -> Bool {
   teller.all(mark => mark is not :wild(_) | :struck(_))
     and teller.count(mark => mark is :dull(_)) <= 1

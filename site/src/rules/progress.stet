@@ -68,6 +68,9 @@ pub fn from_text(text: Str) -> Progress? {
   progress
 }
 
+// This is quicker than `from_text`, which has to make each night that has an older hint showing.
+pub fn is_readable(text: Str) -> Bool { json.try_decode<Progress>(text) is not none }
+
 pub fn Progress.notes_on(self, night: Night) -> Inquiry { @inquiries.get(night) else Inquiry() }
 
 spec fn Progress.differs_only_on(self, night: Night, earlier: Progress) -> Bool {
