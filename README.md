@@ -22,7 +22,7 @@ The page is HTML and SVG, written in Stet. Stet's pages are experimental, and th
 
 **The buttons are always in sight.** The stars, Hint and "Check my tree" show without scrolling. On a phone held sideways, the notebook lies beside the valley.
 
-**Nothing is a matter of taste.** Wherever the notebook marks a word as different, it labels that word "dull" or "wild", in text that a screen reader reads too. Words that aren't marked have no label, so the starter isn't given away at a glance, and nor do struck-out words.
+**Nothing is a matter of taste.** Wherever the notebook marks a word as different, it labels that word "dull" or "wild", in text that a screen reader reads too. Words that aren't marked have no label, so that the starter isn't given away at a glance. Struck-out words have none either.
 
 **A save that can't be read isn't passed over.** The page says that her notes couldn't be read and that the nights start afresh, until she dismisses the notice, even after a reload. A save that can be read is believed, even if it was edited by hand.
 
@@ -57,11 +57,11 @@ The proofs are about the rules in site/src/rules, and don't depend on which 24 n
 
 **Relays.** A listener's words differ from its teller's in at most one place, and every copy that descends from it has the same change. A message is spelled as just its words, in order, without those that were dropped.
 
-**One answer.** The true tree fits the notebook's marks and the lines of sight, and no other tree does, whatever the player thinks of the words. A word is marked just when it differs from the version that it's compared with, and its label is its true kind. That the page draws those marks is only tested. The same holds for the bare texts, without knowing where a word was dropped, for someone who can tell dull words from wild ones. That no word is both is tested.
+**One answer.** The true tree fits the notebook's marks and the lines of sight, and no other tree does, whatever the player thinks of the words. A word is marked just when it differs from the version that it's compared with, and its label is its true kind. That the page draws those marks is only tested. Someone who can tell dull words from wild ones gets the same answer from the bare texts, and needn't know where a word was dropped. That no word is both is tested.
 
 Those three hold for a night because each relay, and then the whole night, is checked as it's made, and thrown away if it fails. That the search ever finds a night is only tested.
 
-**Looking away.** Whenever you start watching a light, one repeat of it leaves that tent read, however the time is cut into frames. A tent counts as read just when its whole text is written down, and watching gives only the letters that end in that time, though she may have missed their blinks. Watching, drawing, rubbing out, checking, a hint and a change of night keep every letter of every night. Starting over clears its own night and no other, and the page never does that without a yes. It's only tested that the page watches the light in the ring, makes no changes but those moves, and keeps them through a reload.
+**Looking away.** Whenever you start watching a light, one repeat of it leaves that tent read, however the time is cut into frames. A tent counts as read just when its whole text is written down, and watching gives only the letters that end in that time, though she may have missed their blinks. Watching, drawing, rubbing out, checking, a hint, a change of night and dismissing the notice keep every letter of every night. Starting over clears its own night and no other, and the page never does that without a yes. It's only tested that the page watches the light in the ring, makes no changes but those moves, and keeps them through a reload.
 
 **The verdict.** A night is solved only by checking the right tree, and a right tree is never turned down. After that, its tree and its stars stay as they are, unless you start over. It's only tested that the page checks against tonight's rumor.
 
@@ -86,6 +86,6 @@ test/pixels.mjs reads screenshots, to see the focus and the glow of a lit flashl
 
 ## The code
 
-In site/src, rules/ has the rules and their proofs, with no vars or views. Start with rumor.stet, and then progress.stet. The longer lemmas are in rules/proofs/. The state is in game.stet, binoculars.stet and pencil.stet, and valley/ and notebook/ draw the two halves of the page.
+In site/src, rules/ has the rules and their proofs, with no vars or views. Start with rumor.stet, and then inquiry.stet and progress.stet. The longer lemmas are in rules/proofs/. The state is in game.stet, binoculars.stet and pencil.stet, and valley/ and notebook/ draw the two halves of the page.
 
-It uses Stet's look, zoomable, panes, tree_view, sortable's dragging, icons, dialog, toasts, tooltips and shortcuts. Two parts that might fit were left. diff_view draws a pair of documents, where the notebook marks single words inside a tree's rows. tabs would hide the valley or the notebook on a phone, and the two are used together. The notice of lost notes is the look's alert and not a toast, which would cover a hint or the map for as long as it stayed.
+It uses Stet's look, zoomable, panes, tree_view, sortable's dragging, icons, dialog, toasts, tooltips and shortcuts. tree_view's movable won't drop a row into its own branch, so family_tree.stet follows those drags itself, by the class that movable gives a held row. Two parts that might fit were left. diff_view draws a pair of documents, where the notebook marks single words inside a tree's rows. tabs would hide the valley or the notebook on a phone, and the two are used together. The notice of lost notes is the look's alert and not a toast, which would cover a hint or the map for as long as it stayed.
