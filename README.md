@@ -1,6 +1,6 @@
 # Flashlights Across the Valley
 
-After lights out, campers pass a rumor from tent to tent in Morse code, and it gets wilder on the way. Sweep your binoculars over the valley, read the lights, and trace the rumor back to the tent that started it. There are 24 nights, which grow from 4 tents to 12, and your notes are kept in the browser.
+After lights out, campers pass a rumor from tent to tent in Morse code, and it gets wilder on the way. Sweep your binoculars over the valley, read the lights, and trace the rumor back to the tent that started it. There are 36 nights. The first 24 grow from 4 tents to 12, and on the last twelve, mist hides a light or two. Your notes are kept in the browser.
 
 The page is HTML and SVG, written in Stet. Stet's pages are experimental, and this one has been tried only in Chromium.
 
@@ -13,9 +13,9 @@ The page is HTML and SVG, written in Stet. Stet's pages are experimental, and th
 
 **She pays only once.** Until she starts a night over, she never pays twice for the same hint or the same tree.
 
-- A hint stays on the page until it's used, and Hint is off meanwhile. "A told B" is used when that arrow is drawn, and "A didn't tell B" when that arrow is gone. "Your tree looks right" goes when an arrow changes.
+- A hint stays on the page until it's used, and Hint is off meanwhile. "A told B" is used when that arrow is drawn, "A didn't tell B" when that arrow is gone, and a hint about a word when she chooses that word. "Your tree looks right" goes when an arrow or a word changes.
 - A used hint doesn't come back by itself. If Hint gives a sentence that she has already had on this night, it's free.
-- Checking a tree that she has already checked on this night gives the same verdict, free. The same arrows make the same tree, in whatever order they were drawn.
+- Checking a tree that she has already checked on this night gives the same verdict, free. The same arrows and words make the same tree, in whatever order they were put in.
 - What she has paid for outlasts a reload and a visit to another night. Starting over forgets it, for that night alone. In a save from before these rules, a hint or a verdict that's showing counts as paid for.
 
 **An arrow has the same result in the list as on the map.** Dropping a row on one that's under it in the tree turns the arrow round, or is refused in the map's words.
@@ -25,6 +25,19 @@ The page is HTML and SVG, written in Stet. Stet's pages are experimental, and th
 **Nothing is a matter of taste.** Wherever the notebook marks a word as different, it labels that word "dull" or "wild", in text that a screen reader reads too. Words that aren't marked have no label, so that the starter isn't given away at a glance. Struck-out words have none either.
 
 **A save that can't be read isn't passed over.** The page says that her notes couldn't be read and that the nights start afresh, until she dismisses the notice, even after a reload. A save that can be read is believed, even if it was edited by hand.
+
+**Mist hides a light from her alone.** Nights 25 to 30 have one misted tent, and nights 31 to 36 have two. Each of these nights has a new six-word story, and its true relays clear the rock by a visible gap. The starter is misted on four to eight of them, but not on night 25.
+
+- A misted tent sees, hears and tells like any other. It shows as misted in the valley, on the map and to a screen reader, and can be chosen and joined from the start. In the ring it gives no letters or beeps, and the page says why. N, "Next light" and the count of lights pass it over, and the notebook never quotes it. The mist lifts when the night is solved.
+- Its row has six places. Each offers the words in that place in the lights that she has read, alphabetically and unlabeled, and then "dropped". Choosing is free. The row is compared and marked, by her words, only while all six are filled. Guesses are saved, fixed and forgotten as arrows are.
+- Checking needs every readable light, every arrow and every place, and the verdict counts wrong places as words.
+- Hints deal with arrows first, and "A didn't tell B" gives no reason if either is misted. Then they give the first wrong or empty place, taking tents alphabetically.
+- Every night has exactly one answer, arrows and misted words together, even allowing for words that no light shows. Each word of it can be read in some light.
+- Until a night is solved, nothing that the page shows, says or sounds depends on a misted tent's true words, except a hint or a verdict that she asked for.
+
+**The list can be used without the map.** While a tent is chosen, each row that it can't see says "behind a ridge", and choosing moves no row. Only the latest refusal shows.
+
+**The pace is remembered.** Its buttons keep clear of the moon, and "It was me!" keeps clear of the tents' names.
 
 ## How to play
 
