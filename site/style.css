@@ -11,6 +11,9 @@
 /* Toasts keep clear of the notebook's buttons. */
 .toasts { --toasts-inset: auto 1rem 4.5rem auto }
 
+/* A refusal has a button only so that pencil.stet can take it back. Its × is enough for her. */
+.toast[data-kind="warning"] button:not([aria-label]) { display: none }
+
 /* On a phone held sideways they would cover the map there, so they go over the valley. */
 @media (orientation: landscape) and (height < 520px) {
   .toasts { --toasts-inset: auto auto 0.5rem 0.5rem; max-width: 44vw }

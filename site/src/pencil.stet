@@ -43,13 +43,17 @@ pub fn pick_or_join(tent: Tent) {
 
 pub fn join(teller: Tent, listener: Tent) {
   if not game.can_see(teller, listener) {
-    toasts.show(
-      "A ridge stands between {teller.name.title()} and {listener.name.title()}.",
-      kind: :warning,
-    )
+    refuse("A ridge stands between {teller.name.title()} and {listener.name.title()}.")
   } else if not game.draw(teller.name, listener.name) {
-    toasts.show("That would send the rumor round in a circle.", kind: :warning)
+    refuse("That would send the rumor round in a circle.")
   }
 
   put_down()
+}
+
+// Only a toast with a button can be taken back. It goes when the next refusal stops this action.
+action refuse(reason: Text) {
+  restart if running
+
+  _ = await toasts.show_with_button(reason, "OK", kind: :warning, duration: 5s)
 }

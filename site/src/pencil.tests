@@ -1,5 +1,5 @@
 import test_tabs { BrowserTab, css }
-import ./playing { draw, first_tents, open_game, pin, read_lights }
+import ./playing { draw, first_tents, open_game, open_read_night, pin, read_lights }
 
 with test_tabs
 
@@ -42,6 +42,19 @@ test "a circle is refused" {
   draw(tab, "Dipper", "Acorn")
   expect tab.is_visible("That would send the rumor round in a circle.")
   expect tab.count(css(".arrow")) == 2
+}
+
+test "only the latest refusal shows, until it's dismissed or its time is up" {
+  set_time_limit(120s)
+  tab = open_read_night(1)
+  draw(tab, "Cedar", "Acorn")
+  test_tabs.wait(3s)
+  draw(tab, "Cedar", "Birch")
+  expect tab.texts(css(".toast")) == ["A ridge stands between Cedar and Birch. ×"]
+  test_tabs.wait(3s)
+  expect tab.count(css(".toast")) == 1
+  if each(true, false) { tab.click("Dismiss") } else { test_tabs.wait(3s) }
+  expect tab.count(css(".toast")) == 0
 }
 
 test "choosing a tent twice, or going on to an unread one, draws nothing" {
