@@ -1,4 +1,6 @@
 // Where the binoculars point, and the reading of the light that they hold.
+import json { Json }
+import storage
 import extra/zoomable { Zoom }
 import ./game
 import ./rules/aim
@@ -15,8 +17,12 @@ pub table Pace | label: Str | beat_ms: F64 {
   quick        | "Quick"    | 20.0
 }
 
+pub Pace is Json
+
 pub var zoom = Zoom()
-pub var pace = Pace.steady
+
+live saved_pace = storage.slot("pace", Pace.steady)
+pub live pace = @saved_pace.value
 
 // The campers have been at it for a while, so their lights are out of step.
 var beats_passed = 5000.0
@@ -31,7 +37,7 @@ pub live held =
 
 pub fn beat_of(name: Name) -> Beat { @signals[name].at(@time) }
 
-pub fn set_pace(chosen: Pace) { @pace = chosen }
+pub fn set_pace(chosen: Pace) { @saved_pace.set(chosen) }
 
 task keep_watch {
   var last_frame = await Window.next_frame()

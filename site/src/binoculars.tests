@@ -64,6 +64,27 @@ test "a quick pace spells a message sooner" {
   expect spelled(tab) == "TWO DAMP MICE FOUND OUR TOAST"
 }
 
+test "the pace outlasts a reload" {
+  set_time_limit(120s)
+  tab = open_game()
+  chosen = css(".pace [aria-pressed=true]")
+  expect tab.texts(chosen) == ["Steady"]
+  tab.click("Quick")
+  tab.reload()
+  expect tab.texts(chosen) == ["Quick"]
+  tab.click(light("cedar"))
+  wait(7s)
+  expect spelled(tab) == "TWO DAMP MICE FOUND OUR TOAST"
+}
+
+test "the pace can be changed when nothing can be saved" {
+  set_time_limit(120s)
+  tab = open_game()
+  tab.set_storage_full(true)
+  tab.click("Slow")
+  expect tab.texts(css(".pace [aria-pressed=true]")) == ["Slow"]
+}
+
 test "pips point to the unread lights, and Next light goes through them all" {
   set_time_limit(120s)
   tab = open_game()
