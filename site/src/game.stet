@@ -1,7 +1,7 @@
 // The night that's being played, and what the player has found out about it.
 import storage
 import ./rules/inquiry { Stars }
-import ./rules/message { spell }
+import ./rules/message { Message, spell }
 import ./rules/nights { Night }
 import ./rules/progress { Progress }
 import ./rules/rumor { Name, Tent }
@@ -33,6 +33,10 @@ pub live hearsay = spell(@truth.tents[nights.most_garbled(@truth)].message)
 // These go from west to east, since the order in which they heard would give the answer away.
 pub live tents = @truth.tents.sorted_by(tent => Int(tent.name))
 pub live unread = @tents.filter(tent => not @letters.has_read(tent))
+
+// The words that the notebook has for each tent, and can compare.
+pub live versions: Map<Name, Message> =
+  Map.of(@tents.filter(tent => not @unread.has(tent)), tent => (tent.name, tent.message))
 
 pub fn can_see(a: Tent, b: Tent) -> Bool { sight.can_see(@truth.crags, a.place, b.place) }
 

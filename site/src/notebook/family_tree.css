@@ -1,14 +1,17 @@
 .family-tree { flex: 1 0 auto; border: 0; background: none; color: var(--ink) }
 
-.version { display: flex; flex-wrap: wrap; gap: 0.1rem 0.5rem; align-items: baseline; padding-block: 0.25rem; font-size: clamp(0.7rem, 2.6cqw, 0.95rem); line-height: 1.35 }
+.version { display: flex; flex-wrap: wrap; gap: 0.1rem 0.5rem; align-items: baseline; padding-block: 0.15rem; font-size: clamp(0.7rem, 2.6cqw, 0.95rem); line-height: 1.35 }
 
 /* Deep in a narrow tree, a message goes under its name. */
 .version > :global(span) { flex: 1 1 7rem }
 .partial { color: var(--soft-ink); font-family: var(--font-message); white-space: normal }
 
+/* The room under a name is kept, so that no row moves when a tent is chosen. */
+.version > .tag { position: relative; flex: none; width: 3.7rem; padding-bottom: 0.75rem }
+.behind { position: absolute; bottom: 0; left: 50%; translate: -50%; color: #8a2d18; font: 0.65rem / 1.1 var(--font-sans); letter-spacing: -0.02em; white-space: nowrap }
+
 b {
-  flex: none;
-  width: 3.7rem;
+  display: block;
   border-radius: 1rem;
   background: hsl(var(--hue) 62% 78%);
   font: italic 600 0.88rem / 1.35 var(--font-heading);

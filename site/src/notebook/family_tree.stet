@@ -139,6 +139,7 @@ fn move(change: Move) {
 // A version is compared with the picked tent's, or else with its teller's.
 view Version(tent: Tent, is_target: Bool) {
   live other = pencil.picked else game.teller_of(tent) else tent
+  live is_hidden = pencil.picked is some(chosen) and not game.can_see(chosen, tent)
 
   <span
     class="version"
@@ -147,11 +148,15 @@ view Version(tent: Tent, is_target: Bool) {
     class.target={is_target}
     data-version={tent.name.name}
   >
-    <b style.--hue={hue(tent.name)}>{tent.name.title()}</b>
-    if game.letters.has_read(tent) {
+    <span class="tag">
+      <b style.--hue={hue(tent.name)}>{tent.name.title()}</b>
+      if @is_hidden { <i class="behind">"behind a ridge"</i> }
+    </span>
+    if game.versions.get(tent.name) is some(words) {
       <Wording
-        words={tent.message}
-        other={if game.letters.has_read(@other) { @other.message } else { tent.message }}
+        words={words}
+        other={game.versions.get(@other.name) else words}
+        all={game.versions.values()}
       />
     } else {
       <span class="partial">{game.letters.transcript(tent)}</span>

@@ -1,5 +1,6 @@
 import test_tabs { BrowserTab, css }
 import ../playing { draw, first_tents, open_game, open_read_night, pin, read_lights, row }
+import ../rules/nights { last_night }
 
 with test_tabs
 
@@ -185,4 +186,51 @@ test "no row moves when an eraser appears" {
     eraser = tab.bounding_box("Rub out the arrow to {name}")
     expect tab.bounding_boxes(css(".wording")).all(words => not words.overlaps(eraser))
   }
+}
+
+fn behind_a_ridge(tab: BrowserTab) -> List<Text> { tab.texts(css(".version:has(.behind) b")) }
+
+test "the rows that a chosen tent can't see say so, whether or not they've been read" {
+  set_time_limit(120s)
+  tab = open_game()
+  read_lights(tab, each(first_tents[..], first_tents[2..3]))
+  expect not tab.is_visible("behind a ridge")
+  rows = tab.bounding_boxes(css(".version"))
+  tab.click(pin("Cedar"))
+  expect behind_a_ridge(tab) == ["Acorn", "Birch"]
+  expect tab.texts(css(".behind")) == ["behind a ridge", "behind a ridge"]
+  expect tab.bounding_boxes(css(".version")) == rows
+  tab.press("escape")
+  expect behind_a_ridge(tab) == []
+}
+
+test "choosing a tent moves no row, in a window of any shape" {
+  set_time_limit(240s)
+  (night, notes) = each(
+    (1, `"stars":3`),
+    (14, `"stars":3`),
+    (
+      last_night,
+      `"arrows":{"tellers":[["birch","acorn"],["cedar","birch"],["dipper","cedar"],["elk","dipper"]]}`,
+    ),
+  )
+  tab = open_read_night(night, [notes])
+  names = tab.texts(css(".version b"))
+  for (width, height) in [(320, 568), (390, 800), (640, 360), (1280, 800), (1920, 1080)] {
+    tab.resize(width, height)
+    tab.focus(pin("Acorn"))
+    rows = rows_from_map(tab)
+    for name in names {
+      tab.press_in(pin(name), "enter")
+      expect rows_from_map(tab) == rows
+      expect behind_a_ridge(tab).sorted() == tab.texts(css(".out-of-sight span"))
+      tab.press("escape")
+    }
+  }
+}
+
+// How far each row is below the map, which doesn't depend on how the sheet is scrolled.
+fn rows_from_map(tab: BrowserTab) -> List<(F64, F64)> {
+  map = tab.bounding_box(css(".sketch-map"))
+  tab.bounding_boxes(css(".version")).map(box => (box.y - map.y, box.height))
 }

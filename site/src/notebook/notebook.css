@@ -17,6 +17,8 @@
 hgroup { display: grid; gap: 0.1rem }
 h2 { color: var(--soft-ink); font: italic 1rem var(--font-heading); letter-spacing: 0 }
 .hearsay { margin: 0; color: #93301c; font: 700 1rem var(--font-message) }
-.prompt { margin: 0; color: var(--soft-ink); font-size: 0.82rem }
+
+/* Choosing a tent changes the prompt, which mustn't move the list. */
+.prompt { flex: none; min-height: 2.25rem; margin: 0; color: var(--soft-ink); font-size: 0.82rem; line-height: 1.125rem }
 
 aside { padding-top: 0.5rem; border-top: 1px dashed var(--faint-ink); color: var(--soft-ink); font-size: 0.82rem }

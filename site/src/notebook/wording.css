@@ -1,4 +1,8 @@
-.wording { font-family: var(--font-message); white-space: normal }
+.layers { display: grid; grid-template-columns: minmax(0, 1fr); font-family: var(--font-message); white-space: normal }
+.layers > span { grid-area: 1 / 1 }
+.room { visibility: hidden }
+.room::before { content: attr(data-text) }
+
 del { color: #a8412b }
 
 /* A word is parted from its label only if the row is too narrow for the two. */

@@ -1,20 +1,37 @@
 import ../rules/marks
-import ../rules/message { Word }
+import ../rules/message { Message, Word }
 
 // A message, with what differs from another version marked as dull or wild. A word that only the
-// other has is struck out.
-pub view Wording(words: [Word], other: [Word]) {
-  <span class="wording">
-    for place, mark in marks.compare(words, other) key place {
-      match mark {
-        :same(text) => "{text} "
-        :dull(text) => <Marked text={text} kind="dull"/>
-        :wild(text) => <Marked text={text} kind="wild"/>
-        :struck(text) => { <del>{text}</del>" " }
-        :gap => {}
+// other has is struck out. It keeps the room to be compared with any of `all`, so that no row moves
+// when another tent is chosen.
+pub view Wording(words: [Word], other: [Word], all: [Message]) {
+  <span class="layers">
+    <span class="wording">
+      for place, mark in marks.compare(words, other) key place {
+        match mark {
+          :same(text) => "{text} "
+          :dull(text) => <Marked text={text} kind="dull"/>
+          :wild(text) => <Marked text={text} kind="wild"/>
+          :struck(text) => { <del>{text}</del>" " }
+          :gap => {}
+        }
       }
+    </span>
+    for i, version in all key i {
+      <span class="room" data-text={filler(words, version)}></span>
     }
   </span>
+}
+
+// Plain text that's at least as wide, word for word, as the marked message.
+fn filler(words: [Word], other: [Word]) -> Text {
+  marks.compare(words, other)
+    .filter_map(mark => match mark {
+      :same(text) | :struck(text) => some(Text(text))
+      :dull(text) | :wild(text) => some("{text}XXXX")
+      :gap => none
+    })
+    .join(" ")
 }
 
 // The kind is spelled out, so it needs no color, and a screen reader reads it with the word.
