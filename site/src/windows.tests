@@ -85,7 +85,10 @@ test "in a window of any size, the stars and the buttons show, and both halves h
 
     valley = tab.bounding_box(css(".lookout"))
     expect valley.width >= 260.0 and valley.height >= 200.0
-    expect not tab.bounding_box(css(".pace")).overlaps(tab.bounding_box(css(".zoomable-buttons")))
+    [pace, zoom, moon] = [".pace", ".zoomable-buttons", ".moon"].map(
+      it => tab.bounding_box(css(it))
+    ) else panic("there are three")
+    expect not pace.overlaps(zoom) and not moon.overlaps(pace) and not moon.overlaps(zoom)
 
     // There's room for three rows of the list, even under a verdict and a hint.
     expect tab.bounding_box(css(".sheet")).height >= 84.0

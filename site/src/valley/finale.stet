@@ -1,10 +1,12 @@
 // What the valley shows once the rumor has been traced.
 import ../game
 import ../rules/message { spell }
+import ./bubble
 
 // Beams of light retrace the rumor's way, one relay after another.
 pub view Replay() {
   live origin = game.truth.origin().place
+  live speech = bubble.place(@origin, game.tents.map(tent => tent.place))
 
   for position in 1..game.truth.tents.size {
     from = game.truth.tents[game.truth.tellers[position]].place
@@ -15,8 +17,9 @@ pub view Replay() {
     </g>
   }
   <g class="confession" transform="translate({@origin.x} {@origin.y})">
-    <path d="M10 -20l-8-18h-66a16 16 0 0 1-16-16v-20a16 16 0 0 1 16-16h148a16 16 0 0 1 16 16v20a16 16 0 0 1-16 16h-60z"/>
-    <text x="10" y="-55">"It was me!"</text>
+    <path d={@speech.tail}/>
+    <rect x={@speech.x} y={@speech.y} width={bubble.width} height={bubble.height} rx="16"/>
+    <text x={@speech.x + bubble.width / 2} y={@speech.y + 35}>"It was me!"</text>
   </g>
 }
 

@@ -1,8 +1,9 @@
 .pace { position: absolute; top: 0.6rem; left: 0.6rem }
 
-/* In a narrow valley, this keeps clear of the zoom buttons. */
-@container (width < 315px) {
-  .pace button { padding-inline: 0.3rem; font-size: 0.75rem }
+/* In a narrow valley, this keeps clear of the moon and the zoom buttons. */
+@container (width < 350px) {
+  .pace { left: 0.2rem }
+  .pace button { padding-inline: 0.25rem; font-size: 0.75rem }
 }
 
 .readout {

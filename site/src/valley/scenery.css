@@ -11,6 +11,14 @@ stop { transition: stop-color 3s }
 .moon { fill: #f1efdc }
 .crater { fill: #d9d8c6 }
 
+/* In a small valley the pace buttons reach the moon, so it hangs between them and the zoom buttons. */
+@container (width < 800px) {
+  .moves-with-moon { translate: 520px }
+}
+@container (width < 350px) {
+  .moves-with-moon { translate: 405px }
+}
+
 .far-range { fill: #222c5c }
 .near-range { fill: #1a234b }
 .hill { stroke: #9db8ff1f; stroke-width: 1.5 }

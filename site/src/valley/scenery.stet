@@ -39,12 +39,12 @@ view Sky() {
   />
   <path class="stars" stroke-width="1.6" opacity="0.55" d={shapes.stars(1, 1100)}/>
   <path class="stars" stroke-width="3" d={shapes.stars(2, 160)}/>
-  <g transform="translate(430 50)">
-    <circle fill="url(#haze)" r="260"/>
-    <circle class="moon" r="42"/>
-    <circle class="crater" cx="-13" cy="-11" r="10"/>
-    <circle class="crater" cx="15" cy="8" r="7"/>
-    <circle class="crater" cx="-6" cy="21" r="5"/>
+  <g class="moves-with-moon">
+    <circle fill="url(#haze)" cx="430" cy="50" r="260"/>
+    <circle class="moon" cx="430" cy="50" r="42"/>
+    <circle class="crater" cx="417" cy="39" r="10"/>
+    <circle class="crater" cx="445" cy="58" r="7"/>
+    <circle class="crater" cx="424" cy="71" r="5"/>
   </g>
 }
 
@@ -84,7 +84,7 @@ view Ridges(crags: [Crag]) {
 view Lake() {
   <path class="lake" d="M-200 1200V1040Q200 985 480 965T900 950T1300 985T1800 1040V1200Z"/>
   <path
-    class="ripples"
+    class="ripples moves-with-moon"
     d="M405 985h50M385 998h70m10 0h18M410 1012h64M372 1026h34m14 0h58M398 1042h60M420 1058h36"
   />
   <path
