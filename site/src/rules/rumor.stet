@@ -26,7 +26,8 @@ pub Name is Json
 
 pub fn Name.title(self) -> Text { @name[..1].upper_ascii() + @name[1..] }
 
-pub data Tent { key name: Name, place: Point, message: Message }
+// Mist hides a tent's light from the player, and from nobody else.
+pub data Tent { key name: Name, place: Point, message: Message, is_misted: Bool = false }
 
 pub fn Tent.signal(self) -> Signal {
   claim result.text == spell(@message)
@@ -92,6 +93,12 @@ pub fn Rumor.relay(edit self, teller: Size, take listener: Tent) -> Bool {
   @tents.push(listener)
   @tellers.push(teller)
   true
+}
+
+pub fn Rumor.cover_in_mist(edit self, position: Size) {
+  require position < @tents.size
+
+  @tents[position].is_misted = true
 }
 
 // The player isn't shown where a word was dropped. In a fair rumor, that never misleads her.

@@ -5,6 +5,7 @@
 //     v      / \   v
 //   Cedar   /___\ Dipper
 import ./message { Message, Word }
+import ./nights
 import ./rumor { Name, Rumor, Tent }
 import ./sight { Coordinate, Crag, Point }
 import ./signal { Signal }
@@ -33,6 +34,20 @@ pub fn small_rumor() -> Rumor {
   expect made.relay(0, tent(:cedar, 0, 100, "TWO - MICE"))
   expect made.relay(1, tent(:dipper, 100, 100, "TWO - YETIS!"))
   made
+}
+
+// Night 1, on which Cedar told Dipper, who told Acorn and Birch. The ridge parts Cedar from those
+// two.
+pub fn first_night_with_mist(name: Name) -> Rumor {
+  var made = nights.rumor_for(1)
+  made.cover_in_mist(made.tents.find_where(tent => tent.name == name) else panic("no such tent"))
+  made
+}
+
+pub fn small_valley() -> Rumor { first_night_with_mist(:dipper) }
+
+pub fn misted(name: Name, x: Coordinate, y: Coordinate, text: Str) -> Tent {
+  Tent { ..tent(name, x, y, text), is_misted: true }
 }
 
 pub fn flashes(signal: Signal, from: Size, until: Size) -> Text {
