@@ -24,7 +24,7 @@ pub var night: Night = @saved.value.latest_night
 
 pub live inquiry = @saved.value.notes_on(@night)
 pub live letters = @inquiry.letters
-pub live arrows = @inquiry.arrows
+pub live tree = @inquiry.tree
 pub live is_solved = @inquiry.is_solved
 
 pub live truth = nights.rumor_for(@night)
@@ -41,7 +41,7 @@ pub live versions: Map<Name, Message> =
 pub fn can_see(a: Tent, b: Tent) -> Bool { sight.can_see(@truth.crags, a.place, b.place) }
 
 // Who told this tent, according to the player.
-pub fn teller_of(listener: Tent) -> Tent? { @truth.tent(try @arrows.teller_of(listener.name)) }
+pub fn teller_of(listener: Tent) -> Tent? { @truth.tent(try @tree.teller_of(listener.name)) }
 
 // This is none for a night that hasn't been solved.
 pub fn stars_for(number: Night) -> Stars? {

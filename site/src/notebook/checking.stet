@@ -58,7 +58,7 @@ pub view Checking() {
 
 view Remarks() {
   if game.inquiry.is_checked {
-    wrong = verdict.wrong_arrows(game.truth, game.arrows).size
+    wrong = verdict.wrong_arrows(game.truth, game.tree).size
     <p class="remark">"Not quite: {wrong.with_noun("arrow is", "arrows are")} wrong."</p>
   }
   if game.inquiry.hint is some(hint) {

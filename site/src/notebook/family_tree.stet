@@ -33,7 +33,7 @@ pub view FamilyTree() {
 
   // A new arrow mustn't hide its tent inside a closed branch.
   task unfold {
-    restart on game.arrows
+    restart on game.tree
 
     @open = all_ids
   }
@@ -114,7 +114,7 @@ fn row_in_branch(top: Tent, pointer: PointerEvent) -> Tent? {
   // A row that has scrolled out of the sheet still has a box.
   if not is_on(pointer, ".sheet") { return none }
   game.tents.first_where(tent => {
-    tent != top and game.arrows.descends(tent.name, top.name) and is_on(pointer, row_of(tent))
+    tent != top and game.tree.descends(tent.name, top.name) and is_on(pointer, row_of(tent))
   })
 }
 

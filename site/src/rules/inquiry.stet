@@ -1,7 +1,7 @@
 // How far the player has got with one night.
 import json { Json }
 import ./nights { Night }
-import ./notes { Arrows, Letters }
+import ./notes { Letters, Tree }
 import ./rumor { Name, Rumor }
 import ./signal { Signal }
 import ./verdict { Hint }
@@ -10,7 +10,7 @@ pub type Stars = Int where 1 <= it <= 3
 
 pub type Inquiry {
   pub readonly letters: Letters = Letters(),
-  pub readonly arrows: Arrows = Arrows(),
+  pub readonly tree: Tree = Tree(),
   pub readonly stars: Stars = 3,
   // Whether the verdict on this tree is showing.
   pub readonly is_checked: Bool = false,
@@ -18,7 +18,7 @@ pub type Inquiry {
   // The hint that's showing.
   pub readonly hint: Hint? = none,
   pub readonly paid_hints: List<Hint> = [],
-  pub readonly paid_trees: List<Arrows> = [],
+  pub readonly paid_trees: List<Tree> = [],
   // An older save has this in place of `hint`. Only `catch_up` reads it.
   is_hinted: Bool = false,
 }
@@ -33,7 +33,7 @@ pub type Inquiry {
       if (old self).is_true_to(truth) { @is_true_to(truth) }
     }
   }
-  claim every pub method except [draw, erase] { identical(@arrows, old @arrows) }
+  claim every pub method except [draw, erase] { identical(@tree, old @tree) }
   claim every pub method except [check, take_hint] { @stars == old @stars }
   claim every pub method { @keeps_payments(old self) }
   claim every pub method except [take_hint, catch_up] { @keeps_hint_until_used(old self) }
@@ -41,7 +41,7 @@ pub type Inquiry {
   claim every pub method except [take_hint, catch_up] { @paid_hints == old @paid_hints }
   claim every pub method except [check, catch_up] { identical(@paid_trees, old @paid_trees) }
 
-pub Inquiry is Json
+pub Inquiry is Json { tree as "arrows" }
 
 pub fn Inquiry.new() -> Inquiry {
   claim not result.is_solved and result.stars == 3
@@ -53,7 +53,7 @@ pub fn Inquiry.new() -> Inquiry {
 
 pub spec fn Inquiry.keeps_solution(self, earlier: Inquiry) -> Bool {
   not earlier.is_solved
-    or (@is_solved and identical(@arrows, earlier.arrows) and @stars == earlier.stars)
+    or (@is_solved and identical(@tree, earlier.tree) and @stars == earlier.stars)
 }
 
 pub spec fn Inquiry.keeps_payments(self, earlier: Inquiry) -> Bool {
@@ -63,9 +63,9 @@ pub spec fn Inquiry.keeps_payments(self, earlier: Inquiry) -> Bool {
 
 // A hint goes just when it's used, and none appears by itself.
 pub spec fn Inquiry.keeps_hint_until_used(self, earlier: Inquiry) -> Bool {
-  is_used = @arrows != earlier.arrows and match earlier.hint {
-    some(:told(teller, listener)) => @arrows.teller_of(listener) == teller
-    some(:did_not_tell(teller, listener)) => @arrows.teller_of(listener) != teller
+  is_used = @tree != earlier.tree and match earlier.hint {
+    some(:told(teller, listener)) => @tree.teller_of(listener) == teller
+    some(:did_not_tell(teller, listener)) => @tree.teller_of(listener) != teller
     else => true
   }
 
@@ -74,7 +74,7 @@ pub spec fn Inquiry.keeps_hint_until_used(self, earlier: Inquiry) -> Bool {
 
 // Whether it counts as solved just if its tree has been checked, and is the right one.
 pub spec fn Inquiry.is_true_to(self, truth: Rumor) -> Bool {
-  @is_solved == (@is_checked and verdict.is_right(truth, @arrows))
+  @is_solved == (@is_checked and verdict.is_right(truth, @tree))
 }
 
 pub fn Inquiry.watch(edit self, name: Name, light: Signal, from: Size, until: Size) {
@@ -86,54 +86,54 @@ pub fn Inquiry.watch(edit self, name: Name, light: Signal, from: Size, until: Si
 
 // Returns false if the arrow would close a circle.
 pub fn Inquiry.draw(edit self, teller: Name, listener: Name) -> Bool {
-  claim if result and not @is_solved { @arrows.teller_of(listener) == teller }
+  claim if result and not @is_solved { @tree.teller_of(listener) == teller }
 
-  var arrows = @arrows
-  if not arrows.draw(teller, listener) { return false }
-  @redraw(arrows)
+  var tree = @tree
+  if not tree.draw(teller, listener) { return false }
+  @redraw(tree)
   true
 }
 
 pub fn Inquiry.erase(edit self, listener: Name) {
-  claim @is_solved or @arrows.teller_of(listener) is none
+  claim @is_solved or @tree.teller_of(listener) is none
 
-  var arrows = @arrows
-  arrows.erase(listener)
-  @redraw(arrows)
+  var tree = @tree
+  tree.erase(listener)
+  @redraw(tree)
 }
 
 // A tree that's been found right stays as it is.
-fn Inquiry.redraw(edit self, take arrows: Arrows) {
-  if @is_solved or arrows == @arrows { return }
-  @arrows = arrows
+fn Inquiry.redraw(edit self, take tree: Tree) {
+  if @is_solved or tree == @tree { return }
+  @tree = tree
   @is_checked = false
-  if @hint is some(hint) and hint.is_used_in(@arrows) { @hint = none }
+  if @hint is some(hint) and hint.is_used_in(@tree) { @hint = none }
 }
 
 pub fn Inquiry.check(edit self, truth: Rumor) {
-  claim if @is_solved and not old @is_solved { verdict.is_right(truth, @arrows) }
+  claim if @is_solved and not old @is_solved { verdict.is_right(truth, @tree) }
 
   // Nor is a right tree ever turned down.
   claim if (old self).is_true_to(truth) {
-    @is_true_to(truth) and @is_solved == verdict.is_right(truth, @arrows)
+    @is_true_to(truth) and @is_solved == verdict.is_right(truth, @tree)
   }
 
   claim @was_charged_for_check(old self)
 
   if @is_solved { return }
   @is_checked = true
-  @is_solved = verdict.is_right(truth, @arrows)
-  if @is_solved or @paid_trees.has(@arrows) { return }
-  @paid_trees.push(@arrows)
+  @is_solved = verdict.is_right(truth, @tree)
+  if @is_solved or @paid_trees.has(@tree) { return }
+  @paid_trees.push(@tree)
   @lose_star()
 }
 
 // A wrong tree costs a star unless she has paid for it before, and then it's paid for.
 pub spec fn Inquiry.was_charged_for_check(self, earlier: Inquiry) -> Bool {
-  if @is_solved or earlier.paid_trees.has(@arrows) {
+  if @is_solved or earlier.paid_trees.has(@tree) {
     @stars == earlier.stars and identical(@paid_trees, earlier.paid_trees)
   } else {
-    @stars == max(earlier.stars - 1, 1) and @paid_trees == earlier.paid_trees + [@arrows]
+    @stars == max(earlier.stars - 1, 1) and @paid_trees == earlier.paid_trees + [@tree]
   }
 }
 
@@ -141,7 +141,7 @@ pub fn Inquiry.take_hint(edit self, truth: Rumor) {
   claim @was_charged_for_hint(old self)
 
   if @hint is not none or @is_solved { return }
-  hint = verdict.hint(truth, @arrows)
+  hint = verdict.hint(truth, @tree)
   @hint = hint
   if @paid_hints.has(hint) { return }
   @paid_hints.push(hint)
@@ -162,9 +162,9 @@ pub spec fn Inquiry.was_charged_for_hint(self, earlier: Inquiry) -> Bool {
 // An older save says only that a hint or a verdict is showing. Each counts as paid for.
 pub fn Inquiry.catch_up(edit self, night: Night) {
   if @is_solved { return }
-  if @is_checked and not @paid_trees.has(@arrows) { @paid_trees.push(@arrows) }
+  if @is_checked and not @paid_trees.has(@tree) { @paid_trees.push(@tree) }
   if @is_hinted {
-    hint = verdict.hint(nights.rumor_for(night), @arrows)
+    hint = verdict.hint(nights.rumor_for(night), @tree)
     @hint = hint
     @paid_hints.push(hint)
     @is_hinted = false
@@ -183,15 +183,15 @@ pub proof fn a_tree_is_paid_for_once(
   require first.was_charged_for_check(before_first) and not first.is_solved
   require before_second.keeps_payments(first) and second.was_charged_for_check(before_second)
   require every listener: Name {
-    second.arrows.teller_of(listener) == first.arrows.teller_of(listener)
+    second.tree.teller_of(listener) == first.tree.teller_of(listener)
   }
 
   claim second.stars == before_second.stars
 
   // The order in which the arrows were drawn makes no difference.
-  prove second.arrows == first.arrows
-  prove first.paid_trees.has(first.arrows)
-  prove before_second.paid_trees.has(first.arrows)
+  prove second.tree == first.tree
+  prove first.paid_trees.has(first.tree)
+  prove before_second.paid_trees.has(first.tree)
 }
 
 // She is given a hint, makes any moves that keep her payments, and is given the same one.

@@ -99,16 +99,16 @@ pub fn Letters.transcript(self, tent: Tent) -> Text {
 }
 
 // Her family tree, which gives each listener at most one teller.
-pub type Arrows { pub readonly tellers: Map<Name, Name> = Map() }
-pub Arrows is Json
+pub type Tree { pub readonly tellers: Map<Name, Name> = Map() }
+pub Tree is Json
 
-pub fn Arrows.new() -> Arrows { Arrows {} }
+pub fn Tree.new() -> Tree { Tree {} }
 
-pub fn Arrows.teller_of(self, listener: Name) -> Name? { @tellers.get(listener) }
+pub fn Tree.teller_of(self, listener: Name) -> Name? { @tellers.get(listener) }
 
 // The new arrow replaces the listener's old one, and any that ran the other way between the two.
 // Returns false if it would close a circle.
-pub fn Arrows.draw(edit self, teller: Name, listener: Name) -> Bool {
+pub fn Tree.draw(edit self, teller: Name, listener: Name) -> Bool {
   claim if result { @teller_of(listener) == teller } else { identical(self, old self) }
   claim every other: Name {
     other == teller or other == listener or @teller_of(other) == (old self).teller_of(other)
@@ -124,7 +124,7 @@ pub fn Arrows.draw(edit self, teller: Name, listener: Name) -> Bool {
   true
 }
 
-pub fn Arrows.erase(edit self, listener: Name) {
+pub fn Tree.erase(edit self, listener: Name) {
   claim @teller_of(listener) is none
   claim every other: Name {
     other == listener or @teller_of(other) == (old self).teller_of(other)
@@ -133,7 +133,7 @@ pub fn Arrows.erase(edit self, listener: Name) {
   _ = @tellers.swap_remove(listener)
 }
 
-pub fn Arrows.descends(self, later: Name, earlier: Name) -> Bool {
+pub fn Tree.descends(self, later: Name, earlier: Name) -> Bool {
   var name = later
   for _ in Name.all {
     if name == earlier { return true }

@@ -19,27 +19,27 @@ test "watching for one period reads a whole message, whenever it starts" (start:
 }
 
 test "an arrow drawn the other way replaces the first" {
-  var arrows = Arrows()
-  expect arrows.draw(:acorn, :birch) and arrows.draw(:birch, :acorn)
-  expect arrows.teller_of(:acorn) == Name.birch and arrows.teller_of(:birch) is none
+  var tree = Tree()
+  expect tree.draw(:acorn, :birch) and tree.draw(:birch, :acorn)
+  expect tree.teller_of(:acorn) == Name.birch and tree.teller_of(:birch) is none
 }
 
 test "an arrow that would close a circle is refused" {
-  var arrows = Arrows()
-  expect arrows.draw(:acorn, :birch) and arrows.draw(:birch, :cedar)
-  expect not arrows.draw(:cedar, :acorn)
-  expect not arrows.draw(:elk, :elk)
+  var tree = Tree()
+  expect tree.draw(:acorn, :birch) and tree.draw(:birch, :cedar)
+  expect not tree.draw(:cedar, :acorn)
+  expect not tree.draw(:elk, :elk)
 }
 
 type Few = Int where 0 <= it < 5
 
 test "whatever is drawn, following the arrows back comes to an end" (pairs: List<(Few, Few)>) {
-  var arrows = Arrows()
+  var tree = Tree()
   for (teller, listener) in pairs {
-    _ = arrows.draw(Name.all[teller], Name.all[listener])
+    _ = tree.draw(Name.all[teller], Name.all[listener])
     var name: Name? = Name.all[listener]
     for _ in 0..5 {
-      if name is some(current) { name = arrows.teller_of(current) }
+      if name is some(current) { name = tree.teller_of(current) }
     }
 
     expect name is none
@@ -47,8 +47,8 @@ test "whatever is drawn, following the arrows back comes to an end" (pairs: List
 }
 
 test "a circle through all twelve tents is refused" {
-  var arrows = Arrows()
-  for i in 1..Name.all.size { expect arrows.draw(Name.all[i - 1], Name.all[i]) }
+  var tree = Tree()
+  for i in 1..Name.all.size { expect tree.draw(Name.all[i - 1], Name.all[i]) }
 
-  expect not arrows.draw(:loon, :acorn)
+  expect not tree.draw(:loon, :acorn)
 }

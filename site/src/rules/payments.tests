@@ -1,7 +1,7 @@
 // Plays at random beside a plain record of the sentences and the trees that she has paid for.
 import json
 import ./nights { Night }
-import ./notes { Arrows }
+import ./notes { Tree }
 import ./progress { Progress }
 import ./rumor { Name }
 import ./samples { small_rumor }
@@ -24,8 +24,8 @@ type Step =
 data Receipts { sentences: List<Text> = [], trees: List<List<Text>> = [], showing: Text? = none }
 
 // Each arrow is written as "Acorn Birch", in the order of the listeners.
-fn tree_of(arrows: Arrows) -> List<Text> {
-  Name.all.filter_map(listener => "{(try arrows.teller_of(listener)).title()} {listener.title()}")
+fn tree_of(tree: Tree) -> List<Text> {
+  Name.all.filter_map(listener => "{(try tree.teller_of(listener)).title()} {listener.title()}")
 }
 
 fn is_used(sentence: Str, before: [Text], after: [Text]) -> Bool {
@@ -50,7 +50,7 @@ test "she pays once for each sentence and each wrong tree, and a hint shows unti
   var game = Progress(), night: Night = 1, records = [Receipts {}, Receipts {}]
   for step in steps {
     earlier = game.notes_on(night)
-    tree = tree_of(earlier.arrows)
+    tree = tree_of(earlier.tree)
     edit record = records[night - 1]
     var cost = 0
     match step {
@@ -63,7 +63,7 @@ test "she pays once for each sentence and each wrong tree, and a hint shows unti
       :hint => {
         game.take_hint(night, truth)
         if record.showing is none and not earlier.is_solved {
-          sentence = verdict.hint(truth, earlier.arrows).sentence(truth)
+          sentence = verdict.hint(truth, earlier.tree).sentence(truth)
           cost = Int(not record.sentences.has(sentence))
           record.sentences.push(sentence)
           record.showing = sentence
@@ -90,7 +90,7 @@ test "she pays once for each sentence and each wrong tree, and a hint shows unti
     expect game.notes_on(night).stars == 3 - cost
     game = reloaded_with_full_stars(game)
     now = game.notes_on(night)
-    if record.showing is some(sentence) and is_used(sentence, tree, tree_of(now.arrows)) {
+    if record.showing is some(sentence) and is_used(sentence, tree, tree_of(now.tree)) {
       record.showing = none
     }
 

@@ -30,7 +30,7 @@ pub type Progress {
   }
   claim every method except [draw, erase, start_over] {
     every kept: Night {
-      identical(@notes_on(kept).arrows, (old self).notes_on(kept).arrows)
+      identical(@notes_on(kept).tree, (old self).notes_on(kept).tree)
     }
   }
   claim every method except [start_over] {
@@ -111,13 +111,13 @@ pub fn Progress.erase(edit self, night: Night, listener: Name) {
 pub fn Progress.check(edit self, night: Night, truth: Rumor) {
   spec earlier = (old self).notes_on(night)
   claim if @notes_on(night).is_solved and not earlier.is_solved {
-    verdict.is_right(truth, @notes_on(night).arrows)
+    verdict.is_right(truth, @notes_on(night).tree)
   }
 
   // Nor is a right tree ever turned down.
   claim if earlier.is_true_to(truth) {
     @notes_on(night).is_true_to(truth)
-      and @notes_on(night).is_solved == verdict.is_right(truth, earlier.arrows)
+      and @notes_on(night).is_solved == verdict.is_right(truth, earlier.tree)
   }
 
   claim @notes_on(night).was_charged_for_check(earlier)

@@ -1,7 +1,7 @@
 // Judges the player's family tree, and explains what's wrong with it.
 import json { Json }
 import ./message { Word, differences }
-import ./notes { Arrows }
+import ./notes { Tree }
 import ./rumor { Name, Rumor, Tent }
 
 fn true_teller(truth: Rumor, position: Size) -> Name? {
@@ -10,24 +10,24 @@ fn true_teller(truth: Rumor, position: Size) -> Name? {
 
 fn positions(truth: Rumor) -> List<Int> { List.filled_by(truth.tents.size, position => position) }
 
-pub fn is_right(truth: Rumor, arrows: Arrows) -> Bool {
+pub fn is_right(truth: Rumor, tree: Tree) -> Bool {
   claim result
-    == (arrows.teller_of(truth.tents[0].name) is none and every i in 1..truth.tents.size {
-      arrows.teller_of(truth.tents[i].name) == truth.tents[truth.tellers[i]].name
+    == (tree.teller_of(truth.tents[0].name) is none and every i in 1..truth.tents.size {
+      tree.teller_of(truth.tents[i].name) == truth.tents[truth.tellers[i]].name
     })
 
   for position, tent in truth.tents {
-    if arrows.teller_of(tent.name) != true_teller(truth, position) { return false }
+    if tree.teller_of(tent.name) != true_teller(truth, position) { return false }
   }
 
   true
 }
 
 // Each is a teller and a listener.
-pub fn wrong_arrows(truth: Rumor, arrows: Arrows) -> List<(Tent, Tent)> {
+pub fn wrong_arrows(truth: Rumor, tree: Tree) -> List<(Tent, Tent)> {
   positions(truth).filter_map(position => {
     listener = truth.tents[position]
-    teller = try truth.tent(try arrows.teller_of(listener.name))
+    teller = try truth.tent(try tree.teller_of(listener.name))
     if teller.name == true_teller(truth, position) { none } else { (teller, listener) }
   })
 }
@@ -37,19 +37,19 @@ pub type Hint = told(Name, Name) | did_not_tell(Name, Name) | looks_right
 pub Hint is Json
 
 // Explains a wrong arrow if there is one, and otherwise gives away a missing one.
-pub fn hint(truth: Rumor, arrows: Arrows) -> Hint {
-  if wrong_arrows(truth, arrows).last() is some((teller, listener)) {
+pub fn hint(truth: Rumor, tree: Tree) -> Hint {
+  if wrong_arrows(truth, tree).last() is some((teller, listener)) {
     return :did_not_tell(teller.name, listener.name)
   }
 
   missing = positions(truth)
-      .last_where(position => position > 0 and arrows.teller_of(truth.tents[position].name) is none)
+      .last_where(position => position > 0 and tree.teller_of(truth.tents[position].name) is none)
     else return :looks_right
   :told(truth.tents[truth.tellers[missing]].name, truth.tents[missing].name)
 }
 
 // Whether she has used this hint, once she has changed her tree to this one.
-pub fn Hint.is_used_in(self, changed: Arrows) -> Bool {
+pub fn Hint.is_used_in(self, changed: Tree) -> Bool {
   match self {
     :told(teller, listener) => changed.teller_of(listener) == teller
     :did_not_tell(teller, listener) => changed.teller_of(listener) != teller

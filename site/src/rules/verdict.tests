@@ -2,14 +2,14 @@ import ./nights { last_night, rumor_for }
 import ./samples { small_rumor, words }
 import ./sight
 
-fn drawn(pairs: [(Name, Name)]) -> Arrows {
-  var arrows = Arrows()
-  for (teller, listener) in pairs { expect arrows.draw(teller, listener) }
+fn drawn(pairs: [(Name, Name)]) -> Tree {
+  var tree = Tree()
+  for (teller, listener) in pairs { expect tree.draw(teller, listener) }
 
-  arrows
+  tree
 }
 
-fn hint_for(truth: Rumor, arrows: Arrows) -> Text { hint(truth, arrows).sentence(truth) }
+fn hint_for(truth: Rumor, tree: Tree) -> Text { hint(truth, tree).sentence(truth) }
 
 test "only the whole true tree is right" {
   expect is_right(small_rumor(), drawn([(:acorn, :birch), (:acorn, :cedar), (:birch, :dipper)]))
@@ -44,10 +44,10 @@ test "on every night, each arrow but the true ones is wrong, and its hint gives 
   for from, teller in truth.tents {
     for to, listener in truth.tents {
       if from == to { continue }
-      arrows = drawn([(teller.name, listener.name)])
+      tree = drawn([(teller.name, listener.name)])
       is_wrong = to == 0 or truth.tellers[to] != from
-      expect wrong_arrows(truth, arrows).size == Int(is_wrong)
-      said = hint_for(truth, arrows)
+      expect wrong_arrows(truth, tree).size == Int(is_wrong)
+      said = hint_for(truth, tree)
       expect said.starts_with("{teller.name.title()} didn't tell {listener.name.title()}.")
         == is_wrong
       if said.contains("ridge") {
@@ -61,15 +61,15 @@ test "on every night, each arrow but the true ones is wrong, and its hint gives 
 
 test "drawing what the hints say solves every night" {
   truth = rumor_for(each(1..=last_night))
-  var arrows = Arrows()
+  var tree = Tree()
   for _ in 1..truth.tents.size {
-    said = hint_for(truth, arrows).lower_ascii().replace(".", "")
+    said = hint_for(truth, tree).lower_ascii().replace(".", "")
     names = said.split_text(" told ").list().filter_map(name => Name.from_name(name))
-    expect arrows.draw(names[0], names[1])
+    expect tree.draw(names[0], names[1])
   }
 
-  expect is_right(truth, arrows)
-  expect hint_for(truth, arrows) == "Your tree looks right. Go ahead and check it."
+  expect is_right(truth, tree)
+  expect hint_for(truth, tree) == "Your tree looks right. Go ahead and check it."
 }
 
 expect Hint.did_not_tell(:loon, :acorn).sentence(small_rumor()) == "Loon didn't tell Acorn."
