@@ -58,8 +58,7 @@ pub view Checking() {
 
 view Remarks() {
   if game.inquiry.is_checked {
-    wrong = verdict.wrong_arrows(game.truth, game.tree).size
-    <p class="remark">"Not quite: {wrong.with_noun("arrow is", "arrows are")} wrong."</p>
+    <p class="remark">{verdict.complaint(game.truth, game.tree)}</p>
   }
   if game.inquiry.hint is some(hint) {
     <p class="remark">{hint.sentence(game.truth)}</p>

@@ -1,5 +1,6 @@
 // How far the player has got with one night.
 import json { Json }
+import ./message { Word }
 import ./nights { Night }
 import ./notes { Letters, Tree }
 import ./rumor { Name, Rumor }
@@ -33,7 +34,7 @@ pub type Inquiry {
       if (old self).is_true_to(truth) { @is_true_to(truth) }
     }
   }
-  claim every pub method except [draw, erase] { identical(@tree, old @tree) }
+  claim every pub method except [draw, erase, guess] { identical(@tree, old @tree) }
   claim every pub method except [check, take_hint] { @stars == old @stars }
   claim every pub method { @keeps_payments(old self) }
   claim every pub method except [take_hint, catch_up] { @keeps_hint_until_used(old self) }
@@ -66,6 +67,7 @@ pub spec fn Inquiry.keeps_hint_until_used(self, earlier: Inquiry) -> Bool {
   is_used = @tree != earlier.tree and match earlier.hint {
     some(:told(teller, listener)) => @tree.teller_of(listener) == teller
     some(:did_not_tell(teller, listener)) => @tree.teller_of(listener) != teller
+    some(:has_word(name, place, word)) => @tree.word_of(name, place) == word
     else => true
   }
 
@@ -99,6 +101,14 @@ pub fn Inquiry.erase(edit self, listener: Name) {
 
   var tree = @tree
   tree.erase(listener)
+  @redraw(tree)
+}
+
+pub fn Inquiry.guess(edit self, name: Name, place: Size, word: Word?) {
+  claim @is_solved or @tree.word_of(name, place) == word
+
+  var tree = @tree
+  tree.guess(name, place, word)
   @redraw(tree)
 }
 
@@ -173,7 +183,8 @@ pub fn Inquiry.catch_up(edit self, night: Night) {
 
 fn Inquiry.lose_star(edit self) { @stars = max(@stars - 1, 1) }
 
-// She has a tree turned down, makes any moves that keep her payments, and checks the same arrows.
+// She has a tree turned down, makes any moves that keep her payments, and checks the same arrows
+// and words.
 pub proof fn a_tree_is_paid_for_once(
   before_first: Inquiry,
   first: Inquiry,
@@ -186,9 +197,15 @@ pub proof fn a_tree_is_paid_for_once(
     second.tree.teller_of(listener) == first.tree.teller_of(listener)
   }
 
+  require every name: Name {
+    every place: Size {
+      second.tree.word_of(name, place) == first.tree.word_of(name, place)
+    }
+  }
+
   claim second.stars == before_second.stars
 
-  // The order in which the arrows were drawn makes no difference.
+  // The order in which they were put in makes no difference.
   prove second.tree == first.tree
   prove first.paid_trees.has(first.tree)
   prove before_second.paid_trees.has(first.tree)

@@ -1,4 +1,5 @@
 // What a relay may do to a message.
+import json { Json }
 part proofs/message
 
 // Morse has a code for each of these letters, and none can be taken for the gap between two words.
@@ -7,6 +8,7 @@ pub type Spelling = Text where it.size > 0 and it.bytes.all(letter => letter is 
 // A rumor begins with plain words. A relay may swap one for something wild, or drop it. A dropped
 // word keeps its place in the list, so that two versions line up.
 pub type Word = plain(Spelling) | wild(Spelling) | dropped
+pub Word is Json
 
 pub type Message = List<Word>
 

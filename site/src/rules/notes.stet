@@ -1,7 +1,7 @@
-// What the player has written down on one night: the letters she's caught, and the arrows she's
-// drawn.
+// What the player has written down on one night: the letters she's caught, the arrows she's drawn,
+// and the words she's guessed.
 import json { Json }
-import ./message { spell }
+import ./message { Word, spell }
 import ./rumor { Name, Tent }
 import ./signal { Signal }
 
@@ -98,13 +98,37 @@ pub fn Letters.transcript(self, tent: Tent) -> Text {
   text
 }
 
-// Her family tree, which gives each listener at most one teller.
-pub type Tree { pub readonly tellers: Map<Name, Name> = Map() }
+// Her family tree, which gives each listener at most one teller. It has her words for the misted
+// tents too, by their places, which count from 0.
+pub type Tree {
+  pub readonly tellers: Map<Name, Name> = Map(),
+  pub readonly words: Map<(Name, Size), Word> = Map(),
+}
+  claim every method except [guess] { identical(@words, old @words) }
+
 pub Tree is Json
 
 pub fn Tree.new() -> Tree { Tree {} }
 
 pub fn Tree.teller_of(self, listener: Name) -> Name? { @tellers.get(listener) }
+
+pub fn Tree.word_of(self, name: Name, place: Size) -> Word? { @words.get((name, place)) }
+
+// Fills a place, or with none, clears it.
+pub fn Tree.guess(edit self, name: Name, place: Size, word: Word?) {
+  claim @word_of(name, place) == word and identical(@tellers, old @tellers)
+  claim every other: Name {
+    every at: Size {
+      (other == name and at == place) or @word_of(other, at) == (old self).word_of(other, at)
+    }
+  }
+
+  if word is some(chosen) {
+    @words[(name, place)] = chosen
+  } else {
+    _ = @words.swap_remove((name, place))
+  }
+}
 
 // The new arrow replaces the listener's old one, and any that ran the other way between the two.
 // Returns false if it would close a circle.

@@ -4,7 +4,7 @@ import ./nights { Night }
 import ./notes { Tree }
 import ./progress { Progress }
 import ./rumor { Name }
-import ./samples { small_rumor }
+import ./samples { small_rumor, words }
 import ./verdict
 
 type Few = Int where 0 <= it < 4
@@ -12,27 +12,37 @@ type Third = Int where 0 <= it < 3
 
 const true_arrows: List<(Name, Name)> = [(:acorn, :birch), (:acorn, :cedar), (:birch, :dipper)]
 
+// In mist, Dipper's true words are the first of these. An index past them clears the place.
+const guesses = [words("TWO - YETIS!"), words("- DAMP MICE")]
+
 type Step =
   | draw(Few, Few)
   | erase(Few)
   | hint
   | check
   | draw_true(Third)
+  | guess(Third, Third)
+  | fill_in(Third)
   | change_night
   | start_over
 
 data Receipts { sentences: List<Text> = [], trees: List<List<Text>> = [], showing: Text? = none }
 
-// Each arrow is written as "Acorn Birch", in the order of the listeners.
+// Each arrow is written as "Acorn Birch", in the order of the listeners. Then come her words for
+// Dipper, each as "Dipper has TWO in place 1.".
 fn tree_of(tree: Tree) -> List<Text> {
   Name.all.filter_map(listener => "{(try tree.teller_of(listener)).title()} {listener.title()}")
+    + [0, 1, 2].filter_map(place => {
+      "Dipper has {(try tree.word_of(:dipper, place)).spelling() else "no word"} in place {place + 1}."
+    })
 }
 
 fn is_used(sentence: Str, before: [Text], after: [Text]) -> Bool {
-  words = sentence.replace(".", "").split(' ').list().map(word => Text(word))
-  match words[1] {
-    "told" => after.has("{words[0]} {words[2]}")
-    "didn't" => not after.has("{words[0]} {words[3]}")
+  said = sentence.replace(".", "").split(' ').list().map(word => Text(word))
+  match said[1] {
+    "told" => after.has("{said[0]} {said[2]}")
+    "didn't" => not after.has("{said[0]} {said[3]}")
+    "has" => after.has(sentence)
     else => after != before
   }
 }
@@ -44,9 +54,19 @@ fn reloaded_with_full_stars(saved: Progress) -> Progress {
 }
 
 test "she pays once for each sentence and each wrong tree, and a hint shows until it's used" (
-  steps: [Step; 40],
+  steps: [Step; 60],
+  has_mist: Bool,
 ) {
-  truth = small_rumor()
+  var truth = small_rumor(), answer: List<Text> = ["Acorn Birch", "Acorn Cedar", "Birch Dipper"]
+  if has_mist {
+    truth.cover_in_mist(3)
+    answer += [
+      "Dipper has TWO in place 1.",
+      "Dipper has no word in place 2.",
+      "Dipper has YETIS in place 3.",
+    ]
+  }
+
   var game = Progress(), night: Night = 1, records = [Receipts {}, Receipts {}]
   for step in steps {
     earlier = game.notes_on(night)
@@ -60,6 +80,16 @@ test "she pays once for each sentence and each wrong tree, and a hint shows unti
         (teller, listener) = true_arrows[which]
         _ = game.draw(night, teller, listener)
       }
+      :guess(place, which) => if has_mist {
+        game.guess(night, :dipper, place, guesses.get(which).map(guess => guess[place]))
+      }
+
+      // This skips ahead to the part of a night that's about words.
+      :fill_in(count) => if has_mist and record.showing is none {
+        for (teller, listener) in true_arrows { _ = game.draw(night, teller, listener) }
+
+        for place in 0..=count { game.guess(night, :dipper, place, guesses[0][place]) }
+      }
       :hint => {
         game.take_hint(night, truth)
         if record.showing is none and not earlier.is_solved {
@@ -71,7 +101,7 @@ test "she pays once for each sentence and each wrong tree, and a hint shows unti
       }
       :check => {
         game.check(night, truth)
-        is_right = tree == ["Acorn Birch", "Acorn Cedar", "Birch Dipper"]
+        is_right = tree == answer
         expect game.notes_on(night).is_solved == is_right
         cost = Int(not is_right and not record.trees.has(tree))
         record.trees.push(tree)

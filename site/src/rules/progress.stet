@@ -1,6 +1,7 @@
 // All that's saved: the night that the player is on, and her notes on each night.
 import json { Json }
 import ./inquiry { Inquiry }
+import ./message { Word }
 import ./nights { Night, last_night }
 import ./rumor { Name, Rumor, Tent }
 import ./signal { Signal }
@@ -28,7 +29,7 @@ pub type Progress {
   claim every method except [check, take_hint, start_over] {
     every kept: Night { @notes_on(kept).stars == (old self).notes_on(kept).stars }
   }
-  claim every method except [draw, erase, start_over] {
+  claim every method except [draw, erase, guess, start_over] {
     every kept: Night {
       identical(@notes_on(kept).tree, (old self).notes_on(kept).tree)
     }
@@ -106,6 +107,12 @@ pub fn Progress.erase(edit self, night: Night, listener: Name) {
   claim @differs_only_on(night, old self)
 
   @inquiries.get_or_insert(night, Inquiry()).erase(listener)
+}
+
+pub fn Progress.guess(edit self, night: Night, name: Name, place: Size, word: Word?) {
+  claim @differs_only_on(night, old self)
+
+  @inquiries.get_or_insert(night, Inquiry()).guess(name, place, word)
 }
 
 pub fn Progress.check(edit self, night: Night, truth: Rumor) {

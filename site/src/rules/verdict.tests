@@ -1,5 +1,5 @@
 import ./nights { last_night, rumor_for }
-import ./samples { small_rumor, words }
+import ./samples { small_rumor, small_valley, words }
 import ./sight
 
 fn drawn(pairs: [(Name, Name)]) -> Tree {
@@ -73,3 +73,32 @@ test "drawing what the hints say solves every night" {
 }
 
 expect Hint.did_not_tell(:loon, :acorn).sentence(small_rumor()) == "Loon didn't tell Acorn."
+
+fn guessed(take tree: Tree, name: Name, text: Str) -> Tree {
+  for place, word in words(text) { tree.guess(name, place, word) }
+
+  tree
+}
+
+test "a verdict counts the wrong arrows and the wrong words" {
+  (birchs_teller, text, wrong) = each(
+    (Name.dipper, "- DAMP MICE FOUND OUR TOAST", "2 words are"),
+    (Name.acorn, "TWO DAMP MICE FOUND PIRATE! TOAST", "1 arrow is"),
+    (Name.acorn, "TWO DAMP MICE FOUND OUR TOAST", "1 arrow and 1 word are"),
+  )
+  tree = drawn([(:cedar, :dipper), (:dipper, :acorn), (birchs_teller, :birch)])
+  expect complaint(small_valley(), guessed(tree, :dipper, text)) == "Not quite: {wrong} wrong."
+}
+
+test "hints give the first wrong or empty place, taking the tents alphabetically" {
+  // Cedar heard before Birch, and every tent but Acorn is misted.
+  var truth = Rumor([], samples.tent(:acorn, 0, 0, "TWO MICE"))
+  expect truth.relay(0, samples.misted(:cedar, 9, 0, "TWO YETIS!"))
+  expect truth.relay(0, samples.misted(:birch, 0, 9, "- MICE"))
+  arrows = drawn([(:acorn, :cedar), (:acorn, :birch)])
+  expect hint_for(truth, drawn([(:acorn, :cedar)])) == "Acorn told Birch."
+  expect hint_for(truth, drawn([(:birch, :acorn)])) == "Birch didn't tell Acorn."
+  expect hint_for(truth, arrows) == "Birch has no word in place 1."
+  expect hint_for(truth, guessed(arrows, :birch, "- YETIS!")) == "Birch has MICE in place 2."
+  expect hint_for(truth, guessed(arrows, :birch, "- MICE")) == "Cedar has TWO in place 1."
+}
