@@ -1,12 +1,14 @@
 // The night that's being played, and what the player has found out about it.
 import storage
 import ./rules/inquiry { Stars }
-import ./rules/message { Message, spell }
+import ./rules/message { Message }
 import ./rules/nights { Night }
 import ./rules/progress { Progress }
-import ./rules/rumor { Name, Tent }
+import ./rules/rumor { Name, Rumor, Tent }
+import ./rules/scene { Scene }
 import ./rules/sight
 import ./rules/signal { Signal }
+import ./rules/verdict
 
 const save_key = "progress"
 
@@ -27,21 +29,26 @@ pub live letters = @inquiry.letters
 pub live tree = @inquiry.tree
 pub live is_solved = @inquiry.is_solved
 
-pub live truth = nights.rumor_for(@night)
-pub live hearsay = spell(@truth.tents[nights.most_garbled(@truth)].message)
+// The rest of the page learns of the truth only through these four.
+live truth = nights.rumor_for(@night)
+pub live scene = Scene(@truth)
+pub live solution: Rumor? = if @is_solved { @truth } else { none }
+pub live complaint: Text? = if @inquiry.is_checked { verdict.complaint(@truth, @tree) } else { none }
+pub live hint = @inquiry.hint.map(given => given.sentence(@truth))
 
-// These go from west to east, since the order in which they heard would give the answer away.
-pub live tents = @truth.tents.sorted_by(tent => Int(tent.name))
+pub live tents = @scene.tents
 pub live unread = @tents.filter(tent => not @letters.has_read(tent))
 
 // The words that the notebook has for each tent, and can compare.
 pub live versions: Map<Name, Message> =
   Map.of(@tents.filter(tent => not @unread.has(tent)), tent => (tent.name, tent.message))
 
-pub fn can_see(a: Tent, b: Tent) -> Bool { sight.can_see(@truth.crags, a.place, b.place) }
+pub fn can_see(a: Tent, b: Tent) -> Bool { sight.can_see(@scene.crags, a.place, b.place) }
+
+pub fn tent_named(name: Name) -> Tent? { @tents.first_where(tent => tent.name == name) }
 
 // Who told this tent, according to the player.
-pub fn teller_of(listener: Tent) -> Tent? { @truth.tent(try @tree.teller_of(listener.name)) }
+pub fn teller_of(listener: Tent) -> Tent? { tent_named(try @tree.teller_of(listener.name)) }
 
 // This is none for a night that hasn't been solved.
 pub fn stars_for(number: Night) -> Stars? {

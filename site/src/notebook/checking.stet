@@ -3,7 +3,6 @@ import icons { Icon }
 import ../game
 import ../pencil
 import ../rules/nights { Night }
-import ../rules/verdict
 import ../stars { Stars }
 
 pub view Checking() {
@@ -57,10 +56,6 @@ pub view Checking() {
 }
 
 view Remarks() {
-  if game.inquiry.is_checked {
-    <p class="remark">{verdict.complaint(game.truth, game.tree)}</p>
-  }
-  if game.inquiry.hint is some(hint) {
-    <p class="remark">{hint.sentence(game.truth)}</p>
-  }
+  if game.complaint is some(sentence) { <p class="remark">{sentence}</p> }
+  if game.hint is some(sentence) { <p class="remark">{sentence}</p> }
 }

@@ -103,7 +103,7 @@ pub view FamilyTree() {
   </Movable>
 }
 
-fn tent_with(id: Str) -> Tent? { game.truth.tent(try Name.from_name(id)) }
+fn tent_with(id: Str) -> Tent? { game.tent_named(try Name.from_name(id)) }
 
 fn is_erasable(tent: Tent) -> Bool { game.teller_of(tent) is not none and not game.is_solved }
 

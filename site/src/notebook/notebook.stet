@@ -11,7 +11,7 @@ pub view Notebook() {
     <div class="sheet">
       <hgroup>
         <h2>"Who started this, and what did they really say?"</h2>
-        <p class="hearsay">"“{game.hearsay}”"</p>
+        <p class="hearsay">"“{game.scene.hearsay}”"</p>
       </hgroup>
       <SketchMap/>
       <p class="prompt" role="status">{prompt()}</p>

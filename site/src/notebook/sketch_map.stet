@@ -70,7 +70,7 @@ pub view SketchMap() {
   <div id="sketch-map" class="sketch-map" role="group" aria-label="Sketch map">
     <svg viewBox="{left} {top} {width} {height}" role="presentation" on.click={pencil.put_down()}>
       if @lamp is some(tent) { <Shadows tent={tent}/> }
-      for i, crag in game.truth.crags key i {
+      for i, crag in game.scene.crags key i {
         <path class="crag" d={shapes.outline(crag)}/>
         <path class="face" d={shapes.moonlit_face(crag)}/>
       }
@@ -104,7 +104,7 @@ fn tent_near(end: Spot) -> Tent? {
 // Lights up the ground that a tent can see.
 view Shadows(tent: Tent) {
   <rect class="lamplight" x={left} y={top} width={width} height={height}/>
-  for i, shadow in game.truth.crags.flat_map(crag => strokes.shadows(tent.place, crag)) key i {
+  for i, shadow in game.scene.crags.flat_map(crag => strokes.shadows(tent.place, crag)) key i {
     <path class="shadow" d={shadow}/>
   }
 }

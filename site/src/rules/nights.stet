@@ -1,8 +1,9 @@
 // Thinks up each night's puzzle. This code only proposes relays, and Rumor decides whether they're
 // allowed.
 import random { Rng }
-import ./message { Message, Word, can_relay, differences }
+import ./message { Message, Word, can_relay }
 import ./rumor { Name, Rumor, Tent }
+import ./scene
 import ./sight { can_see }
 import ./stories { Story }
 import ./terrain
@@ -76,7 +77,7 @@ fn garble(edit rng: Rng, edit words: Message, story: Story) {
 }
 
 fn is_worth_solving(candidate: Rumor, plan: Plan) -> Bool {
-  wildest = candidate.tents[most_garbled(candidate)].message
+  wildest = scene.most_garbled(candidate.tents)
   has_a_fork = Set.of(candidate.tellers).size < candidate.tents.size - 1
   has_a_drop = candidate.tents.any(tent => tent.message.has(:dropped))
   has_a_fork
@@ -90,12 +91,4 @@ fn red_herring_count(candidate: Rumor) -> Int {
     can_relay(teller.message, listener.message)
       and not can_see(candidate.crags, teller.place, listener.place)
   }))
-}
-
-// The position of a tent whose version has strayed furthest from the first.
-pub fn most_garbled(spread: Rumor) -> Size {
-  positions = List.filled_by(spread.tents.size, position => position)
-  positions.max_by(
-    position => differences(spread.origin().message, spread.tents[position].message).size
-  ) else panic("a rumor has at least one tent")
 }

@@ -1,17 +1,17 @@
 // What the valley shows once the rumor has been traced.
-import ../game
 import ../rules/message { spell }
+import ../rules/rumor { Rumor }
 import ./bubble
 
 // Beams of light retrace the rumor's way, one relay after another.
-pub view Replay() {
-  live origin = game.truth.origin().place
-  live speech = bubble.place(@origin, game.tents.map(tent => tent.place))
+pub view Replay(truth: Rumor) {
+  live origin = truth.origin().place
+  live speech = bubble.place(@origin, truth.tents.map(tent => tent.place))
 
-  for position in 1..game.truth.tents.size {
-    from = game.truth.tents[game.truth.tellers[position]].place
-    to = game.truth.tents[position].place
-    <g class="relay" style.--turn={game.truth.trail(position).size - 1}>
+  for position in 1..truth.tents.size {
+    from = truth.tents[truth.tellers[position]].place
+    to = truth.tents[position].place
+    <g class="relay" style.--turn={truth.trail(position).size - 1}>
       <path class="halo" pathLength="1" d="M{from.x} {from.y}L{to.x} {to.y}"/>
       <path class="beam" pathLength="1" d="M{from.x} {from.y}L{to.x} {to.y}"/>
     </g>
@@ -23,9 +23,9 @@ pub view Replay() {
   </g>
 }
 
-pub view Reveal() {
+pub view Reveal(truth: Rumor) {
   <div class="reveal">
-    <h2>"{game.truth.origin().name.title()} started it. All they said was"</h2>
-    <p>"“{spell(game.truth.origin().message)}”"</p>
+    <h2>"{truth.origin().name.title()} started it. All they said was"</h2>
+    <p>"“{spell(truth.origin().message)}”"</p>
   </div>
 }

@@ -13,7 +13,7 @@ pub view Lookout() {
     <Lenses>
       <div class="picture">
         <Scenery
-          crags={game.truth.crags}
+          crags={game.scene.crags}
           clearings={game.tents.map(tent => tent.place)}
           is_dawn={game.is_solved}
         />
@@ -25,7 +25,7 @@ pub view Lookout() {
           aria-label="{game.tents.size} tents, blinking on dark hillsides"
         >
           <Glow/>
-          if game.is_solved { <Replay key={game.night}/> }
+          if game.solution is some(truth) { <Replay key={game.night} truth={truth}/> }
           for tent in game.tents {
             <Camp
               tent={tent}
@@ -41,7 +41,7 @@ pub view Lookout() {
     <Eyepieces/>
     <Readout/>
     <div role="status">
-      if game.is_solved and not binoculars.are_raised { <Reveal/> }
+      if game.solution is some(truth) and not binoculars.are_raised { <Reveal truth={truth}/> }
     </div>
   </section>
 }
