@@ -49,7 +49,7 @@ task keep_watch {
     @beats_passed += min(now - last_frame, 250.0) / @pace.beat_ms
     last_frame = now
     tent = @held else continue
-    game.watch(tent.name, @signals[tent.name], before, @time)
+    if game.is_unread(tent) { game.watch(tent.name, @signals[tent.name], before, @time) }
   }
 }
 

@@ -33,15 +33,31 @@ pub live is_solved = @inquiry.is_solved
 live truth = nights.rumor_for(@night)
 pub live scene = Scene(@truth)
 pub live solution: Rumor? = if @is_solved { @truth } else { none }
-pub live complaint: Text? = if @inquiry.is_checked { verdict.complaint(@truth, @tree) } else { none }
+
+pub live complaint: Text? = if @inquiry.is_checked {
+  verdict.complaint(@truth, @tree)
+} else {
+  none
+}
+
 pub live hint = @inquiry.hint.map(given => given.sentence(@truth))
 
-pub live tents = @scene.tents
-pub live unread = @tents.filter(tent => not @letters.has_read(tent))
+pub live tents = if @solution is some(solved) { scene.without_mist(solved) } else { @scene.tents }
+pub live has_mist = @scene.tents.any(tent => tent.is_misted)
+
+// A tent that was misted never counts as one of these, even once the mist has lifted.
+pub live lights = @scene.tents.filter(tent => not tent.is_misted)
+pub live unread = @lights.filter(tent => not @letters.has_read(tent))
+pub live lights_read = @lights.size - @unread.size
+
+// A misted tent is neither read nor unread.
+pub fn is_unread(tent: Tent) -> Bool { @unread.has(tent) }
+
+pub fn is_read(tent: Tent) -> Bool { not tent.is_misted and not is_unread(tent) }
 
 // The words that the notebook has for each tent, and can compare.
 pub live versions: Map<Name, Message> =
-  Map.of(@tents.filter(tent => not @unread.has(tent)), tent => (tent.name, tent.message))
+  Map.of(@tents.filter(is_read), tent => (tent.name, tent.message))
 
 pub fn can_see(a: Tent, b: Tent) -> Bool { sight.can_see(@scene.crags, a.place, b.place) }
 

@@ -1,5 +1,6 @@
 // The rules of the game, and how to work the page.
 import widgets/dialog
+import ./game
 
 pub var is_open = false
 
@@ -31,6 +32,12 @@ pub view Rules() {
       <b>"wild"</b>
       ". A dull word may still be swapped or dropped. A wild one was swapped in, and stays."
     </li>
+    if game.has_mist {
+      <li>
+        <b>"Mist"</b>
+        " hides a light from you alone. That tent sees, hears and tells like any other, and may even have started it. Work out its words from the tents round it, and fill in its six places. Once they're all filled, its row is compared by your words."
+      </li>
+    }
   </ul>
 }
 

@@ -8,21 +8,28 @@ var picked_name: Name? = none
 
 // The tent that the others are being compared with, and that the next arrow will start from.
 pub live picked =
-  game.tents.first_where(tent => tent.name == @picked_name and game.letters.has_read(tent))
+  game.tents.first_where(tent => tent.name == @picked_name and not game.is_unread(tent))
 
 pub fn put_down() { @picked_name = none }
 
 // Otherwise a tent that was picked on one night would be picked again as soon as it's read on the
 // next.
 task forget_pick {
-  restart on game.night, game.unread.size == game.tents.size
+  restart on game.night
 
   put_down()
 }
 
-// A tent that hasn't been read has nothing to compare, so the binoculars turn to it instead.
+// The same goes for starting over. A misted tent that's picked before any light is read stays so.
+task forget_pick_on_fresh_notes {
+  run while game.lights_read == 0
+
+  put_down()
+}
+
+// A light that hasn't been read has nothing to compare, so the binoculars turn to it instead.
 pub fn pick(tent: Tent) {
-  if game.letters.has_read(tent) {
+  if not game.is_unread(tent) {
     @picked_name = if @picked == tent { none } else { tent.name }
   } else {
     put_down()
@@ -33,7 +40,7 @@ pub fn pick(tent: Tent) {
 pub fn pick_or_join(tent: Tent) {
   if @picked is some(teller)
       and teller != tent
-      and game.letters.has_read(tent)
+      and not game.is_unread(tent)
       and not game.is_solved {
     join(teller, tent)
   } else {

@@ -10,7 +10,7 @@ pub view SoundButton() {
   // A browser allows sound only after a click, so this is made at the first one.
   var audio: AudioContext? = none
 
-  live beat = if binoculars.held is some(tent) and game.unread.has(tent) {
+  live beat = if binoculars.held is some(tent) and game.is_unread(tent) {
     some(binoculars.beat_of(tent.name))
   } else {
     none

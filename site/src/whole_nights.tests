@@ -42,7 +42,7 @@ test "on the fourth night, an exact copy has to be drawn the right way round" {
   expect tab.is_visible("Night 5") and tab.is_visible("0 of 8 lights read")
 }
 
-test "the last night, with twelve tents and two exact copies, ends the game" {
+test "night 24, with twelve tents and two exact copies, leads on to the mist" {
   set_time_limit(300s)
   tab = open_game()
   go_to_night(tab, 24)
@@ -59,8 +59,9 @@ test "the last night, with twelve tents and two exact copies, ends the game" {
   expect tab.is_visible("Kestrel started it. All they said was")
   expect tab.texts(css(".reveal p")) == ["“MY AUNT SENT PLAIN OAT BARS”"]
   expect tab.is_visible(role(:img, "3 of 3 stars")) and tab.count(css(".beam")) == 11
-  expect tab.is_visible("That was the last night of camp. Sleep well!")
-  expect not tab.is_visible("Next night")
+  expect not tab.is_visible("That was the last night of camp. Sleep well!")
+  tab.click("Next night")
+  expect tab.is_visible("Night 25") and tab.is_visible("0 of 4 lights read")
 }
 
 fn draw_trail(tab: test_tabs.BrowserTab, names: [Str]) {

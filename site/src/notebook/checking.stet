@@ -26,7 +26,7 @@ pub view Checking() {
           if game.unread.is_empty() {
             "{@drawn} of {@needed} arrows"
           } else {
-            "{game.tents.size - game.unread.size} of {game.tents.size} lights read"
+            "{game.lights_read} of {game.lights.size} lights read"
           }
         </small>
       </div>

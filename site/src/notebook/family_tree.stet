@@ -158,6 +158,8 @@ view Version(tent: Tent, is_target: Bool) {
         other={game.versions.get(@other.name) else words}
         all={game.versions.values()}
       />
+    } else if tent.is_misted {
+      <span class="partial">"Lost in the mist"</span>
     } else {
       <span class="partial">{game.letters.transcript(tent)}</span>
     }

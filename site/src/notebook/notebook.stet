@@ -27,7 +27,7 @@ fn prompt() -> Text {
     "You've traced it. Here's how it grew, a word at a time."
   } else if pencil.picked is some(tent) {
     "{tent.name.title()} can see the lit ground. Choose a tent there that it told."
-  } else if game.tents.size - game.unread.size < 2 {
+  } else if game.lights_read < 2 {
     "Read some lights first. Choose a ? to turn your binoculars to it."
   } else {
     "Choose a tent to compare it, or drag from it to a tent that it told."

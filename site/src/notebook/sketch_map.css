@@ -47,6 +47,8 @@ svg { display: block; width: 100%; border-radius: 0.4rem; outline: 1px solid var
 }
 
 .pin.unread { border-style: dashed; background: var(--paper) }
+.pin.misted { border-style: dotted; background: #f4f7fb; box-shadow: 0 0 1.4cqw 0.7cqw #93a7c6 }
+.pin.misted :global(svg) { width: 3.9cqw; height: 3.9cqw }
 .pin.out-of-sight { opacity: 0.45 }
 .pin.watched { box-shadow: 0 0 0 0.8cqw #e9b53baa }
 .pin:hover, .pin[aria-pressed="true"] { box-shadow: 0 0 0 0.6cqw #263d78 }

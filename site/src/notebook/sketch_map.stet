@@ -1,4 +1,5 @@
 // The map in the notebook, on which the player draws who told whom.
+import icons { Icon }
 import page
 import extra/sortable/dragging
 import ../binoculars
@@ -111,30 +112,32 @@ view Shadows(tent: Tent) {
 
 view Pin(tent: Tent, is_hidden: Bool, ...button) {
   live title = tent.name.title()
-  live is_read = game.letters.has_read(tent)
+  live is_unread = game.is_unread(tent)
+  live label = if tent.is_misted { "{@title}, misted" } else { @title }
 
   <button
     class="plain pin"
-    class.unread={not @is_read}
+    class.unread={@is_unread}
+    class.misted={tent.is_misted}
     class.out-of-sight={is_hidden}
     class.watched={binoculars.held == tent}
     style.left="{(F64(tent.place.x) - left) * 100.0 / width}%"
     style.top="{(F64(tent.place.y) - top) * 100.0 / height}%"
     style.--hue={hue(tent.name)}
     aria-label={
-      if not @is_read {
+      if @is_unread {
         "Look at {@title}"
       } else if is_hidden {
-        "{@title}, behind a ridge"
+        "{@label}, behind a ridge"
       } else {
-        @title
+        @label
       }
     }
     aria-pressed={pencil.picked == tent}
     on.click={pencil.pick_or_join(tent)}
     ...
   >
-    if @is_read { {@title.first_bytes(1)} } else { "?" }
+    if @is_unread { "?" } else if tent.is_misted { <Icon name={icons.cloud_fog}/> } else { {@title.first_bytes(1)} }
     <span>{@title}</span>
   </button>
 }

@@ -1,6 +1,6 @@
 import test_tabs { BrowserTab, css }
 import ../playing { draw, open_read_night, pin, row }
-import ../rules/nights { last_night, rumor_for }
+import ../rules/nights { last_clear_night, rumor_for }
 
 with test_tabs
 
@@ -54,7 +54,7 @@ fn comparison_with(tab: BrowserTab, name: Str) -> Comparison {
 
 test "each night's answer follows from its marks and shadows, with no word being read" {
   set_time_limit(120s)
-  night = each(1..=last_night)
+  night = each(1..=last_clear_night)
   tab = open_read_night(night)
   names = tab.texts(css(".version b"))
   seen = names.map(name => comparison_with(tab, name))

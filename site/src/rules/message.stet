@@ -1,5 +1,6 @@
 // What a relay may do to a message.
 import json { Json }
+
 part proofs/message
 
 // Morse has a code for each of these letters, and none can be taken for the gap between two words.

@@ -24,6 +24,11 @@ fn as_seen(tent: Tent) -> Tent {
   if tent.is_misted { Tent { ..tent, message: [] } } else { tent }
 }
 
+// The tents of a night that has been solved, in the same order.
+pub fn without_mist(truth: Rumor) -> List<Tent> {
+  truth.tents.map(tent => Tent { ..tent, is_misted: false }).sorted_by(tent => Int(tent.name))
+}
+
 // The version that has strayed furthest, of those that a light shows. If none does, there's nothing
 // to quote.
 pub fn most_garbled(tents: [Tent]) -> Message {

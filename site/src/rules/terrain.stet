@@ -10,6 +10,7 @@ pub const bottom = 870
 
 const tent_spacing = 175
 const camp_radius = 55
+const visible_gap = 25
 
 // Each ridge runs down the hillside in a lane of its own. They take turns to leave a pass at the
 // top or at the bottom, so a rumor has to wind its way across.
@@ -72,12 +73,22 @@ fn has_room(crags: [Crag], site: Point) -> Bool {
 
 // On the map, an arrow that ran over a third tent would seem to start there.
 pub fn passes_over_camp(sites: [Point], from: Point, to: Point) -> Bool {
+  passes_within(camp_radius, sites, from, to)
+}
+
+// Whether a clear beam comes so near the rock that it might look blocked. Its ends have open ground
+// round them, so it would be nearest at a corner.
+pub fn skims_rock(crags: [Crag], from: Point, to: Point) -> Bool {
+  crags.any(crag => passes_within(visible_gap, [crag.left, crag.peak, crag.right], from, to))
+}
+
+fn passes_within(distance: Int, sites: [Point], from: Point, to: Point) -> Bool {
   (across, down) = (to.x - from.x, to.y - from.y)
   length_squared = across * across + down * down
   sites.any(site => {
     along = (site.x - from.x) * across + (site.y - from.y) * down
     aside = (site.y - from.y) * across - (site.x - from.x) * down
-    0 < along < length_squared and aside.pow(2) < camp_radius.pow(2) * length_squared
+    0 < along < length_squared and aside.pow(2) < distance.pow(2) * length_squared
   })
 }
 

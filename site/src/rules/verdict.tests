@@ -50,6 +50,11 @@ test "on every night, each arrow but the true ones is wrong, and its hint gives 
       said = hint_for(truth, tree)
       expect said.starts_with("{teller.name.title()} didn't tell {listener.name.title()}.")
         == is_wrong
+      if is_wrong {
+        expect said.ends_with("didn't tell {listener.name.title()}.")
+          == (teller.is_misted or listener.is_misted)
+      }
+
       if said.contains("ridge") {
         expect not sight.can_see(truth.crags, teller.place, listener.place)
       }
@@ -66,6 +71,22 @@ test "drawing what the hints say solves every night" {
     said = hint_for(truth, tree).lower_ascii().replace(".", "")
     names = said.split_text(" told ").list().filter_map(name => Name.from_name(name))
     expect tree.draw(names[0], names[1])
+  }
+
+  // Each of these is like "Dipper has PIRATE in place 5.", and names the next place to fill.
+  lights = truth.tents.filter(tent => not tent.is_misted)
+  for tent in truth.tents.filter(it => it.is_misted).sorted_by(it => it.name.title()) {
+    for place in 0..6 {
+      expect not is_right(truth, tree)
+      said = hint_for(truth, tree)
+      word = lights
+        .map(light => light.message[place])
+        .first_where(
+          it => said
+            == "{tent.name.title()} has {it.spelling() else "no word"} in place {place + 1}."
+        )
+      tree.guess(tent.name, place, word)
+    }
   }
 
   expect is_right(truth, tree)

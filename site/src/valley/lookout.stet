@@ -3,7 +3,7 @@ import ../binoculars { Lenses }
 import ../game
 import ../rules/aim { reading_scale, ring_radius }
 import ../rules/sight { valley_height, valley_width }
-import ./camp { Camp, Glow }
+import ./camp { Camp, Gradients }
 import ./finale { Replay, Reveal }
 import ./readout { Readout }
 import ./scenery { Scenery }
@@ -22,15 +22,15 @@ pub view Lookout() {
           class="camps"
           viewBox="0 0 {valley_width} {valley_height}"
           role="img"
-          aria-label="{game.tents.size} tents, blinking on dark hillsides"
+          aria-label={description()}
         >
-          <Glow/>
+          <Gradients/>
           if game.solution is some(truth) { <Replay key={game.night} truth={truth}/> }
           for tent in game.tents {
             <Camp
               tent={tent}
               is_lit={binoculars.beat_of(tent.name).is_lit}
-              is_read={game.letters.has_read(tent)}
+              is_read={game.is_read(tent)}
               is_close={binoculars.are_raised}
               on.choose={binoculars.look_at(tent)}
             />
@@ -44,6 +44,12 @@ pub view Lookout() {
       if game.solution is some(truth) and not binoculars.are_raised { <Reveal truth={truth}/> }
     </div>
   </section>
+}
+
+fn description() -> Text {
+  tents = "{game.tents.size} tents, blinking on dark hillsides"
+  misted = game.tents.filter(tent => tent.is_misted).map(tent => tent.name.title())
+  if misted.is_empty() { tents } else { "{tents}. Mist hides {misted.join(" and ")}." }
 }
 
 // The dark rim closes in as the player zooms.

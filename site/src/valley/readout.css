@@ -23,6 +23,8 @@
 
 .next { position: absolute; right: 0; bottom: calc(100% + 0.4rem); pointer-events: auto }
 
+.excuse { margin: 0.15em 0 0 }
+
 .heading { display: grid; grid-template-columns: 1fr auto 1fr; align-items: center }
 .progress { display: flex; gap: 0.3rem; align-items: center; justify-self: end }
 .done { color: #8fe0a8 }

@@ -2,6 +2,7 @@
 import icons { Icon }
 import ../binoculars { Pace }
 import ../game
+import ../rules/message { spell }
 import ../rules/rumor { Tent }
 
 pub view Readout() {
@@ -18,8 +19,8 @@ pub view Readout() {
   </div>
   if binoculars.held is some(tent) {
     <div class="readout">
-      <Spelling tent={tent}/>
-      if game.letters.has_read(tent) and binoculars.next_light is some(next) {
+      if tent.is_misted { <Misted tent={tent}/> } else { <Spelling tent={tent}/> }
+      if not game.is_unread(tent) and binoculars.next_light is some(next) {
         <button class="primary small next" on.click={binoculars.look_at(next)}>
           "Next light"<Icon name={icons.arrow_right}/>
         </button>
@@ -36,9 +37,15 @@ pub view Readout() {
   }
 }
 
+view Misted(tent: Tent) {
+  <strong>"{tent.name.title()} tent"</strong>
+  <p class="excuse" role="status">"Mist hides its light. Work out its words from the other tents."</p>
+}
+
 view Spelling(tent: Tent) {
   live marks = binoculars.beat_of(tent.name).marks
-  live is_read = game.letters.has_read(tent)
+  live is_read = game.is_read(tent)
+  live text = if @is_read { spell(tent.message) } else { game.letters.transcript(tent) }
 
   <div class="heading">
     <strong>"{tent.name.title()} tent"</strong>
@@ -50,7 +57,7 @@ view Spelling(tent: Tent) {
     </span>
   </div>
   <p class="letters">
-    for i, letter in game.letters.transcript(tent).bytes key i {
+    for i, letter in @text.bytes key i {
       <span class.caught={letter != '_'}>"{Char(letter)}"</span>
     }
   </p>
