@@ -15,7 +15,7 @@ pub view Calendar(on.close) {
 
     if await dialog.confirm(
       "Start night {game.night} over?",
-      detail: "Its messages, arrows and stars will be rubbed out.",
+      detail: "Its messages, {if game.has_mist { "guesses, " } else { "" }}arrows and stars will be rubbed out.",
       accept: "Start over",
       is_destructive: true,
     ) {

@@ -1,7 +1,8 @@
 // The night that's being played, and what the player has found out about it.
 import storage
+import ./rules/guessing
 import ./rules/inquiry { Stars }
-import ./rules/message { Message }
+import ./rules/message { Message, Word }
 import ./rules/nights { Night }
 import ./rules/progress { Progress }
 import ./rules/rumor { Name, Rumor, Tent }
@@ -57,7 +58,12 @@ pub fn is_read(tent: Tent) -> Bool { not tent.is_misted and not is_unread(tent) 
 
 // The words that the notebook has for each tent, and can compare.
 pub live versions: Map<Name, Message> =
-  Map.of(@tents.filter(is_read), tent => (tent.name, tent.message))
+  Map.of(@tents.filter_map(tent => (tent.name, try version_of(tent))), entry => entry)
+
+fn version_of(tent: Tent) -> Message? {
+  if tent.is_misted { return guessing.version(@tree, tent.name) }
+  if is_unread(tent) { none } else { tent.message }
+}
 
 pub fn can_see(a: Tent, b: Tent) -> Bool { sight.can_see(@scene.crags, a.place, b.place) }
 
@@ -88,6 +94,10 @@ pub fn draw(teller: Name, listener: Name) -> Bool {
 }
 
 pub fn erase(listener: Name) { update((edit it, tonight) => it.erase(tonight, listener)) }
+
+pub fn guess(name: Name, place: Size, word: Word?) {
+  update((edit it, tonight) => it.guess(tonight, name, place, word))
+}
 
 pub fn check() {
   answer = copy @truth

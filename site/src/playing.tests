@@ -66,3 +66,10 @@ pub fn solve_first_night(tab: BrowserTab) {
   tab.click("Check my tree")
   wait(2s)
 }
+
+// Places count from 1, as they do on the page.
+pub fn place(name: Str, number: Int) -> Text { "{name}'s place {number}" }
+
+pub fn fill_in(tab: BrowserTab, name: Str, text: Str) {
+  for i, word in text.split(' ').list() { tab.type(place(name, i + 1), word) }
+}

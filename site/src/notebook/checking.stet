@@ -2,13 +2,18 @@
 import icons { Icon }
 import ../game
 import ../pencil
+import ../rules/guessing
 import ../rules/nights { Night }
+import ../rules/stories { words_in_a_story }
 import ../stars { Stars }
 
 pub view Checking() {
   live drawn = game.tents.count(tent => game.teller_of(tent) is not none)
   live needed = game.tents.size - 1
-  live is_ready = game.unread.is_empty() and @drawn == @needed
+  live misted = game.tents.filter(tent => tent.is_misted)
+  live filled = @misted.sum(tent => guessing.places_filled(game.tree, tent.name))
+  live places = @misted.size * words_in_a_story
+  live is_ready = game.unread.is_empty() and @drawn == @needed and @filled == @places
 
   fn check() {
     pencil.put_down()
@@ -29,6 +34,7 @@ pub view Checking() {
             "{game.lights_read} of {game.lights.size} lights read"
           }
         </small>
+        if game.unread.is_empty() and @places > 0 { <small>"{@filled} of {@places} words"</small> }
       </div>
       if not game.is_solved {
         <button

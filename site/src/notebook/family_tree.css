@@ -30,3 +30,8 @@ b {
 
 /* This matches the ring that Movable puts round any other row that a drag is over. */
 .family-tree :global([role="treeitem"]:has(.target)) { box-shadow: inset 0 0 0 2px #8f5f00 }
+
+/* A misted tent's places go under its name and its words, across the whole row. */
+.version.misted { width: 100cqw; max-width: 100% }
+.version > .guess { flex-basis: 100% }
+.misted b { outline: 1.5px dotted var(--ink); outline-offset: -1.5px; background: #f4f7fb; box-shadow: 0 0 0.3rem 0.1rem #93a7c6 }

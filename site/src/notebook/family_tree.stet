@@ -9,6 +9,7 @@ import ../keys
 import ../pencil
 import ../rules/rumor { Name, Tent }
 import ../valley/camp { hue }
+import ./places { Places }
 import ./wording { Wording }
 
 const all_ids = Name.all.map(name => Text(name.name))
@@ -146,10 +147,12 @@ view Version(tent: Tent, is_target: Bool) {
     class.picked={pencil.picked == tent}
     class.erasable={is_erasable(tent)}
     class.target={is_target}
+    class.misted={tent.is_misted}
     data-version={tent.name.name}
   >
     <span class="tag">
       <b style.--hue={hue(tent.name)}>{tent.name.title()}</b>
+      if tent.is_misted { <span class="sr-only">" misted "</span> }
       if @is_hidden { <i class="behind">"behind a ridge"</i> }
     </span>
     if game.versions.get(tent.name) is some(words) {
@@ -159,9 +162,10 @@ view Version(tent: Tent, is_target: Bool) {
         all={game.versions.values()}
       />
     } else if tent.is_misted {
-      <span class="partial">"Lost in the mist"</span>
+      <span class="partial">"Misted. What did it say?"</span>
     } else {
       <span class="partial">{game.letters.transcript(tent)}</span>
     }
+    if tent.is_misted { <span class="guess"><Places key={tent.name} name={tent.name}/></span> }
   </span>
 }

@@ -1,6 +1,7 @@
 import test_tabs { BrowserTab, css }
-import ../playing { draw, open_read_night, pin, row }
-import ../rules/nights { last_clear_night, rumor_for }
+import ../playing { draw, fill_in, open_read_night, pin, row }
+import ../rules/guessing
+import ../rules/nights { last_night, rumor_for }
 
 with test_tabs
 
@@ -37,7 +38,7 @@ test "an arrow that's drawn backward shows a dull word under its teller" {
 data Comparison { marks: List<List<Text>>, hidden: List<Text> }
 
 fn comparison_with(tab: BrowserTab, name: Str) -> Comparison {
-  tab.click(row(name))
+  tab.click(css("[data-version={name.lower_ascii()}] b"))
   var marks = List<List<Text>>()
   for text in tab.texts(css(".version b, .version small, .version del")) {
     if text == "dull" or text == "wild" {
@@ -54,8 +55,15 @@ fn comparison_with(tab: BrowserTab, name: Str) -> Comparison {
 
 test "each night's answer follows from its marks and shadows, with no word being read" {
   set_time_limit(120s)
-  night = each(1..=last_clear_night)
+  night = each(1..=last_night)
   tab = open_read_night(night)
+  truth = rumor_for(night)
+
+  // That a misted tent's words follow from the rest is left to rules/mist.stet.
+  for tent in truth.tents.filter(it => it.is_misted) {
+    fill_in(tab, tent.name.title(), tent.message.map(guessing.label).join(" "))
+  }
+
   names = tab.texts(css(".version b"))
   seen = names.map(name => comparison_with(tab, name))
 
@@ -87,7 +95,6 @@ test "each night's answer follows from its marks and shadows, with no word being
     }
   }
 
-  truth = rumor_for(night)
   expect arrows == Set.of(List.filled_by(truth.tents.size - 1, i => {
     (truth.tents[truth.tellers[i + 1]].name.title(), truth.tents[i + 1].name.title())
   }))

@@ -1,0 +1,114 @@
+// On night 25, Elk told Cedar, who is misted and told Acorn, Birch and Dipper.
+import test_tabs { BrowserTab, css, role, wait }
+import ../playing {
+  draw, fill_in, go_to_night, open_game, open_read_night, pin, place, read_lights,
+}
+
+with test_tabs
+
+fn offered(tab: BrowserTab, number: Int) -> List<Text> {
+  tab.texts(css(".place:nth-child({number}) option"))
+}
+
+fn guessed(tab: BrowserTab) -> List<Text> {
+  [1, 2, 3, 4, 5, 6].map(number => tab.value(place("Cedar", number)))
+}
+
+fn draw_true_arrows(tab: BrowserTab) {
+  draw(tab, "Elk", "Cedar")
+  for listener in ["Acorn", "Birch", "Dipper"] { draw(tab, "Cedar", listener) }
+}
+
+test "six numbered places start empty, and offer only the words that she has read" {
+  set_time_limit(120s)
+  tab = open_game()
+  go_to_night(tab, 25)
+  expect tab.texts(css(".place > span")) == ["1", "2", "3", "4", "5", "6"]
+  expect guessed(tab) == ["", "", "", "", "", ""] and offered(tab, 6) == ["", "dropped"]
+  read_lights(tab, ["Elk"])
+  tab.type(place("Cedar", 6), "SPOONS")
+  tab.click("Look at Acorn")
+  wait(3s)
+  expect offered(tab, 6) == ["", "SPOONS", "dropped"]
+  wait(7s)
+  expect offered(tab, 6) == ["", "COMETS", "SPOONS", "dropped"]
+  expect offered(tab, 4) == ["", "JUGGLED", "WIPED", "dropped"]
+  expect guessed(tab) == ["", "", "", "", "", "SPOONS"]
+}
+
+test "the row is marked, and marks others, only while all six places are filled" {
+  set_time_limit(120s)
+  tab = open_read_night(25)
+  fill_in(tab, "Cedar", "OUR SLEEPY GUIDE JUGGLED CLEAN SPOONS")
+  tab.click(pin("Elk"))
+  expect tab.texts(css("[data-version=cedar] .marked")) == ["JUGGLED wild"]
+  tab.type(place("Cedar", 6), "")
+  expect tab.count(css("[data-version=cedar] :is(mark, del)")) == 0
+  tab.press("escape")
+  tab.click(pin("Cedar"))
+  expect tab.texts(css(".picked b")) == ["Cedar"] and tab.count(css("mark, del")) == 0
+  tab.type(place("Cedar", 6), "dropped")
+  expect tab.texts(css("[data-version=elk] .marked")) == ["WIPED dull", "SPOONS dull"]
+  expect tab.is_visible(role(:img, "3 of 3 stars"))
+}
+
+test "checking needs every place, guesses outlast a reload, and the right ones lift the mist" {
+  set_time_limit(120s)
+  tab = open_read_night(25)
+  draw_true_arrows(tab)
+  fill_in(tab, "Cedar", "OUR SLEEPY GUIDE WIPED CLEAN")
+  expect tab.is_disabled("Check my tree") and tab.is_visible("5 of 6 words")
+  tab.reload()
+  expect tab.is_visible("4 of 4 arrows")
+  expect guessed(tab) == ["OUR", "SLEEPY", "GUIDE", "WIPED", "CLEAN", ""]
+  tab.type(place("Cedar", 6), "COMETS")
+  expect tab.count(css(".mist")) == 1
+  tab.click("Check my tree")
+  expect tab.is_visible(role(:img, "3 of 3 stars")) and tab.is_visible("Next night")
+  expect tab.count(css(".mist, select")) == 0
+  expect tab.texts(css("[data-version=cedar] .wording"))
+    == ["OUR SLEEPY GUIDE WIPED CLEAN COMETS wild"]
+}
+
+test "a verdict and a hint show for a wrong word, and starting over clears the places" {
+  set_time_limit(120s)
+  tab = open_read_night(25)
+  draw_true_arrows(tab)
+  fill_in(tab, "Cedar", "OUR SLEEPY GUIDE WIPED dropped SPOONS")
+  tab.click("Check my tree")
+  tab.click("Hint")
+  tab.reload()
+  expect tab.texts(css(".remark"))
+    == ["Not quite: 2 words are wrong.", "Cedar has CLEAN in place 5."]
+  tab.type(place("Cedar", 6), "COMETS")
+  expect tab.texts(css(".remark")) == ["Cedar has CLEAN in place 5."]
+  tab.click("Night 25")
+  tab.click("Start tonight over")
+  tab.click("Start over")
+  expect guessed(tab) == ["", "", "", "", "", ""]
+}
+
+test "a place takes a click or its own keys without choosing the row, and the page's keys work" {
+  set_time_limit(120s)
+  tab = open_game()
+  go_to_night(tab, 25)
+  tab.click(place("Cedar", 1))
+  tab.press("escape")
+  tab.press_in(place("Cedar", 1), "down")
+  expect guessed(tab)[0] == "dropped" and tab.count(css(".picked")) == 0
+  tab.press("up")
+  expect guessed(tab)[0] == "" and tab.is_focused(place("Cedar", 1))
+  tab.press("n")
+  wait(1.5s)
+  expect tab.is_visible("Acorn tent")
+  tab.press("?")
+  expect tab.is_visible("After lights out")
+}
+
+test "two tabs fill in one row" {
+  set_time_limit(120s)
+  (first, second) = (open_read_night(25), open_game())
+  first.type(place("Cedar", 1), "OUR")
+  second.type(place("Cedar", 2), "SLEEPY")
+  expect guessed(first) == guessed(second) == ["OUR", "SLEEPY", "", "", "", ""]
+}
