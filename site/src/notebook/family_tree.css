@@ -30,6 +30,7 @@ b {
 
 /* This matches the ring that Movable puts round any other row that a drag is over. */
 .family-tree :global([role="treeitem"]:has(.target)) { box-shadow: inset 0 0 0 2px #8f5f00 }
+.family-tree:has(.target) :global([role="treeitem"])::before, .family-tree:has(.target) :global([role="treeitem"])::after { display: none }
 
 /* A misted tent's places go under its name and its words, across the whole row. */
 .version.misted { width: 100cqw; max-width: 100% }

@@ -39,19 +39,26 @@ pub view FamilyTree() {
     @open = all_ids
   }
 
-  // Movable never offers a row a place inside its own branch, so those drops are followed here. It
-  // has let go of the row by the time that the release is heard.
+  // Movable never offers a row a place inside its own branch, and takes the top of a tall row as
+  // the gap above it, so those drops are followed here. It has let go of the row by the time that
+  // the release is heard.
   var held: Tent? = none
   var target: Tent? = none
 
+  // What Movable made of the drop. It counts if the target has since scrolled from under the
+  // pointer.
+  var offered: Move? = none
+
   fn follow(event: PointerEvent) {
     @held = game.tents.first_where(tent => page.exists("{row_of(tent)}.is-held"))
-    @target = if @held is some(listener) { row_in_branch(listener, event) } else { none }
+    @target = if @held is some(listener) { aimed_at(listener, event) } else { none }
   }
 
   fn drop(event: PointerEvent) {
-    if @held is some(listener) and row_in_branch(listener, event) is some(teller) {
+    if @held is some(listener) and aimed_at(listener, event) is some(teller) {
       pencil.join(teller, listener)
+    } else if @offered is some(change) {
+      move(change)
     }
 
     let_go()
@@ -60,6 +67,7 @@ pub view FamilyTree() {
   fn let_go() {
     @held = none
     @target = none
+    @offered = none
   }
 
   task cancel_on_escape {
@@ -77,9 +85,13 @@ pub view FamilyTree() {
     into_leaves
     locked={if game.is_solved { all_ids } else { [] }}
     on.move={
-      // This moves the rows, so the release mustn't count as a second drop.
-      let_go()
-      move(value)
+      if @target is none {
+        // This moves the rows, so the release mustn't count as a second drop.
+        let_go()
+        move(value)
+      } else {
+        @offered = value
+      }
     }
     on.pointermove={follow(event)}
     on.pointerup={drop(event)}
@@ -110,12 +122,14 @@ fn is_erasable(tent: Tent) -> Bool { game.teller_of(tent) is not none and not ga
 
 fn row_of(tent: Tent) -> Text { "[role=treeitem]:has([data-version={tent.name.name}])" }
 
-// The row that the pointer is on, if that's somewhere under `top` in the tree.
-fn row_in_branch(top: Tent, pointer: PointerEvent) -> Tent? {
+// The tent whose name the pointer is on, or whose row, if that's misted or is somewhere under
+// `held` in the tree.
+fn aimed_at(held: Tent, pointer: PointerEvent) -> Tent? {
   // A row that has scrolled out of the sheet still has a box.
   if not is_on(pointer, ".sheet") { return none }
   game.tents.first_where(tent => {
-    tent != top and game.tree.descends(tent.name, top.name) and is_on(pointer, row_of(tent))
+    takes_whole_row = tent.is_misted or game.tree.descends(tent.name, held.name)
+    tent != held and is_on(pointer, if takes_whole_row { row_of(tent) } else { "{row_of(tent)} b" })
   })
 }
 
@@ -166,6 +180,8 @@ view Version(tent: Tent, is_target: Bool) {
     } else {
       <span class="partial">{game.letters.transcript(tent)}</span>
     }
-    if tent.is_misted { <span class="guess"><Places key={tent.name} name={tent.name}/></span> }
+    if tent.is_misted {
+      <span class="guess"><Places key={tent.name} name={tent.name}/></span>
+    }
   </span>
 }

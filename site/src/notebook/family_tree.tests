@@ -1,5 +1,7 @@
 import test_tabs { BrowserTab, css }
-import ../playing { draw, first_tents, open_game, open_read_night, pin, read_lights, row }
+import ../playing {
+  draw, fill_in, first_tents, open_game, open_read_night, pin, place, read_lights, row,
+}
 import ../rules/nights { last_night }
 
 with test_tabs
@@ -121,6 +123,32 @@ test "every arrow has the same result in the list as on the map" {
   }
 }
 
+fn name_in_list(name: Str) -> Text { css("[data-version={name.lower_ascii()}] b") }
+
+test "on a night of mist too, a row that's dropped on a name has the same result as on the map" {
+  set_time_limit(300s)
+  tab = open_read_night(25, [
+    each(`"stars":3`, `"arrows":{"tellers":[["cedar","elk"],["acorn","cedar"]]}`),
+  ])
+  tab.resize(320, 1400)
+  names = first_tents[..] + ["Elk"]
+  for teller in names {
+    for listener in names {
+      if teller == listener { continue }
+      on_map = result_of_drag(tab, pin(teller), pin(listener))
+      expect result_of_drag(tab, name_in_list(listener), name_in_list(teller)) == on_map
+    }
+  }
+}
+
+test "a row can be dropped on any part of a misted row" {
+  set_time_limit(120s)
+  tab = open_read_night(25)
+  tab.resize(1280, 800)
+  tab.drag(row("Acorn"), each(css(".misted .partial"), place("Cedar", 6)))
+  expect outline(tab) == ["Birch 1", "Cedar 1", "Acorn 2", "Dipper 1", "Elk 1"]
+}
+
 test "a drag into a row's own branch draws nothing if it's canceled, or ends anywhere else" {
   set_time_limit(120s)
   ending = each("escape", "own row", "outside")
@@ -215,6 +243,10 @@ test "choosing a tent moves no row, in a window of any shape" {
     ),
   )
   tab = open_read_night(night, [notes])
+  if night == last_night {
+    fill_in(tab, "Dipper", "dropped SPECTRAL TITANS CONQUERED FORBIDDEN SHEETS")
+  }
+
   names = tab.texts(css(".version b"))
   for (width, height) in [(320, 568), (390, 800), (640, 360), (1280, 800), (1920, 1080)] {
     tab.resize(width, height)

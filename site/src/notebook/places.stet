@@ -16,13 +16,12 @@ view Place(name: Name, place: Size) {
   live choices = guessing.choices(game.lights.filter(game.is_read), place)
   live chosen: Text = game.tree.word_of(name, place).map(label) else ""
 
-  <span class="place">
+  <span class="place" role="presentation" on.click={event.stop_propagation()}>
     <span aria-hidden="true">{place + 1}</span>
     <select
       aria-label="{name.title()}'s place {place + 1}"
       value={@chosen}
       on.change={game.guess(name, place, @choices.first_where(word => label(word) == value))}
-      on.click={event.stop_propagation()}
       on.pointerdown={event.stop_propagation()}
       on.keydown={
         event.stop_propagation()
