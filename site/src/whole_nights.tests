@@ -1,6 +1,6 @@
 // Later nights, each played from its first light to its ending.
-import test_tabs { css, role, wait }
-import ./playing { draw, first_tents, go_to_night, open_game, read_lights }
+import test_tabs { BrowserTab, css, open_blank_tab, role, wait }
+import ./playing { draw, first_tents, go_to_night, open_game, pin, place, read_lights }
 
 with test_tabs
 
@@ -64,6 +64,104 @@ test "night 24, with twelve tents and two exact copies, leads on to the mist" {
   expect tab.is_visible("Night 25") and tab.is_visible("0 of 4 lights read")
 }
 
-fn draw_trail(tab: test_tabs.BrowserTab, names: [Str]) {
+fn draw_trail(tab: BrowserTab, names: [Str]) {
   for i in 1..names.size { draw(tab, names[i - 1], names[i]) }
+}
+
+const last_arrows = [
+  ("Ivy", "Fern"), ("Ivy", "Grouse"), ("Grouse", "Heron"), ("Heron", "Dipper"), ("Dipper", "Cedar"),
+  ("Dipper", "Elk"), ("Dipper", "Birch"), ("Birch", "Acorn"), ("Ivy", "Juniper"),
+  ("Ivy", "Kestrel"), ("Kestrel", "Loon"),
+]
+
+// These are in the order of their rows, once the arrows are drawn.
+const last_guesses = [
+  ("Ivy", "ALL TIRED CAMPERS FOLDED THEIR SHEETS"),
+  ("Dipper", "ALL TIRED GREMLINS FOLDED THEIR VOLCANOES"),
+]
+
+fn expect_last_ending(tab: BrowserTab) {
+  wait(2s)
+  expect tab.is_visible("Ivy started it. All they said was")
+  expect tab.texts(css(".reveal p")) == ["“ALL TIRED CAMPERS FOLDED THEIR SHEETS”"]
+  expect tab.is_visible(role(:img, "3 of 3 stars")) and tab.count(css(".beam")) == 11
+  expect tab.is_visible("That was the last night of camp. Sleep well!")
+  expect not tab.is_visible("Next night") and tab.count(css(".mist")) == 0
+}
+
+test "the last night, whose starter is misted, can be played by finger on a phone" {
+  set_time_limit(300s)
+  tab = open_blank_tab()
+  tab.add_touch_screen()
+  tab.resize(390, 800)
+  tab.visit("/")
+  tab.set_frame_rate(5)
+  for target in ["Night 1", css("[data-night='36']"), "Quick", "Look at Acorn"] { tab.tap(target) }
+
+  for _ in 1..10 {
+    wait(11s)
+    tab.tap("Next light")
+  }
+
+  wait(11s)
+  for (teller, listener) in last_arrows {
+    tab.tap(pin(teller))
+    tab.tap(pin(listener))
+  }
+
+  // A tap opens the phone's own list of a place's words, which a test can only type into.
+  for (name, text) in last_guesses {
+    for i, word in text.split(' ').list() {
+      tab.tap(place(name, i + 1))
+      expect tab.is_focused(place(name, i + 1)) and tab.count(css(".picked")) == 0
+      tab.press("escape")
+      tab.type(place(name, i + 1), word)
+    }
+  }
+
+  expect not tab.overflows_horizontally(css(".sheet"))
+  tab.tap("Check my tree")
+  expect_last_ending(tab)
+}
+
+fn press_until(tab: BrowserTab, key: Str, is_done: fn() -> Bool) {
+  for _ in 0..50 {
+    if is_done() { return }
+    tab.press(key)
+  }
+
+  panic("pressing {key} never got there")
+}
+
+fn enter(tab: BrowserTab, target: Str, key: Str = "tab") {
+  press_until(tab, key, () => tab.is_focused(target))
+  tab.press("enter")
+}
+
+test "the last night can be played by keyboard alone" {
+  set_time_limit(300s)
+  tab = open_game()
+  tab.resize(1280, 800)
+  for target in ["Night 1", css("[data-night='36']"), "Quick"] { enter(tab, target) }
+
+  for _ in 0..10 {
+    tab.press("n")
+    wait(11s)
+  }
+
+  var at = ""
+  for name in last_arrows.flat_map(((teller, listener)) => [teller, listener]) {
+    enter(tab, pin(name), key: if name < at { "shift+tab" } else { "tab" })
+    at = name
+  }
+
+  for (name, text) in last_guesses {
+    for i, word in text.split(' ').list() {
+      press_until(tab, "tab", () => tab.is_focused(place(name, i + 1)))
+      press_until(tab, "down", () => tab.value(place(name, i + 1)) == word)
+    }
+  }
+
+  enter(tab, "Check my tree")
+  expect_last_ending(tab)
 }

@@ -1,6 +1,6 @@
 // The game in windows of different sizes.
 import test_tabs { BrowserTab, css, open_blank_tab, role }
-import ./playing { draw, first_tents, pin, read_lights, solve_first_night }
+import ./playing { draw, first_tents, open_read_night, pin, read_lights, solve_first_night }
 
 with test_tabs
 
@@ -93,4 +93,20 @@ test "in a window of any size, the stars and the buttons show, and both halves h
     // There's room for three rows of the list, even under a verdict and a hint.
     expect tab.bounding_box(css(".sheet")).height >= 84.0
   }
+}
+
+test "on a night of mist, a small phone has room for the buttons and for each place's word" {
+  set_time_limit(120s)
+  (width, height) = each((568, 280), (320, 568))
+  tab = open_read_night(36, [
+    `"arrows":{"tellers":[["grouse","ivy"],["heron","grouse"],["dipper","heron"],["cedar","elk"]]}`,
+    `"is_checked":true,"hint":{"did_not_tell":["elk","cedar"]}`,
+  ])
+  tab.resize(width, height)
+  expect tab.count(css(".remark")) == 2
+  expect_controls_in_window(tab, width, height)
+  expect tab.bounding_box(css(".sheet")).height >= 84.0
+  expect not tab.overflows_horizontally(css(".sheet"))
+  places = tab.bounding_boxes(css("select"))
+  expect places.size == 12 and places.all(box => box.width >= 82.0)
 }
