@@ -137,7 +137,13 @@ view Pin(tent: Tent, is_hidden: Bool, ...button) {
     on.click={pencil.pick_or_join(tent)}
     ...
   >
-    if @is_unread { "?" } else if tent.is_misted { <Icon name={icons.cloud_fog}/> } else { {@title.first_bytes(1)} }
+    if @is_unread {
+      "?"
+    } else if tent.is_misted {
+      <Icon name={icons.cloud_fog}/>
+    } else {
+      {@title.first_bytes(1)}
+    }
     <span>{@title}</span>
   </button>
 }

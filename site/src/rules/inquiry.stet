@@ -35,6 +35,7 @@ pub type Inquiry {
     }
   }
   claim every pub method except [draw, erase, guess] { identical(@tree, old @tree) }
+  claim every pub method except [guess] { identical(@tree.words, old @tree.words) }
   claim every pub method except [check, take_hint] { @stars == old @stars }
   claim every pub method { @keeps_payments(old self) }
   claim every pub method except [take_hint, catch_up] { @keeps_hint_until_used(old self) }
@@ -106,6 +107,7 @@ pub fn Inquiry.erase(edit self, listener: Name) {
 
 pub fn Inquiry.guess(edit self, name: Name, place: Size, word: Word?) {
   claim @is_solved or @tree.word_of(name, place) == word
+  claim identical(@tree.tellers, old @tree.tellers)
 
   var tree = @tree
   tree.guess(name, place, word)

@@ -110,6 +110,7 @@ pub fn Progress.erase(edit self, night: Night, listener: Name) {
 }
 
 pub fn Progress.guess(edit self, night: Night, name: Name, place: Size, word: Word?) {
+  claim identical(@notes_on(night).tree.tellers, (old self).notes_on(night).tree.tellers)
   claim @differs_only_on(night, old self)
 
   @inquiries.get_or_insert(night, Inquiry()).guess(name, place, word)

@@ -39,7 +39,9 @@ pub view Readout() {
 
 view Misted(tent: Tent) {
   <strong>"{tent.name.title()} tent"</strong>
-  <p class="excuse" role="status">"Mist hides its light. Work out its words from the other tents."</p>
+  <p class="excuse" role="status">
+    "Mist hides its light. Work out its words from the other tents."
+  </p>
 }
 
 view Spelling(tent: Tent) {
