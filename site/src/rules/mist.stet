@@ -1,6 +1,6 @@
 // Whether the player can work out what the misted tents said.
 import ./message { Message, Word, can_relay, differences }
-import ./rumor { Rumor, could_tell, fits_the_clues, has_one_answer }
+import ./rumor { Rumor, could_tell, has_one_answer }
 import ./sight { can_see, is_clear }
 
 part proofs/mist
@@ -49,6 +49,7 @@ pub fn is_solvable(rumor: Rumor) -> Bool {
 
   var unknown = rumor.tents.map(tent => tent.is_misted)
   while next_given_away(rumor, unknown) is some(position) {
+    // Every tent that's no longer unknown has its true words in any answer that fits.
     invariant knows_the_rest(rumor, unknown)
 
     unknown[position] = false
@@ -129,7 +130,6 @@ pub proof fn mist_leaves_one_answer(rumor: Rumor, answer: Answer) {
 
   // With the words settled, it's a night like any other.
   prove every i, tent in rumor.tents { is_settled(rumor, i) and answer.words[i] == tent.message }
-  prove fits_the_clues(rumor, answer.start, answer.tellers)
   prove every i in 1..rumor.tents.size {
     answer.start == 0 and answer.tellers[i] == rumor.tellers[i]
   } by {

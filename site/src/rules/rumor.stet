@@ -148,7 +148,7 @@ pub proof fn changes_are_inherited(rumor: Rumor, later: Size, earlier: Size, pla
 
 // A guess names a teller for every tent but `start`. It fits if the clues allow each of those, and
 // no two tents are said to have told each other.
-pub spec fn fits_the_clues(rumor: Rumor, start: Size, guess: [Size]) -> Bool {
+spec fn fits_the_clues(rumor: Rumor, start: Size, guess: [Size]) -> Bool {
   guess.size == rumor.tents.size and every i, teller in guess {
     i == start
       or (teller < guess.size

@@ -49,6 +49,4 @@ pub proof fn mist_hides_every_word(one: Rumor, other: Rumor) {
   }
 
   claim Scene(one) == Scene(other)
-
-  prove one.tents.map(as_seen) == other.tents.map(as_seen)
 }

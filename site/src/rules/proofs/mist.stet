@@ -31,15 +31,6 @@ spec fn part_ways(said: [Word], one: [Word], other: [Word], here: Int, there: In
     }
 }
 
-proof fn relay_keeps_each_word(heard: [Word], repeated: [Word]) {
-  require can_relay(heard, repeated)
-  claim heard.size == repeated.size
-  claim every place in 0..heard.size {
-    heard[place] == repeated[place]
-      or (heard[place] is :plain(_) and repeated[place] is not :plain(_))
-  }
-}
-
 // A word that the starter had swapped or dropped would be in every tent's version.
 proof fn all_inherit(rumor: Rumor, answer: Answer, position: Size, place: Size) {
   require answer.fits(rumor) and position < rumor.tents.size
@@ -69,30 +60,8 @@ proof fn must_have_told(
   require rumor.tents[witness].message[place] is :plain(_)
   claim can_relay(answer.words[teller], rumor.tents[listener].message)
 
-  prove is_settled(rumor, listener) and is_settled(rumor, witness)
-
   if answer.start == listener { all_inherit(rumor, answer, witness, place) }
-  prove answer.start != listener
   prove unknown[answer.tellers[listener]] or is_settled(rumor, answer.tellers[listener])
-  prove answer.tellers[listener] == teller
-}
-
-proof fn only_one_could_be_passed_on_as_both(
-  said: [Word],
-  one: [Word],
-  other: [Word],
-  here: Int,
-  there: Int,
-  guess: [Word],
-) {
-  require part_ways(said, one, other, here, there)
-  require can_relay(guess, one) and can_relay(guess, other)
-  claim guess == said
-
-  relay_keeps_each_word(guess, one)
-  relay_keeps_each_word(guess, other)
-  prove guess[here] == said[here] and guess[here] != one[here]
-  prove every place in 0..said.size { guess[place] == said[place] }
 }
 
 proof fn each_changed_one(said: [Word], one: [Word], other: [Word], a: Int, b: Int) {
@@ -103,9 +72,6 @@ proof fn each_changed_one(said: [Word], one: [Word], other: [Word], a: Int, b: I
   } else {
     part_ways(said, one, other, b, a)
   }
-
-  relay_keeps_each_word(said, one)
-  relay_keeps_each_word(said, other)
 }
 
 proof fn two_listeners_settle_it(
@@ -129,17 +95,16 @@ proof fn two_listeners_settle_it(
   spec here = if one[a] != said[a] { a } else { b }
   spec there = if one[a] != said[a] { b } else { a }
   prove part_ways(said, one, other, here, there)
+
+  // In any answer it told both, and only its true words are one change from each.
   prove every answer: Answer {
     if answer.fits(rumor) { answer.words[teller] == said }
   } by {
     if answer.fits(rumor) {
       must_have_told(rumor, unknown, answer, teller, first, second, here)
       must_have_told(rumor, unknown, answer, teller, second, first, there)
-      only_one_could_be_passed_on_as_both(said, one, other, here, there, answer.words[teller])
     }
   }
 
-  prove is_settled(rumor, first) and is_settled(rumor, second)
   prove can_be_read(rumor, one) and can_be_read(rumor, other)
-  prove can_be_read(rumor, said)
 }
