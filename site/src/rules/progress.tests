@@ -32,3 +32,25 @@ test "in an older save, each night's hint and verdict count as paid for" {
   progress.check(night, truth)
   expect progress.notes_on(night).hint == said and progress.notes_on(night).stars == 3
 }
+
+test "a save from before the mist keeps its letters, arrows, verdict, hint and payments" {
+  arrows = `{"tellers":[["dipper","cedar"],["acorn","dipper"],["birch","acorn"]]}`
+  text = `{"latest_night":24,"inquiries":[[1,{"letters":{"caught":[["cedar",[0,1]]]},"arrows":`
+    + arrows
+    + `,"stars":3,"is_checked":true,"is_solved":false,`
+    + `"hint":{"did_not_tell":["acorn","birch"]},"paid_hints":[{"did_not_tell":["acorn","birch"]}],`
+    + `"paid_trees":[`
+    + arrows
+    + `],"is_hinted":false}]],"has_lost_notes":false}`
+  var progress = from_text(text) else panic("the save can't be read")
+  truth = nights.rumor_for(1)
+  notes = progress.notes_on(1)
+  expect progress.latest_night == 24 and notes.is_checked and notes.tree.tellers.size == 3
+  expect notes.letters.transcript(truth.origin()).starts_with("TW_ ")
+  expect notes.hint == verdict.Hint.did_not_tell(:acorn, :birch)
+  progress.erase(1, :birch)
+  expect progress.draw(1, :acorn, :birch)
+  progress.take_hint(1, truth)
+  progress.check(1, truth)
+  expect progress.notes_on(1) == notes
+}
