@@ -1,4 +1,4 @@
-.places { display: grid; grid-template-columns: repeat(auto-fill, minmax(max(6.1rem, 30%), 1fr)); gap: 0.25rem; padding-bottom: 0.2rem }
+.places { display: grid; grid-template-columns: repeat(auto-fill, minmax(min(max(6.1rem, 30%), 100%), 1fr)); gap: 0.25rem; padding-bottom: 0.2rem }
 
 .place { display: flex; gap: 0.2rem; align-items: center; color: var(--soft-ink); font-size: 0.7rem }
 
