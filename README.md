@@ -43,7 +43,8 @@ The page is HTML and SVG, written in Stet. Stet's pages are experimental, and th
 
 1. **Read the lights.** Choose a tent, or zoom and drag until its light is in the ring. Hold it there, and its blinks become letters. N turns to the next unread light.
 2. **Draw who told whom.** Choosing a tent in the notebook lights up the ground that it can see, and marks each word that differs from its version as dull or wild. On the map, drag from a teller to a listener, or choose one and then the other. In the list, drag a message onto the one that it came from.
-3. **Check your tree.** A new wrong tree or a new hint costs one of three stars, but never the last.
+3. **See through the mist,** from night 25 on. Work out a misted tent's words from the tents round it, and choose them in its row.
+4. **Check your tree.** A new wrong tree or a new hint costs one of three stars, but never the last.
 
 The lights blink quickly. They can be slowed, and they only flicker gently on a device that asks for reduced motion.
 
@@ -61,37 +62,50 @@ Decided here:
 - "Exactly" means that a word which was swapped or dropped is never changed again.
 - A swap always trades a dull word for a wild one. Otherwise nothing would show which way it went.
 - Each night has exactly one answer. So none has two versions in which a drop and a swap would read as one swap, as TWO MICE and GIANT MICE would after TWO DAMP MICE.
+- Mist goes only on a tent that two others must have heard from, each of which changed a different word. One of those two may be a misted tent that she has already worked out.
+- Once the mist lifts, that tent counts as read, and its row shows its words in place of the six places.
+- N and ? work in a place too, so N doesn't jump to a word there. No word of the new stories begins with it.
 
 ## What's proved
 
-The proofs are about the rules in site/src/rules, and don't depend on which 24 nights were chosen. None says what the page draws.
+The proofs are about the rules in site/src/rules, and don't depend on which 36 nights were chosen. None says what the page draws.
 
 **Sight.** One tent can see another just when no spot on the line between them is on a crag or inside one, and that goes both ways. Every relay has such a line, and is recorded under the tent that told it. That the page draws those same crags is only tested.
 
 **Relays.** A listener's words differ from its teller's in at most one place, and every copy that descends from it has the same change. A message is spelled as just its words, in order, without those that were dropped.
 
-**One answer.** The true tree fits the notebook's marks and the lines of sight, and no other tree does, whatever the player thinks of the words. A word is marked just when it differs from the version that it's compared with, and its label is its true kind. That the page draws those marks is only tested. Someone who can tell dull words from wild ones gets the same answer from the bare texts, and needn't know where a word was dropped. That no word is both is tested.
+**One answer.** Given every tent's words, the true tree fits the notebook's marks and the lines of sight, and no other tree does, whatever the player thinks of the words. A word is marked just when it differs from the version that it's compared with, and its label is its true kind. That the page draws those marks is only tested. Someone who can tell dull words from wild ones gets the same answer from the bare texts, and needn't know where a word was dropped. That no word is both is tested.
 
-Those three hold for a night because each relay, and then the whole night, is checked as it's made, and thrown away if it fails. That the search ever finds a night is only tested.
+**One answer in mist.** The truth fits the lights and the lines of sight, and no other tree or misted words do, whatever words are tried, even if the starter's weren't all dull. Each misted word is in the same place in some light. This takes it that she knows which words are wild and where one was dropped, as the marks show. That the bare texts are enough is only tested, by a slow search of each night of mist.
 
-**Looking away.** Whenever you start watching a light, one repeat of it leaves that tent read, however the time is cut into frames. A tent counts as read just when its whole text is written down, and watching gives only the letters that end in that time, though she may have missed their blinks. Watching, drawing, rubbing out, checking, a hint, a change of night and dismissing the notice keep every letter of every night. Starting over clears its own night and no other, and the page never does that without a yes. It's only tested that the page watches the light in the ring, makes no changes but those moves, and keeps them through a reload.
+Those four hold for a night because each relay, and then the whole night, is checked as it's made, and thrown away if it fails. That the search ever finds a night is only tested.
 
-**The verdict.** A night is solved only by checking the right tree, and a right tree is never turned down. After that, its tree and its stars stay as they are, unless you start over. It's only tested that the page checks against tonight's rumor.
+**Mist hides every word.** Two nights that differ only in their misted tents' words give the page the same crags, tents and quoted rumor. That the page draws from nothing else isn't proved, but game.stet keeps the truth to itself, and gives out only that scene, a hint or a verdict that's showing, and a solved night's answer.
 
-**Paying once.** A wrong tree or a hint costs one star the first time, but never the last star, and no other move costs any. It's then free until she starts that night over, in whatever order the arrows were drawn. A hint goes just when it's used, and only asking brings one. It's only tested that two different hints never have the same sentence, that payments outlast a reload, and that an older save's hint and verdict count as paid for.
+**Her guess.** A place offers just the words that the lights given to it have there, and "dropped". Her words make a version just when all six are filled. Guessing moves no arrow, and drawing changes no word. That the page gives it only the lights that she has read, and the order of the words, are only tested.
+
+**Looking away.** Whenever you start watching a light that isn't misted, one repeat of it leaves that tent read, however the time is cut into frames. Such a tent counts as read just when its whole text is written down, and watching gives only the letters that end in that time, though she may have missed their blinks. Watching, drawing, rubbing out, guessing, checking, a hint, a change of night and dismissing the notice keep every letter of every night. Starting over clears its own night and no other, and the page never does that without a yes. It's only tested that the page watches the light in the ring, makes no changes but those moves, and keeps them through a reload.
+
+**The verdict.** A night is solved only by checking the right tree, with the right word in every misted place, and such a tree is never turned down. After that, its tree and its stars stay as they are, unless you start over. It's only tested that the page checks against tonight's rumor.
+
+**Paying once.** A wrong tree or a hint costs one star the first time, but never the last star, and no other move costs any. It's then free until she starts that night over, in whatever order the arrows and words were put in. A hint goes just when it's used, and only asking brings one. It's only tested that two different hints never have the same sentence, that payments outlast a reload, and that an older save's hint and verdict count as paid for.
 
 ## What's only tested
 
-- That each of the 24 nights can be made and stays the same between builds, and that from the second on the words alone allow a wrong answer.
-- That on every night, the marks and shadows on the page lead to the one answer, without a word being read.
+- That each of the 36 nights can be made and stays the same between builds, and that from the second on the words alone allow a wrong answer.
+- That the nights of mist have new stories and the right number of misted tents and starters, and that their relays clear the rock by 25 of the valley's 1,600 units.
+- That on every night, the marks and shadows on the page lead to the one answer, without a word being read, once any misted words are filled in.
 - That a signal is correct Morse for its text, and that on night 2 each light in the valley blinks its own tent's signal, beat for beat.
 - That on every night the valley and the map show just that night's crags and tents, each in its place, and that shadows fall on just the tents that are out of sight.
-- That arrows can be drawn, but never across a ridge or in a circle, and that from four trees on night 1, each arrow has the same result in the list as on the map.
-- What hints say, the count of wrong arrows, saving, and the notice of a save that can't be read.
+- That arrows can be drawn, but never across a ridge or in a circle, and that from four trees on night 1 and two on night 25, each arrow has the same result in the list as on the map.
+- What hints say, the count of wrong arrows and words, saving, the pace, and the notice of a save that can't be read.
+- That a misted tent shows as misted, gives no letters and is passed over, and that the mist lifts.
+- That on nights 1, 14 and 36, in five shapes of window, choosing a tent marks the rows behind a ridge and moves none.
 - That whenever the ring shows, the outermost lights can be swept into it, in four shapes of window.
-- That the stars and the buttons are in the window, at about a hundred sizes from 568 by 280 or 320 by 568 upward.
+- That the stars and the buttons are in the window, and the moon is clear of the valley's buttons, at about a hundred sizes from 568 by 280 or 320 by 568 upward.
+- That on every night, in three sizes of window, "It was me!" covers no name.
 - That wherever Tab stops, the focus can be seen, and N and ? work.
-- The page itself: aiming, spelling, dragging, the keys, the marked differences and the phone layout. Nights 1, 2, 4 and 24 are played to their ends, and the last two of those have exact copies.
+- The page itself: aiming, spelling, dragging, the keys, the marked differences and the phone layout. Nights 1, 2, 4, 24, 25 and 36 are played to their ends, the last both by finger and by keyboard alone. A test can tap a place, but has to type its word, since the list that opens is the browser's own.
 
 That a word has only the letters A to Z is checked as it's made.
 
@@ -99,6 +113,6 @@ test/pixels.mjs reads screenshots, to see the focus and the glow of a lit flashl
 
 ## The code
 
-In site/src, rules/ has the rules and their proofs, with no vars or views. Start with rumor.stet, and then inquiry.stet and progress.stet. The longer lemmas are in rules/proofs/. The state is in game.stet, binoculars.stet and pencil.stet, and valley/ and notebook/ draw the two halves of the page.
+In site/src, rules/ has the rules and their proofs, with no vars or views. Start with rumor.stet, and then inquiry.stet and progress.stet. mist.stet decides whether a night of mist can be solved, and scene.stet what the page may know of it. The longer lemmas are in rules/proofs/. The state is in game.stet, binoculars.stet and pencil.stet, and valley/ and notebook/ draw the two halves of the page.
 
-It uses Stet's look, zoomable, panes, tree_view, sortable's dragging, icons, dialog, toasts, tooltips and shortcuts. tree_view's movable won't drop a row into its own branch, so family_tree.stet follows those drags itself, by the class that movable gives a held row. Two parts that might fit were left. diff_view draws a pair of documents, where the notebook marks single words inside a tree's rows. tabs would hide the valley or the notebook on a phone, and the two are used together. The notice of lost notes is the look's alert and not a toast, which would cover a hint or the map for as long as it stayed.
+It uses Stet's look, zoomable, panes, tree_view, sortable's dragging, icons, dialog, toasts, tooltips and shortcuts. tree_view's movable won't drop a row into its own branch, and takes the top of a tall row as the gap above it, so family_tree.stet follows those drags itself, by the class that movable gives a held row. Only a toast with a button can be taken back, so a refusal has one, which style.css hides. Four parts that might fit were left. menus' Select is for options with markup and combobox for picking by typing, where a place has a few plain words, and the browser's own select suits a finger. diff_view draws a pair of documents, where the notebook marks single words inside a tree's rows. tabs would hide the valley or the notebook on a phone, and the two are used together. The notice of lost notes is the look's alert and not a toast, which would cover a hint or the map for as long as it stayed.
