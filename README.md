@@ -35,7 +35,13 @@ The page is HTML and SVG, written in Stet. Stet's pages are experimental, and th
 - Every night has exactly one answer, arrows and misted words together, even allowing for words that no light shows. Each word of it can be read in some light.
 - Until a night is solved, nothing that the page shows, says or sounds depends on a misted tent's true words, except a hint or a verdict that she asked for.
 
-**The list can be used without the map.** While a tent is chosen, each row that it can't see says "behind a ridge", and choosing moves no row. Only the latest refusal shows.
+**A misted row can start from a copy.** Its "Copy from" lists the night's other tents alphabetically, whatever the ridges and the arrows. Choosing one fills all six places with that tent's words, and a dropped word becomes "dropped" in its own place.
+
+- A copy has the same result as putting those six words in by hand, and changes no other row's words, no arrow and no star. If the places already hold those words, a verdict or a hint stays.
+- It copies once and leaves no link, and it goes with the places once the night is solved.
+- It works by mouse, finger and keyboard, tells a screen reader whose row it fills, and fits inside the row on the smallest phone.
+
+**The list can be used without the map.** While a tent is chosen, each row that it can't see says "behind a ridge", and choosing moves no row. Only the latest refusal shows. The arrow that folds a branch is level with its tent's name.
 
 **The pace is remembered.** Its buttons keep clear of the moon, and "It was me!" keeps clear of the tents' names.
 
@@ -43,7 +49,7 @@ The page is HTML and SVG, written in Stet. Stet's pages are experimental, and th
 
 1. **Read the lights.** Choose a tent, or zoom and drag until its light is in the ring. Hold it there, and its blinks become letters. N turns to the next unread light.
 2. **Draw who told whom.** Choosing a tent in the notebook lights up the ground that it can see, and marks each word that differs from its version as dull or wild. On the map, drag from a teller to a listener, or choose one and then the other. In the list, drag a message onto the one that it came from.
-3. **See through the mist,** from night 25 on. Work out a misted tent's words from the tents round it, and choose them in its row.
+3. **See through the mist,** from night 25 on. Work out a misted tent's words from the tents round it, and choose them in its row. "Copy from" starts you off with another tent's words.
 4. **Check your tree.** A new wrong tree or a new hint costs one of three stars, but never the last.
 
 The lights blink quickly. They can be slowed, and they only flicker gently on a device that asks for reduced motion.
@@ -63,6 +69,7 @@ Decided here:
 - A swap always trades a dull word for a wild one. Otherwise nothing would show which way it went.
 - Each night has exactly one answer. So none has two versions in which a drop and a swap would read as one swap, as TWO MICE and GIANT MICE would after TWO DAMP MICE.
 - Mist goes only on a tent that two others must have heard from, each of which changed a different word. One of those two may be a misted tent that she has already worked out.
+- "Copy from" gives only words that the notebook already has. A light that she hasn't read to its end is listed, but can't be chosen, and says why. So is the other misted tent until its six places are filled, and then it gives her words for it, never its true ones.
 - Once the mist lifts, that tent counts as read, and its row shows its words in place of the six places.
 - N and ? work in a place too, so N doesn't jump to a word there. No word of the new stories begins with it.
 
