@@ -108,10 +108,27 @@ pub fn Inquiry.erase(edit self, listener: Name) {
 pub fn Inquiry.guess(edit self, name: Name, place: Size, word: Word?) {
   claim @is_solved or @tree.word_of(name, place) == word
   claim identical(@tree.tellers, old @tree.tellers)
+  claim @changed_only_at(name, place, word, old self)
 
   var tree = @tree
   tree.guess(name, place, word)
   @redraw(tree)
+}
+
+// A guess leaves her other words alone, and does nothing at all if its word was there already.
+pub spec fn Inquiry.changed_only_at(
+  self,
+  name: Name,
+  place: Size,
+  word: Word?,
+  earlier: Inquiry,
+) -> Bool {
+  if earlier.tree.word_of(name, place) == word { return identical(self, earlier) }
+  every other: Name {
+    every at: Size {
+      (other == name and at == place) or @tree.word_of(other, at) == earlier.tree.word_of(other, at)
+    }
+  }
 }
 
 // A tree that's been found right stays as it is.

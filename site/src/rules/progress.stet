@@ -74,7 +74,7 @@ pub fn is_readable(text: Str) -> Bool { json.try_decode<Progress>(text) is not n
 
 pub fn Progress.notes_on(self, night: Night) -> Inquiry { @inquiries.get(night) else Inquiry() }
 
-spec fn Progress.differs_only_on(self, night: Night, earlier: Progress) -> Bool {
+pub spec fn Progress.differs_only_on(self, night: Night, earlier: Progress) -> Bool {
   every other: Night {
     other == night or identical(@notes_on(other), earlier.notes_on(other))
   }
@@ -110,6 +110,8 @@ pub fn Progress.erase(edit self, night: Night, listener: Name) {
 }
 
 pub fn Progress.guess(edit self, night: Night, name: Name, place: Size, word: Word?) {
+  claim @notes_on(night).is_solved or @notes_on(night).tree.word_of(name, place) == word
+  claim @notes_on(night).changed_only_at(name, place, word, (old self).notes_on(night))
   claim identical(@notes_on(night).tree.tellers, (old self).notes_on(night).tree.tellers)
   claim @differs_only_on(night, old self)
 
