@@ -1,5 +1,6 @@
 // The night that's being played, and what the player has found out about it.
 import storage
+import ./rules/copying
 import ./rules/guessing
 import ./rules/inquiry { Stars }
 import ./rules/message { Message, Word }
@@ -97,6 +98,12 @@ pub fn erase(listener: Name) { update((edit it, tonight) => it.erase(tonight, li
 
 pub fn guess(name: Name, place: Size, word: Word?) {
   update((edit it, tonight) => it.guess(tonight, name, place, word))
+}
+
+// Does nothing unless the notebook has the source's words. For a misted source, those are hers.
+pub fn copy_words(source: Name, name: Name) {
+  words = copy (@versions.get(source) else return)
+  update((edit it, tonight) => copying.fill_in(edit it, tonight, name, words))
 }
 
 pub fn check() {

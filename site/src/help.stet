@@ -35,7 +35,7 @@ pub view Rules() {
     if game.has_mist {
       <li>
         <b>"Mist"</b>
-        " hides a light from you alone. That tent sees, hears and tells like any other, and may even have started it. Work out its words from the tents round it, and fill in its six places. Once they're all filled, its row is compared by your words."
+        " hides a light from you alone. That tent sees, hears and tells like any other, and may even have started it. Work out its words from the tents round it, and fill in its six places. “Copy from” fills them with another tent's words, which you can then change. Once they're all filled, its row is compared by your words."
       </li>
     }
   </ul>

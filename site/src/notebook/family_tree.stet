@@ -9,6 +9,7 @@ import ../keys
 import ../pencil
 import ../rules/rumor { Name, Tent }
 import ../valley/camp { hue }
+import ./copy_from { CopyFrom }
 import ./places { Places }
 import ./wording { Wording }
 
@@ -181,7 +182,9 @@ view Version(tent: Tent, is_target: Bool) {
       <span class="partial">{game.letters.transcript(tent)}</span>
     }
     if tent.is_misted {
-      <span class="guess"><Places key={tent.name} name={tent.name}/></span>
+      <span class="guess" key={tent.name}>
+        <CopyFrom name={tent.name}/><Places name={tent.name}/>
+      </span>
     }
   </span>
 }

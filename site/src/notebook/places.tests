@@ -10,11 +10,11 @@ fn offered(tab: BrowserTab, number: Int) -> List<Text> {
   tab.texts(css(".place:nth-child({number}) option"))
 }
 
-fn guessed(tab: BrowserTab) -> List<Text> {
-  [1, 2, 3, 4, 5, 6].map(number => tab.value(place("Cedar", number)))
+pub fn guessed(tab: BrowserTab, name: Str = "Cedar") -> List<Text> {
+  [1, 2, 3, 4, 5, 6].map(number => tab.value(place(name, number)))
 }
 
-fn draw_true_arrows(tab: BrowserTab) {
+pub fn draw_true_arrows(tab: BrowserTab) {
   draw(tab, "Elk", "Cedar")
   for listener in ["Acorn", "Birch", "Dipper"] { draw(tab, "Cedar", listener) }
 }
