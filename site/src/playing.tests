@@ -10,11 +10,12 @@ pub fn open_game() -> BrowserTab {
 
 // Opens a night with all its lights read, from a save in the first release's format. `fields` are
 // the other fields of that night's notes.
-pub fn open_read_night(night: Int, fields: [Str] = []) -> BrowserTab {
+pub fn open_read_night(night: Int, fields: [Str] = [], has_touch: Bool = false) -> BrowserTab {
   positions = List.filled_by(64, position => "{position}").join(",")
   caught = Name.all.map(name => "[\"{name.name}\",[{positions}]]").join(",")
   notes = fields.map(field => ",{field}").join("")
   tab = open_blank_tab()
+  if has_touch { tab.add_touch_screen() }
   tab.store(
     :local,
     "progress",

@@ -1,15 +1,18 @@
 .copy-from { display: block; width: fit-content; max-width: 100%; margin-bottom: 0.25rem }
 
+/* Deep in a narrow tree, the label wraps. */
 .copy-from > :global(button) {
-  gap: 0.2rem;
+  flex-wrap: wrap;
+  gap: 0 0.2rem;
   max-width: 100%;
   min-height: 1.75rem;
   height: auto;
-  padding: 0 0.3rem 0 0.5rem;
+  padding: 0 0.35rem;
   border: 1px solid #8494ad;
   background: none;
   color: var(--ink);
   font-size: 0.75rem;
+  white-space: normal;
 }
 
 @media (pointer: coarse) {

@@ -1,7 +1,7 @@
 // On night 25, Elk told Cedar, who is misted and told Acorn, Birch and Dipper. On night 36, Dipper
 // and Ivy are misted.
 import test_tabs { BrowserTab, css, role, wait }
-import ../playing { fill_in, go_to_night, open_game, open_read_night, place, read_lights }
+import ../playing { fill_in, go_to_night, open_game, open_read_night, pin, place, read_lights, row }
 import ./places { draw_true_arrows, guessed }
 
 with test_tabs
@@ -141,4 +141,99 @@ test "the explanation of mist mentions copying" {
   set_time_limit(120s)
   tab = open_read_night(25)
   expect tab.has_text(css("aside"), "“Copy from” fills them with another tent's words")
+}
+
+const elks_on_night_27 = "BEN PACKED FOUR STALE GORILLA ROCKETS"
+
+fn expect_inside_row(tab: BrowserTab, name: Str) {
+  (inner, outer) = (tab.bounding_box(control(name)), tab.bounding_box(row(name)))
+  expect outer.x <= inner.x and inner.x + inner.width <= outer.x + outer.width
+  expect outer.y <= inner.y and inner.y + inner.height <= outer.y + outer.height
+  expect not tab.overflows_horizontally(control(name))
+  expect not tab.overflows_horizontally(css(".sheet"))
+}
+
+fn is_undisturbed(tab: BrowserTab) -> Bool { tab.count(css(".picked, .is-held, .arrow")) == 0 }
+
+test "the keyboard alone copies a tent, and none that it passes on the way" {
+  set_time_limit(120s)
+  tab = open_read_night(27)
+  tab.resize(1280, 800)
+  expect_inside_row(tab, "Cedar")
+  for _ in 0..30 {
+    if not tab.is_focused(control("Cedar")) { tab.press("tab") }
+  }
+
+  tab.press(each("enter", "space", "down"))
+  expect tab.is_visible(role(:menu, "Tents to copy into Cedar's row"))
+  expect tab.texts(css("[role=menuitem]")) == ["Acorn", "Birch", "Dipper", "Elk", "Fern", "Grouse"]
+  for _ in 0..3 { tab.press("down") }
+
+  expect tab.is_visible("0 of 6 words")
+  tab.press("enter")
+  expect said(tab) == elks_on_night_27 and is_undisturbed(tab) and tab.is_focused(control("Cedar"))
+  tab.press("tab")
+  expect tab.is_focused(place("Cedar", 1))
+}
+
+test "the page's keys work on the control, and Escape closes its menu first" {
+  set_time_limit(120s)
+  tab = open_game()
+  go_to_night(tab, 25)
+  tab.click(pin("Cedar"))
+  tab.press_in(control("Cedar"), "enter")
+  tab.press("escape")
+  expect tab.count(role(:menu)) == 0 and tab.count(css(".picked")) == 1
+  tab.press("escape")
+  expect tab.count(css(".picked")) == 0 and tab.is_focused(control("Cedar"))
+  tab.press("n")
+  wait(1.5s)
+  expect tab.is_visible("Acorn tent")
+  tab.press("?")
+  expect tab.is_visible("After lights out")
+}
+
+test "a finger copies a tent on the smallest phone, and resting there doesn't lift the row" {
+  set_time_limit(120s)
+  tab = open_read_night(27, has_touch: true)
+  tab.resize(320, 568)
+  expect_inside_row(tab, "Cedar")
+  tab.tap(control("Cedar"))
+  tab.tap(item("Elk"))
+  expect said(tab) == elks_on_night_27 and is_undisturbed(tab)
+  tab.finger_down(control("Cedar"), 20.0, 12.0)
+  wait(1s)
+  tab.finger_move(control("Cedar"), 20.0, -60.0)
+  expect is_undisturbed(tab)
+  tab.finger_up()
+  expect is_undisturbed(tab)
+}
+
+test "dragging the mouse from the control doesn't drag the row" {
+  set_time_limit(120s)
+  tab = open_read_night(27)
+  tab.resize(1280, 800)
+  tab.point_at(control("Cedar"), 20.0, 12.0)
+  tab.pointer_down()
+  tab.point_at(control("Cedar"), 20.0, -70.0)
+  expect is_undisturbed(tab)
+  tab.pointer_up()
+  expect is_undisturbed(tab) and tab.is_visible("0 of 6 words")
+}
+
+test "at the foot of the deepest tree, the control fits its row and reaches the last tent" {
+  set_time_limit(120s)
+  (width, height) = each((320, 568), (568, 280))
+  trail =
+    "acorn birch cedar elk fern grouse heron juniper kestrel loon ivy dipper".split(' ').list()
+  arrows = List.filled_by(11, i => "[\"{trail[i + 1]}\",\"{trail[i]}\"]").join(",")
+  tab = open_read_night(36, ["\"arrows\":\{\"tellers\":[{arrows}]}"], has_touch: true)
+  tab.resize(width, height)
+  for name in ["Ivy", "Dipper"] {
+    expect_inside_row(tab, name)
+    tab.tap(control(name))
+    tab.tap(item("Loon"))
+  }
+
+  expect tab.is_visible("11 of 11 arrows") and tab.is_visible("12 of 12 words")
 }
