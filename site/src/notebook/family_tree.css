@@ -22,6 +22,9 @@ b {
 .family-tree :global([role="treeitem"]) { height: auto; min-height: 1.75rem }
 .family-tree :global([role="treeitem"]:has(.picked)) { background: #fffaf0; box-shadow: inset 0 0 0 1.5px #263d78 }
 
+/* The arrow that folds a branch is level with the name, however tall the row is. */
+.family-tree :global(.tree-arrow > svg) { align-self: flex-start; margin-top: 0.25rem }
+
 /* The eraser's room is kept for it, or a row would wrap anew as a drag passed over it. */
 .family-tree { --eraser: 1.625rem }
 @media (pointer: coarse) { .family-tree { --eraser: 2.25rem } }

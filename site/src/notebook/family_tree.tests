@@ -266,3 +266,40 @@ fn rows_from_map(tab: BrowserTab) -> List<(F64, F64)> {
   map = tab.bounding_box(css(".sketch-map"))
   tab.bounding_boxes(css(".version")).map(box => (box.y - map.y, box.height))
 }
+
+fn expect_folds_level(tab: BrowserTab, names: [Str]) {
+  expect tab.bounding_boxes(css(".tree-arrow svg")).size == names.size
+  for name in names {
+    label = tab.bounding_box(name_in_list(name))
+    fold = tab.bounding_box(
+      css("[role=treeitem]:has([data-version={name.lower_ascii()}]) .tree-arrow svg")
+    )
+    expect (fold.y + fold.height / 2.0 - label.y - label.height / 2.0).abs() <= 1.0
+  }
+}
+
+test "the arrow that folds a branch is level with its tent's name" {
+  set_time_limit(120s)
+  (night, notes, branches) = each(
+    (
+      25,
+      `"arrows":{"tellers":[["cedar","elk"],["acorn","cedar"],["birch","cedar"],["dipper","cedar"]]}`,
+      ["Elk", "Cedar"],
+    ),
+    (
+      1,
+      `"arrows":{"tellers":[["dipper","cedar"],["acorn","dipper"],["birch","dipper"]]},"is_solved":true`,
+      ["Cedar", "Dipper"],
+    ),
+  )
+  tab = open_read_night(night, [notes], has_touch: each(false, true))
+  for (width, height) in [(1280, 800), (390, 800), (320, 568), (1920, 1080)] {
+    tab.resize(width, height)
+    expect_folds_level(tab, branches)
+  }
+
+  // It still folds, and stays level once it has turned.
+  tab.click(css("[aria-level='1'] .tree-arrow svg"))
+  expect tab.texts(css(".version b")) == [branches[0]]
+  expect_folds_level(tab, branches[..1])
+}
