@@ -71,7 +71,7 @@ Decided here:
 - Mist goes only on a tent that two others must have heard from, each of which changed a different word. One of those two may be a misted tent that she has already worked out.
 - "Copy from" gives only words that the notebook already has. A light that she hasn't read to its end is listed, but can't be chosen, and says why. So is the other misted tent until its six places are filled, and then it gives her words for it, never its true ones.
 - Once the mist lifts, that tent counts as read, and its row shows its words in place of the six places.
-- N and ? work in a place too, so N doesn't jump to a word there. No word of the new stories begins with it.
+- N and ? work in a place too, so N doesn't jump to a word there. No word of the new stories begins with it. They work on "Copy from" as well, but not while its menu is open.
 
 ## What's proved
 
@@ -91,6 +91,8 @@ Those four hold for a night because each relay, and then the whole night, is che
 
 **Her guess.** A place offers just the words that the lights given to it have there, and "dropped". Her words make a version just when all six are filled. Guessing moves no arrow, and drawing changes no word. That the page gives it only the lights that she has read, and the order of the words, are only tested.
 
+**Copying.** Until the night is solved, a copy puts each word that it's given in its own place. It changes no other row's words, no arrow, no star and no other night, and if the places already hold those words, it changes nothing. It's made of one guess at each place, so what's proved of guessing holds for it too. That the page gives it the chosen tent's words, and only those of a light that she has read or a row that she has filled, is only tested.
+
 **Looking away.** Whenever you start watching a light that isn't misted, one repeat of it leaves that tent read, however the time is cut into frames. Such a tent counts as read just when its whole text is written down, and watching gives only the letters that end in that time, though she may have missed their blinks. Watching, drawing, rubbing out, guessing, checking, a hint, a change of night and dismissing the notice keep every letter of every night. Starting over clears its own night and no other, and the page never does that without a yes. It's only tested that the page watches the light in the ring, makes no changes but those moves, and keeps them through a reload.
 
 **The verdict.** A night is solved only by checking the right tree, with the right word in every misted place, and such a tree is never turned down. After that, its tree and its stars stay as they are, unless you start over. It's only tested that the page checks against tonight's rumor.
@@ -107,6 +109,8 @@ Those four hold for a night because each relay, and then the whole night, is che
 - That arrows can be drawn, but never across a ridge or in a circle, and that from four trees on night 1 and two on night 25, each arrow has the same result in the list as on the map.
 - What hints say, the count of wrong arrows and words, saving, the pace, and the notice of a save that can't be read.
 - That a misted tent shows as misted, gives no letters and is passed over, and that the mist lifts.
+- That "Copy from" lists the other tents, works by mouse, finger and keyboard without choosing or dragging its row, and fits that row on the smallest phone, even at the foot of the deepest tree.
+- That on nights 1 and 25, in four shapes of window, the arrows that fold branches are level with their names.
 - That on nights 1, 14 and 36, in five shapes of window, choosing a tent marks the rows behind a ridge and moves none.
 - That whenever the ring shows, the outermost lights can be swept into it, in four shapes of window.
 - That the stars and the buttons are in the window, and the moon is clear of the valley's buttons, at about a hundred sizes from 568 by 280 or 320 by 568 upward.
@@ -122,4 +126,4 @@ test/pixels.mjs reads screenshots, to see the focus and the glow of a lit flashl
 
 In site/src, rules/ has the rules and their proofs, with no vars or views. Start with rumor.stet, and then inquiry.stet and progress.stet. mist.stet decides whether a night of mist can be solved, and scene.stet what the page may know of it. The longer lemmas are in rules/proofs/. The state is in game.stet, binoculars.stet and pencil.stet, and valley/ and notebook/ draw the two halves of the page.
 
-It uses Stet's look, zoomable, panes, tree_view, sortable's dragging, icons, dialog, toasts, tooltips and shortcuts. tree_view's movable won't drop a row into its own branch, and takes the top of a tall row as the gap above it, so family_tree.stet follows those drags itself, by the class that movable gives a held row. Only a toast with a button can be taken back, so a refusal has one, which style.css hides. Four parts that might fit were left. menus' Select is for options with markup and combobox for picking by typing, where a place has a few plain words, and the browser's own select suits a finger. diff_view draws a pair of documents, where the notebook marks single words inside a tree's rows. tabs would hide the valley or the notebook on a phone, and the two are used together. The notice of lost notes is the look's alert and not a toast, which would cover a hint or the map for as long as it stayed.
+It uses Stet's look, zoomable, panes, tree_view, sortable's dragging, icons, dialog, menus, toasts, tooltips and shortcuts. tree_view's movable won't drop a row into its own branch, and takes the top of a tall row as the gap above it, so family_tree.stet follows those drags itself, by the class that movable gives a held row. Only a toast with a button can be taken back, so a refusal has one, which style.css hides. "Copy from" is a menu, since the browser's select would copy the first tent as soon as an arrow key reached it. Four parts that might fit were left. menus' Select is for options with markup and combobox for picking by typing, where a place has a few plain words, and the browser's own select suits a finger. diff_view draws a pair of documents, where the notebook marks single words inside a tree's rows. tabs would hide the valley or the notebook on a phone, and the two are used together. The notice of lost notes is the look's alert and not a toast, which would cover a hint or the map for as long as it stayed.
