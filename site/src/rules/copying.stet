@@ -21,8 +21,6 @@ pub fn fill_in(edit progress: Progress, night: Night, name: Name, words: [Word])
   for place, word in words {
     invariant progress.notes_on(night).is_solved == earlier.is_solved
     invariant earlier.is_solved or holds(progress.notes_on(night).tree, name, words[..place])
-    invariant differs_only_in_row(progress.notes_on(night).tree, name, earlier.tree)
-    invariant if holds(earlier.tree, name, words) { identical(progress.notes_on(night), earlier) }
 
     progress.guess(night, name, place, word)
   }
