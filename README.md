@@ -75,29 +75,29 @@ Decided here:
 
 ## What's proved
 
-The proofs are about the rules in site/src/rules, and don't depend on which 36 nights were chosen. None says what the page draws.
+The proofs are about the rules in site/src/rules, and don't depend on which 36 nights were chosen. They stop short of the page. It's only tested that the page draws what the rules say, that a click, a key or a drag makes the move that she meant and no other, and that her notes outlast a reload. A save that was edited by hand is believed, so it can break the rules for verdicts and stars.
 
-**Sight.** One tent can see another just when no spot on the line between them is on a crag or inside one, and that goes both ways. Every relay has such a line, and is recorded under the tent that told it. That the page draws those same crags is only tested.
+**Sight.** Two tents can see each other just when the line between them touches no crag. Every relay is between two such tents, and is recorded under the one that told it.
 
 **Relays.** A listener's words differ from its teller's in at most one place, and every copy that descends from it has the same change. A message is spelled as just its words, in order, without those that were dropped.
 
-**One answer.** Given every tent's words, the true tree fits the notebook's marks and the lines of sight, and no other tree does, whatever the player thinks of the words. A word is marked just when it differs from the version that it's compared with, and its label is its true kind. That the page draws those marks is only tested. Someone who can tell dull words from wild ones gets the same answer from the bare texts, and needn't know where a word was dropped. That no word is both is tested.
+**One answer.** Given every tent's words, the true tree fits the notebook's marks and the lines of sight, and no other tree does, whatever she thinks of the words. A word is marked just when it differs from the version that it's compared with, and is rightly labeled dull or wild. Someone who can tell dull words from wild ones gets the same answer without the marks, and needn't know where a word was dropped. That no word is both dull and wild is only tested.
 
-**One answer in mist.** The truth fits the lights and the lines of sight, and no other tree or misted words do, whatever words are tried, even if the starter's weren't all dull. Each misted word is in the same place in some light. This takes it that she knows which words are wild and where one was dropped, as the marks show. That the bare texts are enough is only tested, by a slow search of each night of mist.
+**One answer in mist.** The truth fits the lights and the lines of sight, and no other tree or misted words do, even with words that no light shows. Each misted word is in the same place in some light. This assumes that she knows which words are wild and where one was dropped, as the marks show. That she can manage without knowing where is only tested, by a slow search of each night of mist.
 
-Those four hold for a night because each relay, and then the whole night, is checked as it's made, and thrown away if it fails. That the search ever finds a night is only tested.
+Those four hold for a night because each relay, and then the whole night, is checked as it's made, and thrown away if it fails. That a night is ever found is only tested.
 
-**Mist hides every word.** Two nights that differ only in their misted tents' words give the page the same crags, tents and quoted rumor. That the page draws from nothing else isn't proved, but game.stet keeps the truth to itself, and gives out only that scene, a hint or a verdict that's showing, and a solved night's answer.
+**Mist hides every word.** The crags, the tents and the quoted rumor that the page is given don't depend on a misted tent's words. That the page learns those words in no other way isn't proved. It rests on game.stet, which gives out nothing else of the truth but a hint or a verdict that's showing, and a solved night's answer.
 
-**Her guess.** A place offers just the words that the lights given to it have there, and "dropped". Her words make a version just when all six are filled. Guessing moves no arrow, and drawing changes no word. That the page gives it only the lights that she has read, and the order of the words, are only tested.
+**Her guess.** A place offers just the words that the lights have there, and "dropped". Her words can be compared just when all six places are filled. Guessing moves no arrow, and drawing changes no word. It's only tested that unread lights are left out, and that the words are in alphabetical order.
 
-**Copying.** Until the night is solved, a copy puts each word that it's given in its own place. It changes no other row's words, no arrow, no star and no other night, and if the places already hold those words, it changes nothing. It's made of one guess at each place, so what's proved of guessing holds for it too. That the page gives it the chosen tent's words, and only those of a light that she has read or a row that she has filled, is only tested.
+**Copying.** Until the night is solved, a copy puts each word in its own place. It changes no other row's words, no arrow, no star and no other night, and if the places already hold those words, it changes nothing. It's only tested that a copy is in every other way the same as putting the words in by hand, that the words are the chosen tent's, and that she can't copy an unread light or an unfilled row.
 
-**Looking away.** Whenever you start watching a light that isn't misted, one repeat of it leaves that tent read, however the time is cut into frames. Such a tent counts as read just when its whole text is written down, and watching gives only the letters that end in that time, though she may have missed their blinks. Watching, drawing, rubbing out, guessing, checking, a hint, a change of night and dismissing the notice keep every letter of every night. Starting over clears its own night and no other, and the page never does that without a yes. It's only tested that the page watches the light in the ring, makes no changes but those moves, and keeps them through a reload.
+**Looking away.** Whenever she starts watching a light that isn't misted, one repeat of it leaves that tent read. It counts as read just when its whole message is written down. She gets only the letters that end while she's watching, even if she missed their first blinks. No move loses a letter from any night, except starting over. That clears its own night and no other, and the page never does it without a yes.
 
-**The verdict.** A night is solved only by checking the right tree, with the right word in every misted place, and such a tree is never turned down. After that, its tree and its stars stay as they are, unless you start over. It's only tested that the page checks against tonight's rumor.
+**The verdict.** A night is solved only by checking the right tree, with the right word in every misted place, and such a tree is never turned down. After that, its tree and its stars stay as they are, unless she starts over. It's only tested that the page checks against tonight's rumor.
 
-**Paying once.** A wrong tree or a hint costs one star the first time, but never the last star, and no other move costs any. It's then free until she starts that night over, in whatever order the arrows and words were put in. A hint goes just when it's used, and only asking brings one. It's only tested that two different hints never have the same sentence, that payments outlast a reload, and that an older save's hint and verdict count as paid for.
+**Paying once.** A wrong tree or a hint costs one star the first time, but never the last star, and no other move costs any. It's then free until she starts that night over, in whatever order the arrows and words were put in. A hint goes just when it's used, and only asking brings one. It's only tested that a hint is true, that two different hints never have the same sentence, and that an older save's hint and verdict count as paid for.
 
 ## What's only tested
 
@@ -106,7 +106,7 @@ Those four hold for a night because each relay, and then the whole night, is che
 - That on every night, the marks and shadows on the page lead to the one answer, without a word being read, once any misted words are filled in.
 - That a signal is correct Morse for its text, and that on night 2 each light in the valley blinks its own tent's signal, beat for beat.
 - That on every night the valley and the map show just that night's crags and tents, each in its place, and that shadows fall on just the tents that are out of sight.
-- That arrows can be drawn, but never across a ridge or in a circle, and that from four trees on night 1 and two on night 25, each arrow has the same result in the list as on the map.
+- That arrows can be drawn, but never across a ridge or in a circle, and that from four trees on night 1 and two on night 25, each arrow has the same result in the list as on the map. Those drops are on a tent's name or the middle of its row. One on the first line of a long message can get the wrong teller, as REVIEWS.md shows.
 - What hints say, the count of wrong arrows and words, saving, the pace, and the notice of a save that can't be read.
 - That a misted tent shows as misted, gives no letters and is passed over, and that the mist lifts.
 - That "Copy from" lists the other tents, works by mouse, finger and keyboard without choosing or dragging its row, and fits that row on the smallest phone, even at the foot of the deepest tree.
