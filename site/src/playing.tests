@@ -1,5 +1,6 @@
 // Steps that the page tests share.
 import test_tabs { BrowserTab, css, open_blank_tab, open_tab, wait }
+import ./rules/nights { Night, rumor_for }
 import ./rules/rumor { Name }
 
 pub fn open_game() -> BrowserTab {
@@ -24,6 +25,18 @@ pub fn open_read_night(night: Int, fields: [Str] = [], has_touch: Bool = false) 
   tab.visit("/")
   tab.set_frame_rate(5)
   tab
+}
+
+// Opens a night with all its lights read and its true arrows drawn, but for the one to `except`.
+pub fn open_traced_night(night: Night, except: Str = "", has_touch: Bool = false) -> BrowserTab {
+  truth = rumor_for(night)
+  var arrows = List<Text>()
+  for i in 1..truth.tents.size {
+    (listener, teller) = (truth.tents[i].name, truth.tents[truth.tellers[i]].name)
+    if listener.title() != except { arrows.push("[\"{listener.name}\",\"{teller.name}\"]") }
+  }
+
+  open_read_night(night, ["\"arrows\":\{\"tellers\":[{arrows.join(",")}]}"], has_touch: has_touch)
 }
 
 pub fn go_to_night(tab: BrowserTab, night: Int) {
@@ -53,6 +66,19 @@ pub fn draw(tab: BrowserTab, teller: Str, listener: Str) {
 }
 
 pub fn row(name: Str) -> Text { css("[data-version={name.lower_ascii()}]") }
+
+// A row from edge to edge, with its indent, the arrow that folds it and its eraser.
+pub fn whole_row(name: Str) -> Text {
+  css("[role=treeitem]:has([data-version={name.lower_ascii()}])")
+}
+
+// Who told a tent, going by the row that it's under in the list.
+pub fn teller_in_list(tab: BrowserTab, listener: Str) -> Text? {
+  names = tab.texts(css(".version b"))
+  level = tab.attribute(whole_row(listener), "aria-level")?.to_int() else panic("a row has a level")
+  names[..names.find(listener) else panic("{listener} has a row")]
+    .last_where(name => tab.attribute(whole_row(name), "aria-level") == "{level - 1}")
+}
 
 pub fn rub_out(tab: BrowserTab, listener: Str) {
   tab.hover(row(listener))
