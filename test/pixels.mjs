@@ -75,5 +75,32 @@ function aBlinkCanBeSeen() {
   assert(lit > 240 && dark < 140, `the light's brightness is ${lit} when lit, and ${dark} when dark`);
 }
 
+// Dipper is dragged along the right of the list, so its label is out of the strip that's compared.
+function onlyTheRowThatWouldTakeADropIsOutlined() {
+  const row = name => `css("[role=treeitem]:has([data-version=${name}])")`;
+  const places = [
+    ["own-row", "dipper", 18], ["under-the-list", "dipper", 45], ["over-the-list", "acorn", -2],
+    ["middle", "birch", 18], ["top", "birch", 2], ["bottom", "birch", 33],
+  ];
+  play([
+    `tab.point_at(${row("dipper")}, 300.0, 18.0); tab.pointer_down()`,
+    ...places.map(([shot, name, y]) =>
+      `tab.point_at(${row(name)}, 380.0, ${y}.0); tab.screenshot("drag-${shot}")`),
+  ]);
+
+  const strip = shot =>
+    brightness(`drag-${shot}`).filter((_, pixel) => pixel % 1280 > 825 && pixel % 1280 < 1100);
+  const differ = (one, other) => changedPixels(strip(one), strip(other)) > 0;
+  assert(differ("own-row", "middle"), "the row under the pointer has no outline");
+  for (const shot of ["top", "bottom"]) {
+    assert(!differ("middle", shot), `a row's ${shot} isn't outlined as its middle is`);
+  }
+
+  for (const shot of ["under-the-list", "over-the-list"]) {
+    assert(!differ("own-row", shot), `a drop is offered ${shot}`);
+  }
+}
+
 theFocusAlwaysShows();
+onlyTheRowThatWouldTakeADropIsOutlined();
 aBlinkCanBeSeen();

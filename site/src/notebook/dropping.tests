@@ -1,6 +1,7 @@
 // Where a row that's dragged in the list lands.
-import test_tabs { BrowserTab, css, role, wait }
-import ../playing { open_traced_night, teller_in_list, whole_row }
+import random
+import test_tabs { BrowserTab, becomes_true, css, role, wait }
+import ../playing { open_traced_night, pin, teller_in_list, whole_row }
 
 with test_tabs
 
@@ -71,4 +72,92 @@ test "a drop on the top edge of a row rubs out no arrow" {
   drop_on(tab, :mouse, "Birch", teller, 2.0)
   expect tab.texts(css(".toast")) == refusals
   expect teller_in_list(tab, "Birch") == "Dipper" and tab.is_visible("3 of 3 arrows")
+}
+
+fn outlined(tab: BrowserTab) -> List<Text> { tab.texts(css(".version.target b")) }
+
+// Her saved notes after some steps, and any refusal, which is then dismissed.
+fn result_of(tab: BrowserTab, steps: fn()) -> (Text?, List<Text>) {
+  steps()
+  refusals = tab.texts(css(".toast"))
+  if not refusals.is_empty() { tab.click("Dismiss") }
+  (tab.stored(:local, "progress"), refusals)
+}
+
+// A point along one side of a row. Half of them are at its very ends.
+fn somewhere_along(edit rng: random.Rng, length: F64) -> F64 {
+  match rng.below(4) {
+    0 => 1.0
+    1 => length - 1.0
+    else => 1.0 + rng.float() * (length - 2.0)
+  }
+}
+
+// Each drop starts from the tree that the last one left.
+test "any row, dropped on any point of another, has the same result as that arrow on the map" {
+  set_time_limit(300s)
+  (night, hand, width) = each(
+    (1, Hand.mouse, 1280),
+    (4, Hand.finger, 390),
+    (25, Hand.finger, 320),
+    (36, Hand.mouse, 390),
+  )
+  tab = open_traced_night(night, has_touch: hand is :finger)
+  tab.resize(width, 2600)
+  var rng = random.new(night)
+  for _ in 0..15 {
+    [listener, teller] = rng.sample(tab.texts(css(".version b")), 2) else panic("two were drawn")
+    saved = tab.stored(:local, "progress")
+    on_map = result_of(tab, () => tab.drag(pin(teller), pin(listener)))
+    tab.store(:local, "progress", saved)
+
+    box = tab.bounding_box(whole_row(teller))
+    (x, y) = (somewhere_along(edit rng, box.width), somewhere_along(edit rng, box.height))
+    lift(tab, hand, listener)
+    carry(tab, hand, whole_row(teller), x, y)
+    outline = outlined(tab)
+    expect result_of(tab, () => let_go(tab, hand)) == on_map
+    expect outline == [teller]
+  }
+}
+
+test "any row that's dropped on itself or on no row changes nothing" {
+  set_time_limit(300s)
+  hand = each(Hand.finger, Hand.mouse)
+  tab = open_traced_night(1, has_touch: hand is :finger)
+  tab.resize(390, 1600)
+  untouched = result_of(tab, () => {})
+  for name in tab.texts(css(".version b")) {
+    height = tab.bounding_box(whole_row(name)).height
+    last_height = tab.bounding_box(whole_row("Birch")).height
+    for (near, x, y) in [
+      (name, 220.0, 1.0), (name, 220.0, height - 1.0), ("Cedar", 220.0, -2.0),
+      ("Birch", 220.0, last_height + 2.0), ("Birch", 220.0, last_height + 60.0),
+      ("Acorn", -8.0, 15.0),
+    ] {
+      lift(tab, hand, name)
+      carry(tab, hand, whole_row(if name == "Acorn" { "Dipper" } else { "Acorn" }), 220.0, 15.0)
+      carry(tab, hand, whole_row(near), x, y)
+      expect outlined(tab) == []
+      expect result_of(tab, () => let_go(tab, hand)) == untouched
+    }
+  }
+}
+
+test "as the list scrolls under a resting pointer, the outline and the drop keep to the pointer" {
+  set_time_limit(120s)
+  hand = each(Hand.finger, Hand.mouse)
+  tab = open_traced_night(24, has_touch: hand is :finger)
+  tab.set_frame_rate(30)
+  fit_window(tab, hand)
+  sheet = tab.bounding_box(css(".sheet"))
+  lift(tab, hand, "Kestrel")
+  carry(tab, hand, css(".sheet"), 220.0, sheet.height - 10.0)
+  first = outlined(tab)
+  expect becomes_true(2s, () => outlined(tab) != first)
+  [teller] = outlined(tab) else panic("one row is outlined")
+  (box, y) = (tab.bounding_box(whole_row(teller)), sheet.y + sheet.height - 10.0)
+  expect box.y <= y < box.y + box.height
+  in_list = result_of(tab, () => let_go(tab, hand))
+  expect in_list == result_of(tab, () => tab.drag(pin(teller), pin("Kestrel")))
 }
