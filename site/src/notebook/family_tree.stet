@@ -40,17 +40,15 @@ pub view FamilyTree() {
     @open = all_ids
   }
 
-  // Movable never offers a row a place inside its own branch, and takes the top of a tall row as
-  // the gap above it, so those drops are followed here. It has let go of the row by the time that
-  // the release is heard.
+  // Movable lifts a row and scrolls the list, but would drop it between two rows, and never into
+  // its own branch. So where it lands is decided here. Movable has let go of the row by the time
+  // that the release is heard.
   var held: Tent? = none
+  var pointer = PointerEvent {}
   var target: Tent? = none
 
-  // What Movable made of the drop. It counts if the target has since scrolled from under the
-  // pointer.
-  var offered: Move? = none
-
   fn follow(event: PointerEvent) {
+    @pointer = event
     @held = game.tents.first_where(tent => page.exists("{row_of(tent)}.is-held"))
     @target = if @held is some(listener) { aimed_at(listener, event) } else { none }
   }
@@ -58,8 +56,6 @@ pub view FamilyTree() {
   fn drop(event: PointerEvent) {
     if @held is some(listener) and aimed_at(listener, event) is some(teller) {
       pencil.join(teller, listener)
-    } else if @offered is some(change) {
-      move(change)
     }
 
     let_go()
@@ -68,7 +64,16 @@ pub view FamilyTree() {
   fn let_go() {
     @held = none
     @target = none
-    @offered = none
+  }
+
+  // The rows can scroll under a pointer that's at rest.
+  task keep_following {
+    run while @held is not none
+
+    loop {
+      _ = await Window.next_frame()
+      follow(@pointer)
+    }
   }
 
   task cancel_on_escape {
@@ -85,15 +90,7 @@ pub view FamilyTree() {
     class="family-tree"
     into_leaves
     locked={if game.is_solved { all_ids } else { [] }}
-    on.move={
-      if @target is none {
-        // This moves the rows, so the release mustn't count as a second drop.
-        let_go()
-        move(value)
-      } else {
-        @offered = value
-      }
-    }
+    on.move={if @held is none { move_by_keys(value) }}
     on.pointermove={follow(event)}
     on.pointerup={drop(event)}
     on.pointercancel={let_go()}
@@ -123,15 +120,11 @@ fn is_erasable(tent: Tent) -> Bool { game.teller_of(tent) is not none and not ga
 
 fn row_of(tent: Tent) -> Text { "[role=treeitem]:has([data-version={tent.name.name}])" }
 
-// The tent whose name the pointer is on, or whose row, if that's misted or is somewhere under
-// `held` in the tree.
+// The tent whose row the pointer is on, unless that's the one that's held.
 fn aimed_at(held: Tent, pointer: PointerEvent) -> Tent? {
   // A row that has scrolled out of the sheet still has a box.
   if not is_on(pointer, ".sheet") { return none }
-  game.tents.first_where(tent => {
-    takes_whole_row = tent.is_misted or game.tree.descends(tent.name, held.name)
-    tent != held and is_on(pointer, if takes_whole_row { row_of(tent) } else { "{row_of(tent)} b" })
-  })
+  game.tents.first_where(tent => tent != held and is_on(pointer, row_of(tent)))
 }
 
 fn is_on(pointer: PointerEvent, selector: Str) -> Bool {
@@ -143,7 +136,7 @@ fn pick(id: Str) {
   if tent_with(id) is some(tent) { pencil.pick(tent) }
 }
 
-fn move(change: Move) {
+fn move_by_keys(change: Move) {
   listener = tent_with(change.id) else return
   if change.parent is some(id) and tent_with(id) is some(teller) {
     pencil.join(teller, listener)
