@@ -67,6 +67,8 @@ pub fn draw(tab: BrowserTab, teller: Str, listener: Str) {
 
 pub fn row(name: Str) -> Text { css("[data-version={name.lower_ascii()}]") }
 
+pub fn name_in_list(name: Str) -> Text { css("[data-version={name.lower_ascii()}] b") }
+
 // A row from edge to edge, with its indent, the arrow that folds it and its eraser.
 pub fn whole_row(name: Str) -> Text {
   css("[role=treeitem]:has([data-version={name.lower_ascii()}])")
@@ -76,8 +78,9 @@ pub fn whole_row(name: Str) -> Text {
 pub fn teller_in_list(tab: BrowserTab, listener: Str) -> Text? {
   names = tab.texts(css(".version b"))
   level = tab.attribute(whole_row(listener), "aria-level")?.to_int() else panic("a row has a level")
-  names[..names.find(listener) else panic("{listener} has a row")]
-    .last_where(name => tab.attribute(whole_row(name), "aria-level") == "{level - 1}")
+  names[..names.find(listener) else panic("{listener} has a row")].last_where(
+    name => tab.attribute(whole_row(name), "aria-level") == "{level - 1}"
+  )
 }
 
 pub fn rub_out(tab: BrowserTab, listener: Str) {

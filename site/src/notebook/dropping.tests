@@ -1,7 +1,7 @@
 // Where a row that's dragged in the list lands.
 import random
 import test_tabs { BrowserTab, becomes_true, css, role, wait }
-import ../playing { open_traced_night, pin, teller_in_list, whole_row }
+import ../playing { name_in_list, open_traced_night, pin, teller_in_list, whole_row }
 
 with test_tabs
 
@@ -14,12 +14,11 @@ fn fit_window(tab: BrowserTab, hand: Hand) {
 }
 
 fn lift(tab: BrowserTab, hand: Hand, name: Str) {
-  label = css("[data-version={name.lower_ascii()}] b")
   if hand is :finger {
-    tab.finger_down(label, 20.0, 8.0)
+    tab.finger_down(name_in_list(name), 20.0, 8.0)
     wait(1s)
   } else {
-    tab.point_at(label, 20.0, 8.0)
+    tab.point_at(name_in_list(name), 20.0, 8.0)
     tab.pointer_down()
   }
 }
@@ -160,4 +159,17 @@ test "as the list scrolls under a resting pointer, the outline and the drop keep
   expect box.y <= y < box.y + box.height
   in_list = result_of(tab, () => let_go(tab, hand))
   expect in_list == result_of(tab, () => tab.drag(pin(teller), pin("Kestrel")))
+}
+
+test "a second finger doesn't drop the row that the first is holding" {
+  set_time_limit(120s)
+  tab = open_traced_night(4, has_touch: true)
+  fit_window(tab, :finger)
+  lift(tab, :finger, "Fern")
+  tab.finger_move(name_in_list("Fern"), 30.0, 8.0)
+  tab.finger_down(name_in_list("Elk"), 20.0, 8.0, finger: 2)
+  tab.finger_up(finger: 2)
+  tab.finger_up()
+  expect teller_in_list(tab, "Fern") == "Grouse"
+  expect_solved_with_three_stars(tab)
 }

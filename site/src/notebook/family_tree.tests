@@ -1,6 +1,7 @@
 import test_tabs { BrowserTab, css }
 import ../playing {
-  draw, fill_in, first_tents, open_game, open_read_night, pin, place, read_lights, row,
+  draw, fill_in, first_tents, name_in_list, open_game, open_read_night, pin, place, read_lights,
+  row,
 }
 import ../rules/nights { last_night }
 
@@ -122,8 +123,6 @@ test "every arrow has the same result in the list as on the map" {
     }
   }
 }
-
-fn name_in_list(name: Str) -> Text { css("[data-version={name.lower_ascii()}] b") }
 
 test "on a night of mist too, a row that's dropped on a name has the same result as on the map" {
   set_time_limit(300s)
