@@ -93,3 +93,16 @@ test "a finger draws an arrow too" {
   tab.finger_up()
   expect shaft(tab, "birch") == "1379 700L634 731"
 }
+
+test "a second finger doesn't end an arrow that the first is drawing" {
+  set_time_limit(120s)
+  tab = open_read_night(1)
+  tab.finger_down(pin("Dipper"), 10.0, 10.0)
+  tab.finger_move(css(".sketch-map"), 200.0, 100.0)
+  tab.finger_down(pin("Acorn"), 10.0, 10.0, finger: 2)
+  tab.finger_move(pin("Cedar"), 10.0, 10.0, finger: 2)
+  tab.finger_up(finger: 2)
+  tab.finger_move(pin("Birch"), 10.0, 10.0)
+  tab.finger_up()
+  expect shaft(tab, "birch") == "1379 700L634 731" and tab.count(css(".arrow")) == 1
+}

@@ -1,7 +1,7 @@
 // Where a row that's dragged in the list lands.
 import random
 import test_tabs { BrowserTab, becomes_true, css, role, wait }
-import ../playing { name_in_list, open_traced_night, pin, teller_in_list, whole_row }
+import ../playing { name_in_list, open_traced_night, pin, place, teller_in_list, whole_row }
 
 with test_tabs
 
@@ -172,4 +172,50 @@ test "a second finger doesn't drop the row that the first is holding" {
   tab.finger_up()
   expect teller_in_list(tab, "Fern") == "Grouse"
   expect_solved_with_three_stars(tab)
+}
+
+// The second finger comes down on a part of the list, slides to Elk's name, and lifts. The first
+// either rests where it lifted Birch, or has carried it to Dipper.
+test "whatever another pointer does in the list, a drag ends as it would have without it" {
+  set_time_limit(300s)
+  is_carried = each(false, true)
+  tab = open_traced_night(25, has_touch: true)
+  tab.resize(390, 2600)
+  saved = tab.stored(:local, "progress")
+  alone = result_of(tab, () => hold_birch(tab, is_carried, () => {}))
+  expect (alone == (saved, [])) == not is_carried
+
+  (list, last) = (tab.bounding_box(css("[role=tree]")), tab.bounding_box(whole_row("Dipper")))
+  bare_paper = last.y + last.height + 30.0 - list.y
+  expect bare_paper < list.height
+  for (other, target, y) in [
+    (Hand.finger, name_in_list("Elk"), 8.0),
+    (Hand.finger, whole_row("Acorn"), 2.0),
+    (Hand.finger, whole_row("Birch"), 20.0),
+    (Hand.finger, place("Cedar", 1), 8.0),
+    (Hand.finger, css("[role=tree]"), bare_paper),
+    (Hand.mouse, whole_row("Acorn"), 20.0),
+  ] {
+    tab.store(:local, "progress", saved)
+    expect alone == result_of(tab, () => hold_birch(tab, is_carried, () => {
+      if other is :finger {
+        tab.finger_down(target, 20.0, y, finger: 2)
+        tab.finger_move(name_in_list("Elk"), 30.0, 8.0, finger: 2)
+      } else {
+        tab.point_at(target, 20.0, y)
+        tab.pointer_down()
+        tab.point_at(name_in_list("Elk"), 30.0, 8.0)
+      }
+
+      expect outlined(tab) == if is_carried { ["Dipper"] } else { [] }
+      if other is :finger { tab.finger_up(finger: 2) } else { tab.pointer_up() }
+    }))
+  }
+}
+
+fn hold_birch(tab: BrowserTab, is_carried: Bool, meanwhile: fn()) {
+  lift(tab, :finger, "Birch")
+  if is_carried { carry(tab, :finger, whole_row("Dipper"), 220.0, 2.0) }
+  meanwhile()
+  let_go(tab, :finger)
 }
