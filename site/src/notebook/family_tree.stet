@@ -1,4 +1,5 @@
 // Every version of the rumor, each under the one that the player thinks it came from.
+import browser
 import icons { Icon }
 import page
 import extra/tree_view
@@ -66,6 +67,20 @@ pub view FamilyTree() {
     @target = none
   }
 
+  // Movable has the list capture the pointer that lifts a row.
+  fn is_lifter(event: PointerEvent) -> Bool {
+    document.get_element_by_id(@tree.id) is some(list) and list.has_pointer_capture(event.id)
+  }
+
+  // The browser would do the same for a finger that comes down on the list's bare paper.
+  task release_other_fingers {
+    document.on_pointerdown(press => {
+      if press.target?.as<Element>() is some(list) and list.id == @tree.id {
+        list.release_pointer_capture(press.pointer_id)
+      }
+    })
+  }
+
   // The rows can scroll under a pointer that's at rest.
   task keep_following {
     run while @held is not none
@@ -91,9 +106,9 @@ pub view FamilyTree() {
     into_leaves
     locked={if game.is_solved { all_ids } else { [] }}
     on.move={if @held is none { move_by_keys(value) }}
-    on.pointermove={follow(event)}
-    on.pointerup={drop(event)}
-    on.pointercancel={let_go()}
+    on.pointermove={if is_lifter(event) { follow(event) }}
+    on.pointerup={if event.id == @pointer.id { drop(event) }}
+    on.pointercancel={if event.id == @pointer.id { let_go() }}
     on.keydown={if event.target_is_self { keys.press(event) }}
   >
     view text(row) {
