@@ -1,5 +1,6 @@
+import random
 import test_tabs { BrowserTab, css, wait }
-import ../playing { draw, open_read_night, teller_in_list, whole_row }
+import ../playing { draw, open_read_night, open_traced_night, teller_in_list, whole_row }
 
 with test_tabs
 
@@ -29,4 +30,46 @@ test "a tap on the bare end of a row chooses it, and a tap on the eraser that th
   wait(1s)
   tab.tap(eraser("Acorn"))
   expect tab.is_visible("2 of 3 arrows") and teller_in_list(tab, "Acorn") is none
+}
+
+// Some of the touches come after a press on an eraser that she thought better of.
+test "any touch where an eraser goes rubs out if it was showing, and otherwise chooses the row" {
+  set_time_limit(300s)
+  (night, width, has_touch) = each((4, 390, true), (25, 320, true), (1, 1280, false))
+  tab = open_traced_night(night, has_touch: has_touch)
+  tab.resize(width, 2000)
+  traced = tab.stored(:local, "progress")
+  listeners = tab.texts(css(".version b"))[1..].list()
+  var rng = random.new(night), name = listeners[0], erasures = 0
+  for _ in 0..20 {
+    if rng.chance(0.3) and tab.is_visible(eraser(name)) {
+      tab.finger_down(eraser(name), 10.0, 10.0)
+      tab.cancel_touch()
+      tab.tap(css(".hearsay"))
+    } else if rng.chance(0.6) {
+      name = rng.choice(listeners) else panic("every night has listeners")
+    }
+
+    wait(1s)
+    (was_showing, was_chosen) = (tab.is_visible(eraser(name)), chosen(tab) == [name])
+    touch(tab, name, 8.0 + 20.0 * rng.float())
+    if was_showing {
+      expect teller_in_list(tab, name) is none and tab.count(css(".arrow")) == listeners.size - 1
+      tab.store(:local, "progress", traced)
+      erasures += 1
+    } else {
+      expect tab.stored(:local, "progress") == traced
+      expect (chosen(tab) == [name]) != was_chosen
+      expect tab.is_visible(eraser(name)) and tab.is_focused(css("[role=tree]"))
+    }
+  }
+
+  expect 0 < erasures < 20
+}
+
+test "resting a finger on the bare end of a row rubs nothing out" {
+  set_time_limit(120s)
+  tab = open_traced_night(1, has_touch: true)
+  touch(tab, "Acorn", 20.0, rest: each(200ms, 1s))
+  expect tab.is_visible("3 of 3 arrows")
 }
