@@ -1,6 +1,5 @@
 // Every version of the rumor, each under the one that the player thinks it came from.
 import browser
-import icons { Icon }
 import page
 import extra/tree_view
 import extra/tree_view/movable { Movable, Move }
@@ -11,6 +10,7 @@ import ../pencil
 import ../rules/rumor { Name, Tent }
 import ../valley/camp { hue }
 import ./copy_from { CopyFrom }
+import ./eraser { Eraser }
 import ./places { Places }
 import ./wording { Wording }
 
@@ -116,14 +116,13 @@ pub view FamilyTree() {
     }
     view buttons(row) {
       if tent_with(row.id) is some(tent) and is_erasable(tent) {
-        <button
-          class="ghost icon small"
-          aria-label="Rub out the arrow to {row.label}"
-          data-tip="Rub out this arrow"
-          on.click={game.erase(tent.name)}
-        >
-          <Icon name={icons.eraser}/>
-        </button>
+        <Eraser
+          name={tent.name}
+          on.miss={
+            @tree.activate(row.position)
+            Window.focus(@tree.id)
+          }
+        />
       }
     }
   </Movable>
