@@ -6,11 +6,11 @@ import ./places { draw_true_arrows, guessed }
 
 with test_tabs
 
-fn control(name: Str) -> Text { "Copy from another tent into {name}'s row" }
+pub fn control(name: Str) -> Text { "Copy from another tent into {name}'s row" }
 
 fn item(source: Str) -> Text { css("[role=menuitem]", text: source) }
 
-fn copy_from(tab: BrowserTab, source: Str, into: Str = "Cedar") {
+pub fn copy_from(tab: BrowserTab, source: Str, into: Str = "Cedar") {
   tab.click(control(into))
   tab.click(item(source))
 }
@@ -22,7 +22,7 @@ fn listed(tab: BrowserTab, name: Str = "Cedar") -> List<Text> {
   names
 }
 
-fn said(tab: BrowserTab, name: Str = "Cedar") -> Text { guessed(tab, name: name).join(" ") }
+pub fn said(tab: BrowserTab, name: Str = "Cedar") -> Text { guessed(tab, name: name).join(" ") }
 
 fn has_stars(tab: BrowserTab, count: Int) -> Bool {
   tab.is_visible(role(:img, "{count} of 3 stars"))
