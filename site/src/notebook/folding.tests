@@ -1,7 +1,9 @@
 // What opens a folded branch, and where her keys go afterward. On night 32, Elk and Ivy are misted.
 // Fern told both, and Elk's branch has Cedar, Dipper, Acorn and Birch.
+import random
 import test_tabs { BrowserTab, css }
 import ../playing { draw, open_traced_night, place, teller_in_list }
+import ../rules/nights { rumor_for }
 import ./copy_from { control, copy_from, said }
 
 with test_tabs
@@ -39,4 +41,42 @@ test "a new arrow doesn't leave its tent in a folded branch" {
   expect not shown(tab).has("Dipper")
   draw(tab, "Elk", "Cedar")
   expect teller_in_list(tab, "Cedar") == "Elk"
+}
+
+// On each of these nights, a branch can be folded with a misted row still showing.
+test "with any branch folded, any change of words moves no row, no focus and no other word" {
+  set_time_limit(300s)
+  night = each(27, 32, 36)
+  tab = open_traced_night(night)
+  misted = rumor_for(night).tents.filter(tent => tent.is_misted).map(tent => tent.name.title())
+  var rng = random.new(night), changes = 0
+  for branch in tab.texts(css("[aria-expanded=true] .version b")) {
+    fold(tab, branch)
+    rows = shown(tab)
+    for name in misted.filter(it => rows.has(it)) {
+      others = misted.filter(other => other != name and rows.has(other))
+      their_words = others.map(other => said(tab, name: other))
+      for change in ["copy", "empty", "choose"] {
+        var used = place(name, rng.between(1, 6))
+        match change {
+          "copy" => {
+            used = control(name)
+            tab.press_in(used, "enter")
+            for _ in 0..rng.below(4) { tab.press("down") }
+            tab.press("enter")
+          }
+          "empty" => tab.press_in(used, "home")
+          else => tab.press_in(used, "down")
+        }
+
+        expect shown(tab) == rows and tab.is_focused(used)
+        expect others.map(other => said(tab, name: other)) == their_words
+        changes += 1
+      }
+    }
+
+    fold(tab, branch)
+  }
+
+  expect changes > 0
 }
