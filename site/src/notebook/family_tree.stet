@@ -36,7 +36,7 @@ pub view FamilyTree() {
 
   // A new arrow mustn't hide its tent inside a closed branch.
   task unfold {
-    restart on game.tree
+    restart on game.tree.tellers
 
     @open = all_ids
   }
