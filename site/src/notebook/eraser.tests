@@ -1,6 +1,8 @@
 import random
 import test_tabs { BrowserTab, css, wait }
-import ../playing { draw, open_read_night, open_traced_night, teller_in_list, whole_row }
+import ../playing {
+  draw, name_in_list, open_read_night, open_traced_night, rub_out, teller_in_list, whole_row,
+}
 
 with test_tabs
 
@@ -72,4 +74,33 @@ test "resting a finger on the bare end of a row rubs nothing out" {
   tab = open_traced_night(1, has_touch: true)
   touch(tab, "Acorn", 20.0, rest: each(200ms, 1s))
   expect tab.is_visible("3 of 3 arrows")
+}
+
+// Rubbing out moves the rows, so another tent's can take the place of the one that had the focus.
+test "however she rubs out any arrow, a key that she presses next rubs out no other" {
+  set_time_limit(300s)
+  how = each("mouse", "finger", "keys")
+  tab = open_traced_night(each(1, 4), has_touch: how == "finger")
+  traced = tab.stored(:local, "progress")
+  names = tab.texts(css(".version b"))
+  for i in 1..names.size {
+    tab.store(:local, "progress", traced)
+    match how {
+      "mouse" => rub_out(tab, names[i])
+      "finger" => {
+        tab.tap(name_in_list(names[i]))
+        tab.tap(eraser(names[i]))
+      }
+      else => {
+        tab.press_in(css("[role=tree]"), "home")
+        for _ in 0..i { tab.press("down") }
+        tab.press("tab")
+        tab.press("enter")
+      }
+    }
+
+    wait(1s)
+    tab.press("space")
+    expect teller_in_list(tab, names[i]) is none and tab.count(css(".arrow")) == names.size - 2
+  }
 }
