@@ -117,6 +117,7 @@ pub view FamilyTree() {
     view buttons(row) {
       if tent_with(row.id) is some(tent) and is_erasable(tent) {
         <Eraser
+          key={tent.name}
           name={tent.name}
           on.miss={
             @tree.activate(row.position)
