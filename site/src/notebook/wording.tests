@@ -1,5 +1,5 @@
 import test_tabs { BrowserTab, css }
-import ../playing { draw, fill_in, open_read_night, pin, row }
+import ../playing { draw, fill_in, open_read_night, pin, row, whole_row }
 import ../rules/guessing
 import ../rules/nights { last_night, rumor_for }
 
@@ -32,6 +32,19 @@ test "an arrow that's drawn backward shows a dull word under its teller" {
   tab = open_read_night(14)
   draw(tab, "Grouse", "Heron")
   expect tab.texts(css(".marked")) == ["ENDED dull"]
+}
+
+// What a screen reader is given for a row, without its commas.
+fn heard(tab: BrowserTab, name: Str) -> Text { tab.name_of(whole_row(name)).replace(",", "") }
+
+test "a screen reader is told that a word is struck out, and the page doesn't draw that" {
+  set_time_limit(120s)
+  tab = open_read_night(1)
+  expect heard(tab, "Birch") == "Birch DAMP MICE FOUND PIRATE TOAST"
+  if each(true, false) { tab.click(pin("Dipper")) } else { draw(tab, "Dipper", "Birch") }
+  expect heard(tab, "Birch") == "Birch TWO struck out DAMP MICE FOUND PIRATE TOAST"
+  label = tab.bounding_box(css("[data-version=birch] del + span"))
+  expect label.width <= 1.0 and label.height <= 1.0
 }
 
 // What the page shows while one tent is chosen: each row's marks, and the tents that it can't see.
