@@ -1,6 +1,9 @@
 import test_tabs { BrowserTab, css }
-import ../playing { draw, fill_in, open_read_night, pin, row, whole_row }
+import ../playing {
+  draw, fill_in, name_in_list, open_read_night, open_traced_night, pin, row, whole_row,
+}
 import ../rules/guessing
+import ../rules/message { spell }
 import ../rules/nights { last_night, rumor_for }
 
 with test_tabs
@@ -45,6 +48,41 @@ test "a screen reader is told that a word is struck out, and the page doesn't dr
   expect heard(tab, "Birch") == "Birch TWO struck out DAMP MICE FOUND PIRATE TOAST"
   label = tab.bounding_box(css("[data-version=birch] del + span"))
   expect label.width <= 1.0 and label.height <= 1.0
+}
+
+// The words that someone who hears a row's name takes its tent to have sent.
+fn heard_as_sent(tab: BrowserTab, name: Str) -> Text {
+  var sent = List<Text>()
+  for word in heard(tab, name).replace("struck out", "struck").split(' ') {
+    // A misted row's controls come after its words.
+    if word == "Copy" { break }
+    if word == "struck" { _ = sent.pop() }
+    if word == word.upper_ascii() { sent.push(word) }
+  }
+
+  sent.join(" ")
+}
+
+test "whatever it's compared with, a row's name gives just the words that its tent sent" {
+  set_time_limit(300s)
+  night = each(1, 4, 14, 24, 36)
+  tab = open_traced_night(night)
+  tents = rumor_for(night).tents
+  for tent in tents.filter(it => it.is_misted) {
+    fill_in(tab, tent.name.title(), tent.message.map(guessing.label).join(" "))
+  }
+
+  // Each is compared with its teller first, and then with each tent in turn.
+  var struck = 0
+  for turn in 0..=tents.size {
+    if turn > 0 { tab.click(name_in_list(tents[turn - 1].name.name)) }
+    struck += tab.count(css("del"))
+    for tent in tents {
+      expect heard_as_sent(tab, tent.name.name) == spell(tent.message)
+    }
+  }
+
+  expect struck > 0
 }
 
 // What the page shows while one tent is chosen: each row's marks, and the tents that it can't see.
