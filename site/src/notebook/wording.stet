@@ -12,7 +12,7 @@ pub view Wording(words: [Word], other: [Word], all: [Message]) {
           :same(text) => "{text} "
           :dull(text) => <Marked text={text} kind="dull"/>
           :wild(text) => <Marked text={text} kind="wild"/>
-          :struck(text) => { <del>{text}</del>" " }
+          :struck(text) => <Struck text={text}/>
           :gap => {}
         }
       }
@@ -37,4 +37,9 @@ fn filler(words: [Word], other: [Word]) -> Text {
 // The kind is spelled out, so it needs no color, and a screen reader reads it with the word.
 view Marked(text: Str, kind: Literal) {
   <span class="marked {kind}"><mark>{text}</mark>" "<small>{kind}</small></span>" "
+}
+
+// A row's name is plain text, in which the word would otherwise pass for one that the tent sent.
+view Struck(text: Str) {
+  <del>{text}</del><span class="sr-only">" struck out,"</span>" "
 }

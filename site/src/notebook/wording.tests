@@ -19,7 +19,7 @@ test "a word shows as dull or wild just where it's marked as different" {
   tab.click(row("Heron"))
   expect marked(tab, "grouse") == ["CRUSHED wild"] and marked(tab, "heron") == []
   expect tab.texts(css("[data-version=acorn] .wording"))
-    == ["LIGHT CUSTARD wild JUST CRUSHED wild OUR HIKE"]
+    == ["LIGHT CUSTARD wild JUST CRUSHED wild OUR struck out, HIKE"]
   expect tab.texts(css("[data-version=acorn] del")) == ["OUR"]
   tab.click(row("Grouse"))
   expect marked(tab, "heron") == ["ENDED dull"]
