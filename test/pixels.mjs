@@ -83,6 +83,8 @@ function onlyTheRowThatWouldTakeADropIsOutlined() {
     ["middle", "birch", 18], ["top", "birch", 2], ["bottom", "birch", 33],
   ];
   play([
+    `tab.click("Look at Acorn"); wait(20s)`,
+    `tab.press_in(css("[role=tree]"), "enter"); tab.screenshot("drag-not-begun")`,
     `tab.point_at(${row("dipper")}, 300.0, 18.0); tab.pointer_down()`,
     ...places.map(([shot, name, y]) =>
       `tab.point_at(${row(name)}, 380.0, ${y}.0); tab.screenshot("drag-${shot}")`),
@@ -99,6 +101,13 @@ function onlyTheRowThatWouldTakeADropIsOutlined() {
   for (const shot of ["under-the-list", "over-the-list"]) {
     assert(!differ("own-row", shot), `a drop is offered ${shot}`);
   }
+
+  // Acorn is chosen and has the keys. Any ring round a row crosses this column of the paper.
+  const isRinged = shot =>
+    brightness(`drag-${shot}`).some((level, at) =>
+      at % 1280 == 836 && at > 365 * 1280 && at < 505 * 1280 && level < 150);
+  assert(isRinged("not-begun") && isRinged("middle"), "no ring crosses that column");
+  assert(!isRinged("own-row"), "the chosen row is outlined during a drag");
 }
 
 theFocusAlwaysShows();

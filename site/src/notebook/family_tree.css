@@ -31,10 +31,10 @@ b {
 .family-tree :global(.tree-buttons) { position: absolute; right: 0.25rem }
 .version.erasable { padding-right: var(--eraser) }
 
-/* Only the row that would take a drop is outlined. Movable's own ring and line would say otherwise. */
-.family-tree :global([role="treeitem"]:has(.target)) { box-shadow: inset 0 0 0 2px #8f5f00 }
-.family-tree :global([role="treeitem"].drop-inside) { outline: none }
-.family-tree :global([role="treeitem"]:is(.drop-above, .drop-below))::after { display: none }
+/* During a drag, only the row that would take the drop is outlined, whatever Movable makes of it. */
+.family-tree:global(.is-dragging) :global([role="treeitem"]) { outline: none; box-shadow: none }
+.family-tree:global(.is-dragging) :global([role="treeitem"])::after { display: none }
+.family-tree:global(.is-dragging) :global([role="treeitem"]:has(.target)) { outline: 2px solid #8f5f00; outline-offset: -2px }
 
 /* A misted tent's places go under its name and its words, across the whole row. */
 .version.misted { width: 100cqw; max-width: 100% }
