@@ -18,11 +18,24 @@ The page is HTML and SVG, written in Stet. Stet's pages are experimental, and th
 - Checking a tree that she has already checked on this night gives the same verdict, free. The same arrows and words make the same tree, in whatever order they were put in.
 - What she has paid for outlasts a reload and a visit to another night. Starting over forgets it, for that night alone. In a save from before these rules, a hint or a verdict that's showing counts as paid for.
 
-**An arrow has the same result in the list as on the map.** Dropping a row on one that's under it in the tree turns the arrow round, or is refused in the map's words.
+**An arrow has the same result in the list as on the map.** A drop anywhere on another tent's row, from edge to edge, means that this tent told the dragged one. Dropping a row on one that's under it in the tree turns the arrow round, or is refused in the map's words.
+
+- There's no dropping between rows. A drop on the dragged row itself, or on no row, changes nothing. Alt, Shift and an arrow move a row by keyboard.
+- During a drag, only the row that would take the drop is outlined.
+
+**No touch or key changes an arrow or a word that she didn't aim at.**
+
+- Only the finger that lifted a row can aim or drop it.
+- An eraser acts only if it was showing before her finger came down. Otherwise the tap chooses the row. It shows on a row that she has tapped, and works by finger, mouse and keyboard. Once it's used, the focus goes to the list, and never to another tent's eraser.
+- Choosing a word, emptying a place and copying open no folded branch, and leave the focus on the control that she used. A new arrow never leaves its tent hidden in a folded branch.
+
+Two limits stay. N is the page's key even in the middle of a word that she's typing in a place, so ANCIENT can't be typed in full. And a drag on the map that ends over a pin joins it, even where the notebook's foot covers that pin.
 
 **The buttons are always in sight.** The stars, Hint and "Check my tree" show without scrolling. On a phone held sideways, the notebook lies beside the valley.
 
 **Nothing is a matter of taste.** Wherever the notebook marks a word as different, it labels that word "dull" or "wild", in text that a screen reader reads too. Words that aren't marked have no label, so that the starter isn't given away at a glance. Struck-out words have none either.
+
+**A screen reader can tell the words that a tent sent from those that are struck out.** In a row's name, each struck-out word is followed by "struck out", which isn't drawn.
 
 **A save that can't be read isn't passed over.** The page says that her notes couldn't be read and that the nights start afresh, until she dismisses the notice, even after a reload. A save that can be read is believed, even if it was edited by hand.
 
@@ -106,7 +119,11 @@ Those four hold for a night because each relay, and then the whole night, is che
 - That on every night, the marks and shadows on the page lead to the one answer, without a word being read, once any misted words are filled in.
 - That a signal is correct Morse for its text, and that on night 2 each light in the valley blinks its own tent's signal, beat for beat.
 - That on every night the valley and the map show just that night's crags and tents, each in its place, and that shadows fall on just the tents that are out of sight.
-- That arrows can be drawn, but never across a ridge or in a circle, and that from four trees on night 1 and two on night 25, each arrow has the same result in the list as on the map. Those drops are on a tent's name or the middle of its row. One on the first line of a long message can get the wrong teller, as REVIEWS.md shows.
+- That arrows can be drawn, but never across a ridge or in a circle, and that from four trees on night 1 and two on night 25, each arrow has the same result in the list as on the map.
+- That on four nights, a row that's dropped on a random point of another, edges included, has the map's result too, by finger or by mouse. A drop on itself or on no row changes nothing, the outline keeps to the pointer as the list scrolls, and a second finger makes no difference.
+- That a touch on the end of a row rubs out its arrow just when the eraser was showing, and that a key pressed afterward rubs out no other.
+- That on three nights of mist, whichever branch is folded, changing a row's words opens none and moves no focus.
+- That on five nights, whatever a row is compared with, its name gives just the words that its tent sent, apart from those that it says are struck out. No real screen reader has been tried.
 - What hints say, the count of wrong arrows and words, saving, the pace, and the notice of a save that can't be read.
 - That a misted tent shows as misted, gives no letters and is passed over, and that the mist lifts.
 - That "Copy from" lists the other tents, works by mouse, finger and keyboard without choosing or dragging its row, and fits that row on the smallest phone, even at the foot of the deepest tree.
@@ -120,10 +137,10 @@ Those four hold for a night because each relay, and then the whole night, is che
 
 That a word has only the letters A to Z is checked as it's made.
 
-test/pixels.mjs reads screenshots, to see the focus and the glow of a lit flashlight. Other colors and the scenery were checked only by eye. A test turns the sound on, and one message's beeps were timed once and were right, but nobody has listened to them.
+test/pixels.mjs reads screenshots, to see the focus, the outline during a drag and the glow of a lit flashlight. Other colors and the scenery were checked only by eye. A test turns the sound on, and one message's beeps were timed once and were right, but nobody has listened to them.
 
 ## The code
 
 In site/src, rules/ has the rules and their proofs, with no vars or views. Start with rumor.stet, and then inquiry.stet and progress.stet. mist.stet decides whether a night of mist can be solved, and scene.stet what the page may know of it. The longer lemmas are in rules/proofs/. The state is in game.stet, binoculars.stet and pencil.stet, and valley/ and notebook/ draw the two halves of the page.
 
-It uses Stet's look, zoomable, panes, tree_view, sortable's dragging, icons, dialog, menus, toasts, tooltips and shortcuts. tree_view's movable won't drop a row into its own branch, and takes the top of a tall row as the gap above it, so family_tree.stet follows those drags itself, by the class that movable gives a held row. Only a toast with a button can be taken back, so a refusal has one, which style.css hides. "Copy from" is a menu, since the browser's select would copy the first tent as soon as an arrow key reached it. Four parts that might fit were left. menus' Select is for options with markup and combobox for picking by typing, where a place has a few plain words, and the browser's own select suits a finger. diff_view draws a pair of documents, where the notebook marks single words inside a tree's rows. tabs would hide the valley or the notebook on a phone, and the two are used together. The notice of lost notes is the look's alert and not a toast, which would cover a hint or the map for as long as it stayed.
+It uses Stet's look, zoomable, panes, tree_view, sortable's dragging, icons, dialog, menus, toasts, tooltips and shortcuts. tree_view's movable won't drop a row into its own branch, and takes a row's top and bottom as the gaps beside it. So it lifts a row, scrolls the list and hears the keys, but family_tree.stet decides where a drag lands, going by the class that movable gives a held row and the pointer that it captures. Only a toast with a button can be taken back, so a refusal has one, which style.css hides. "Copy from" is a menu, since the browser's select would copy the first tent as soon as an arrow key reached it. Four parts that might fit were left. menus' Select is for options with markup and combobox for picking by typing, where a place has a few plain words, and the browser's own select suits a finger. diff_view draws a pair of documents, where the notebook marks single words inside a tree's rows. tabs would hide the valley or the notebook on a phone, and the two are used together. The notice of lost notes is the look's alert and not a toast, which would cover a hint or the map for as long as it stayed.
