@@ -29,7 +29,7 @@ The page is HTML and SVG, written in Stet. Stet's pages are experimental, and th
 - An eraser acts only if it was showing before her finger came down. Otherwise the tap chooses the row. It shows on a row that she has tapped, and works by finger, mouse and keyboard. Once it's used, the focus goes to the list, and never to another tent's eraser.
 - Choosing a word, emptying a place and copying open no folded branch, and leave the focus on the control that she used. A new arrow never leaves its tent hidden in a folded branch.
 
-Two limits stay. N is the page's key even in the middle of a word that she's typing in a place, so ANCIENT can't be typed in full. And a drag on the map that ends over a pin joins it, even where the notebook's foot covers that pin.
+Four limits stay. N is the page's key even in the middle of a word that she's typing in a place, so ANCIENT can't be typed in full. And a drag on the map that ends over a pin joins it, even where the notebook's foot covers that pin. A quick double tap on a row's bare end rubs out its arrow, since the eraser shows by the second tap. A drop near a row's edge isn't announced to a screen reader.
 
 **The buttons are always in sight.** The stars, Hint and "Check my tree" show without scrolling. On a phone held sideways, the notebook lies beside the valley.
 
