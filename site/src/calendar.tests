@@ -1,4 +1,4 @@
-import test_tabs { css, role, wait }
+import test_tabs { css, wait }
 import ./playing { draw, first_tents, go_to_night, open_game, pin, read_lights, solve_first_night }
 
 with test_tabs

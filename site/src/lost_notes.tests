@@ -76,7 +76,7 @@ test "if the save is spoiled while the page is open, her notes are kept, and the
 
 test "a save that was edited by hand is believed, if it can be read" {
   set_time_limit(120s)
-  tab = open_read_night(1, [`"stars":2,"is_solved":true`])
+  tab = open_read_night(1, is_solved: true, fields: [`"stars":2`])
   expect not shows_notice(tab)
   expect tab.is_visible("Next night") and tab.is_visible(role(:img, "2 of 3 stars"))
 }

@@ -1,6 +1,6 @@
 // On night 25, Elk told Cedar, who is misted and told Acorn, Birch and Dipper.
 import test_tabs { BrowserTab, becomes_true, css, role, wait }
-import ./playing { draw, go_to_night, light, open_game, open_read_night, pin, spelled }
+import ./playing { go_to_night, light, open_game, open_read_night, pin, spelled }
 
 with test_tabs
 
@@ -59,7 +59,7 @@ test "a misted tent can be chosen and joined before any light is read" {
 
 test "once the night is solved, the mist lifts and the light blinks" {
   set_time_limit(120s)
-  tab = open_read_night(25, [`"is_solved":true`])
+  tab = open_read_night(25, is_solved: true)
   expect tab.count(css(".mist, .misted")) == 0
   expect becomes_true(5s, () => tab.count(css("[data-tent=cedar] .lit")) == 1)
   tab.click(light("cedar"))

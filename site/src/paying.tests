@@ -1,7 +1,7 @@
 // What a hint or a wrong tree costs, and how long it lasts.
 import test_tabs { BrowserTab, css }
 import ./playing {
-  draw, first_tents, go_to_night, open_game, open_read_night, read_lights, rub_out,
+  draw, draw_all, first_tents, go_to_night, open_game, open_read_night, read_lights, rub_out, trail,
 }
 
 with test_tabs
@@ -55,19 +55,17 @@ test "a hint against an arrow stays until that's gone, and starting over forgets
 
 test "a wrong tree is free to check again, in whatever order it's drawn" {
   set_time_limit(120s)
-  arrows = [("Cedar", "Dipper"), ("Dipper", "Acorn"), ("Acorn", "Birch")]
+  arrows = trail(["Cedar", "Dipper", "Acorn", "Birch"])
   tab = open_game()
   read_lights(tab, first_tents)
-  for (teller, listener) in arrows { draw(tab, teller, listener) }
-
+  draw_all(tab, arrows)
   tab.click("Check my tree")
   expect remarks(tab) == ["Not quite: 1 arrow is wrong."] and stars(tab) == 2
   for (_, listener) in arrows { rub_out(tab, listener) }
 
   go_to_night(tab, 2)
   go_to_night(tab, 1)
-  for (teller, listener) in arrows.reversed() { draw(tab, teller, listener) }
-
+  draw_all(tab, arrows.reversed())
   tab.click("Check my tree")
   expect remarks(tab) == ["Not quite: 1 arrow is wrong."] and stars(tab) == 2
   draw(tab, "Dipper", "Birch")
@@ -77,9 +75,10 @@ test "a wrong tree is free to check again, in whatever order it's drawn" {
 
 test "an older save opens with its letters, arrows, stars, verdict and hint" {
   set_time_limit(120s)
-  tab = open_read_night(1, [
-    `"arrows":{"tellers":[["dipper","cedar"],["acorn","dipper"],["birch","acorn"]]}`,
-    `"stars":2,"is_checked":true,"is_hinted":true,"is_solved":false`,
+  tab = open_read_night(1, trail(["Cedar", "Dipper", "Acorn", "Birch"]), fields: [
+    `"stars":2`,
+    `"is_checked":true`,
+    `"is_hinted":true`,
   ])
 
   showing: List<Text> = [

@@ -9,19 +9,50 @@ pub fn open_game() -> BrowserTab {
   tab
 }
 
-// Opens a night with all its lights read, from a save in the first release's format. `fields` are
-// the other fields of that night's notes.
-pub fn open_read_night(night: Int, fields: [Str] = [], has_touch: Bool = false) -> BrowserTab {
+pub fn open_phone(width: Int, height: Int) -> BrowserTab {
+  tab = open_blank_tab()
+  tab.add_touch_screen()
+  tab.resize(width, height)
+  tab.visit("/")
+  tab.set_frame_rate(5)
+  tab
+}
+
+// A teller and its listener, by the names that the page shows.
+pub type Arrow = (Text, Text)
+
+// Each of these tents told the next.
+pub fn trail(names: [Str]) -> List<Arrow> {
+  List.filled_by(names.size - 1, i => (Text(names[i]), Text(names[i + 1])))
+}
+
+// These are in the order in which the listeners heard.
+pub fn true_arrows(night: Night) -> List<Arrow> {
+  truth = rumor_for(night)
+  List.filled_by(
+    truth.tents.size - 1,
+    i => (truth.tents[truth.tellers[i + 1]].name.title(), truth.tents[i + 1].name.title()),
+  )
+}
+
+// Opens a night with all its lights read and these arrows drawn, from a save in the first release's
+// format. `fields` are any other fields of that night's notes, in JSON.
+pub fn open_read_night(
+  night: Night,
+  arrows: [Arrow] = [],
+  is_solved: Bool = false,
+  fields: [Str] = [],
+  has_touch: Bool = false,
+) -> BrowserTab {
   positions = List.filled_by(64, position => "{position}").join(",")
   caught = Name.all.map(name => "[\"{name.name}\",[{positions}]]").join(",")
-  notes = fields.map(field => ",{field}").join("")
+  tellers = arrows.map(((teller, listener)) => "[\"{listener}\",\"{teller}\"]").join(",")
+  notes = "\"letters\":\{\"caught\":[{caught}]},\"arrows\":\{\"tellers\":[{tellers.lower_ascii()}]}"
+    + ",\"is_solved\":{is_solved}"
+    + fields.map(field => ",{field}").join("")
   tab = open_blank_tab()
   if has_touch { tab.add_touch_screen() }
-  tab.store(
-    :local,
-    "progress",
-    "\{\"latest_night\":{night},\"inquiries\":[[{night},\{\"letters\":\{\"caught\":[{caught}]}{notes}}]]}",
-  )
+  tab.store(:local, "progress", "\{\"latest_night\":{night},\"inquiries\":[[{night},\{{notes}}]]}")
   tab.visit("/")
   tab.set_frame_rate(5)
   tab
@@ -29,14 +60,8 @@ pub fn open_read_night(night: Int, fields: [Str] = [], has_touch: Bool = false) 
 
 // Opens a night with all its lights read and its true arrows drawn, but for the one to `except`.
 pub fn open_traced_night(night: Night, except: Str = "", has_touch: Bool = false) -> BrowserTab {
-  truth = rumor_for(night)
-  var arrows = List<Text>()
-  for i in 1..truth.tents.size {
-    (listener, teller) = (truth.tents[i].name, truth.tents[truth.tellers[i]].name)
-    if listener.title() != except { arrows.push("[\"{listener.name}\",\"{teller.name}\"]") }
-  }
-
-  open_read_night(night, ["\"arrows\":\{\"tellers\":[{arrows.join(",")}]}"], has_touch: has_touch)
+  arrows = true_arrows(night).filter(((_, listener)) => listener != except)
+  open_read_night(night, arrows, has_touch: has_touch)
 }
 
 pub fn go_to_night(tab: BrowserTab, night: Int) {
@@ -65,6 +90,10 @@ pub fn draw(tab: BrowserTab, teller: Str, listener: Str) {
   tab.click(pin(listener))
 }
 
+pub fn draw_all(tab: BrowserTab, arrows: [Arrow]) {
+  for (teller, listener) in arrows { draw(tab, teller, listener) }
+}
+
 pub fn row(name: Str) -> Text { css("[data-version={name.lower_ascii()}]") }
 
 pub fn name_in_list(name: Str) -> Text { css("[data-version={name.lower_ascii()}] b") }
@@ -90,9 +119,7 @@ pub fn rub_out(tab: BrowserTab, listener: Str) {
 
 pub fn solve_first_night(tab: BrowserTab) {
   read_lights(tab, first_tents)
-  draw(tab, "Cedar", "Dipper")
-  draw(tab, "Dipper", "Acorn")
-  draw(tab, "Dipper", "Birch")
+  draw_all(tab, true_arrows(1))
   tab.click("Check my tree")
   wait(2s)
 }

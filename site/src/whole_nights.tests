@@ -1,6 +1,8 @@
 // Later nights, each played from its first light to its ending.
-import test_tabs { BrowserTab, css, open_blank_tab, role, wait }
-import ./playing { draw, first_tents, go_to_night, open_game, pin, place, read_lights }
+import test_tabs { BrowserTab, css, role, wait }
+import ./playing {
+  draw, draw_all, first_tents, go_to_night, open_game, open_phone, pin, place, read_lights, trail,
+}
 
 with test_tabs
 
@@ -21,7 +23,7 @@ test "on the fourth night, an exact copy has to be drawn the right way round" {
 
   draw(tab, "Birch", "Acorn")
   draw(tab, "Birch", "Cedar")
-  draw_trail(tab, ["Elk", "Grouse", "Fern"])
+  draw_all(tab, trail(["Elk", "Grouse", "Fern"]))
   draw(tab, "Elk", "Dipper")
   draw(tab, "Cedar", "Elk")
   expect tab.is_visible("A ridge stands between Cedar and Elk.")
@@ -30,7 +32,7 @@ test "on the fourth night, an exact copy has to be drawn the right way round" {
   expect tab.texts(css(".remark"))
     == ["Elk didn't tell Dipper. Their words match, but the message didn't go that way."]
 
-  draw_trail(tab, ["Cedar", "Dipper", "Elk"])
+  draw_all(tab, trail(["Cedar", "Dipper", "Elk"]))
   expect tab.texts(css("mark, del")) == ["SOME", "SIXTY", "GLOWING", "HAUNTED", "BOMBED"]
   tab.click("Check my tree")
   wait(2s)
@@ -50,8 +52,10 @@ test "night 24, with twelve tents and two exact copies, leads on to the mist" {
     tab,
     first_tents + ["Elk", "Fern", "Grouse", "Heron", "Ivy", "Juniper", "Kestrel", "Loon"],
   )
-  draw_trail(tab, ["Kestrel", "Juniper", "Grouse", "Fern", "Dipper", "Cedar", "Birch", "Acorn"])
-  draw_trail(tab, ["Kestrel", "Loon", "Heron"])
+  draw_all(tab, trail([
+    "Kestrel", "Juniper", "Grouse", "Fern", "Dipper", "Cedar", "Birch", "Acorn",
+  ]))
+  draw_all(tab, trail(["Kestrel", "Loon", "Heron"]))
   draw(tab, "Juniper", "Ivy")
   draw(tab, "Birch", "Elk")
   tab.click("Check my tree")
@@ -62,10 +66,6 @@ test "night 24, with twelve tents and two exact copies, leads on to the mist" {
   expect not tab.is_visible("That was the last night of camp. Sleep well!")
   tab.click("Next night")
   expect tab.is_visible("Night 25") and tab.is_visible("0 of 4 lights read")
-}
-
-fn draw_trail(tab: BrowserTab, names: [Str]) {
-  for i in 1..names.size { draw(tab, names[i - 1], names[i]) }
 }
 
 const last_arrows = [
@@ -91,11 +91,7 @@ fn expect_last_ending(tab: BrowserTab) {
 
 test "the last night, whose starter is misted, can be played by finger on a phone" {
   set_time_limit(300s)
-  tab = open_blank_tab()
-  tab.add_touch_screen()
-  tab.resize(390, 800)
-  tab.visit("/")
-  tab.set_frame_rate(5)
+  tab = open_phone(390, 800)
   for target in ["Night 1", css("[data-night='36']"), "Quick", "Look at Acorn"] { tab.tap(target) }
 
   for _ in 1..10 {

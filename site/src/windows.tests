@@ -1,17 +1,10 @@
 // The game in windows of different sizes.
-import test_tabs { BrowserTab, css, open_blank_tab, role }
-import ./playing { draw, first_tents, open_read_night, pin, read_lights, solve_first_night }
+import test_tabs { BrowserTab, css, role }
+import ./playing {
+  draw, first_tents, open_phone, open_read_night, pin, read_lights, solve_first_night, trail,
+}
 
 with test_tabs
-
-fn open_phone(width: Int, height: Int) -> BrowserTab {
-  tab = open_blank_tab()
-  tab.add_touch_screen()
-  tab.resize(width, height)
-  tab.visit("/")
-  tab.set_frame_rate(5)
-  tab
-}
 
 fn is_in_window(tab: BrowserTab, target: Str, width: Int, height: Int) -> Bool {
   box = tab.bounding_box(target)
@@ -98,10 +91,11 @@ test "in a window of any size, the stars and the buttons show, and both halves h
 test "on a night of mist, a small phone has room for the buttons and for each place's word" {
   set_time_limit(120s)
   (width, height) = each((568, 280), (320, 568))
-  tab = open_read_night(36, [
-    `"arrows":{"tellers":[["grouse","ivy"],["heron","grouse"],["dipper","heron"],["cedar","elk"]]}`,
-    `"is_checked":true,"hint":{"did_not_tell":["elk","cedar"]}`,
-  ])
+  tab = open_read_night(
+    36,
+    trail(["Ivy", "Grouse", "Heron", "Dipper"]) + trail(["Elk", "Cedar"]),
+    fields: [`"is_checked":true`, `"hint":{"did_not_tell":["elk","cedar"]}`],
+  )
   tab.resize(width, height)
   expect tab.count(css(".remark")) == 2
   expect_controls_in_window(tab, width, height)

@@ -1,5 +1,7 @@
 import test_tabs { css, role, wait }
-import ../playing { draw, first_tents, open_game, read_lights, solve_first_night }
+import ../playing {
+  draw, draw_all, first_tents, open_game, read_lights, solve_first_night, true_arrows,
+}
 
 with test_tabs
 
@@ -55,9 +57,7 @@ test "a double click on Check doesn't skip the ending" {
   set_time_limit(120s)
   tab = open_game()
   read_lights(tab, first_tents)
-  draw(tab, "Cedar", "Dipper")
-  for listener in ["Acorn", "Birch"] { draw(tab, "Dipper", listener) }
-
+  draw_all(tab, true_arrows(1))
   tab.double_click("Check my tree")
   wait(2s)
   expect tab.is_visible("Cedar started it. All they said was")

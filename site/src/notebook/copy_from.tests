@@ -1,8 +1,11 @@
 // On night 25, Elk told Cedar, who is misted and told Acorn, Birch and Dipper. On night 36, Dipper
 // and Ivy are misted.
 import test_tabs { BrowserTab, css, role, wait }
-import ../playing { fill_in, go_to_night, open_game, open_read_night, pin, place, read_lights, row }
-import ./places { draw_true_arrows, guessed }
+import ../playing {
+  draw_all, fill_in, go_to_night, open_game, open_read_night, pin, place, read_lights, row, trail,
+  true_arrows,
+}
+import ./places { guessed }
 
 with test_tabs
 
@@ -50,7 +53,7 @@ test "a copy replaces her words and leaves no link, and the control goes with th
   expect said(tab) == "OUR SLEEPY GUIDE WIPED dropped COMETS"
   tab.type(place("Cedar", 5), "CLEAN")
   expect tab.texts(css("[data-version=birch] .wording")) == ["OUR SLEEPY GUIDE WIPED COMETS"]
-  draw_true_arrows(tab)
+  draw_all(tab, true_arrows(25))
   expect listed(tab) == ["Acorn", "Birch", "Dipper", "Elk"] and tab.count(css(".copy-from")) == 1
   tab.click("Check my tree")
   expect has_stars(tab, 3) and tab.count(css(".mist")) == 0 and tab.count(css(".copy-from")) == 0
@@ -59,7 +62,7 @@ test "a copy replaces her words and leaves no link, and the control goes with th
 test "a verdict outlasts a copy of the same words, and they're paid for when put in by hand" {
   set_time_limit(120s)
   tab = open_read_night(25)
-  draw_true_arrows(tab)
+  draw_all(tab, true_arrows(25))
   copy_from(tab, "Birch")
   tab.click("Check my tree")
   expect remarks(tab) == ["Not quite: 1 word is wrong."] and has_stars(tab, 2)
@@ -75,7 +78,7 @@ test "a verdict outlasts a copy of the same words, and they're paid for when put
 test "a hint about a word stays until a copy brings that word" {
   set_time_limit(120s)
   tab = open_read_night(25)
-  draw_true_arrows(tab)
+  draw_all(tab, true_arrows(25))
   copy_from(tab, "Elk")
   tab.click("Hint")
   expect remarks(tab) == ["Cedar has COMETS in place 6."] and has_stars(tab, 2)
@@ -224,10 +227,8 @@ test "dragging the mouse from the control doesn't drag the row" {
 test "at the foot of the deepest tree, the control fits its row and reaches the last tent" {
   set_time_limit(120s)
   (width, height) = each((320, 568), (568, 280))
-  trail =
-    "acorn birch cedar elk fern grouse heron juniper kestrel loon ivy dipper".split(' ').list()
-  arrows = List.filled_by(11, i => "[\"{trail[i + 1]}\",\"{trail[i]}\"]").join(",")
-  tab = open_read_night(36, ["\"arrows\":\{\"tellers\":[{arrows}]}"], has_touch: true)
+  names = "Acorn Birch Cedar Elk Fern Grouse Heron Juniper Kestrel Loon Ivy Dipper".split(' ')
+  tab = open_read_night(36, trail(names.list()), has_touch: true)
   tab.resize(width, height)
   for name in ["Ivy", "Dipper"] {
     expect_inside_row(tab, name)

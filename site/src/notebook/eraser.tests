@@ -1,7 +1,8 @@
 import random
 import test_tabs { BrowserTab, css, wait }
 import ../playing {
-  draw, name_in_list, open_read_night, open_traced_night, rub_out, teller_in_list, whole_row,
+  draw_all, name_in_list, open_read_night, open_traced_night, rub_out, teller_in_list, true_arrows,
+  whole_row,
 }
 
 with test_tabs
@@ -22,9 +23,7 @@ test "a tap on the bare end of a row chooses it, and a tap on the eraser that th
   set_time_limit(120s)
   tab = open_read_night(1, has_touch: true)
   tab.resize(390, 800)
-  draw(tab, "Cedar", "Dipper")
-  for listener in ["Acorn", "Birch"] { draw(tab, "Dipper", listener) }
-
+  draw_all(tab, true_arrows(1))
   expect not tab.is_visible(eraser("Acorn"))
   touch(tab, "Acorn", 20.0)
   expect tab.is_visible("3 of 3 arrows")

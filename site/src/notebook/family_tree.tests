@@ -1,7 +1,7 @@
 import test_tabs { BrowserTab, css }
 import ../playing {
-  draw, fill_in, first_tents, name_in_list, open_game, open_read_night, pin, place, read_lights,
-  row,
+  Arrow, draw, fill_in, first_tents, name_in_list, open_game, open_read_night, pin, place,
+  read_lights, row, trail, true_arrows,
 }
 import ../rules/nights { last_night }
 
@@ -108,13 +108,13 @@ fn result_of_drag(tab: BrowserTab, from: Str, to: Str) -> (List<Text>, List<Text
 
 test "every arrow has the same result in the list as on the map" {
   set_time_limit(300s)
-  notes = each(
-    `"arrows":{"tellers":[["dipper","cedar"],["acorn","dipper"],["birch","acorn"]]}`,
-    `"arrows":{"tellers":[["acorn","dipper"],["birch","dipper"],["cedar","dipper"]]}`,
-    `"arrows":{"tellers":[["acorn","birch"],["cedar","dipper"]]}`,
-    `"arrows":{"tellers":[["dipper","cedar"],["acorn","dipper"],["birch","dipper"]]},"is_solved":true`,
+  (arrows, is_solved): (List<Arrow>, Bool) = each(
+    (trail(["Cedar", "Dipper", "Acorn", "Birch"]), false),
+    ([("Dipper", "Acorn"), ("Dipper", "Birch"), ("Dipper", "Cedar")], false),
+    ([("Birch", "Acorn"), ("Dipper", "Cedar")], false),
+    (true_arrows(1), true),
   )
-  tab = open_read_night(1, [notes])
+  tab = open_read_night(1, arrows, is_solved: is_solved)
   for teller in first_tents {
     for listener in first_tents {
       if teller == listener { continue }
@@ -126,9 +126,7 @@ test "every arrow has the same result in the list as on the map" {
 
 test "on a night of mist too, a row that's dropped on a name has the same result as on the map" {
   set_time_limit(300s)
-  tab = open_read_night(25, [
-    each(`"stars":3`, `"arrows":{"tellers":[["cedar","elk"],["acorn","cedar"]]}`),
-  ])
+  tab = open_read_night(25, each(List<Arrow>(), trail(["Elk", "Cedar", "Acorn"])))
   tab.resize(320, 1400)
   names = first_tents[..] + ["Elk"]
   for teller in names {
@@ -205,7 +203,7 @@ test "a touch that's interrupted draws nothing, and nor does the next tap" {
 
 test "no row moves when an eraser appears" {
   set_time_limit(120s)
-  tab = open_read_night(1, [`"arrows":{"tellers":[["acorn","birch"],["cedar","dipper"]]}`])
+  tab = open_read_night(1, [("Birch", "Acorn"), ("Dipper", "Cedar")])
   rows = tab.bounding_boxes(css(".version"))
   for name in ["Acorn", "Cedar"] {
     tab.hover(row(name))
@@ -233,15 +231,12 @@ test "the rows that a chosen tent can't see say so, whether or not they've been 
 
 test "choosing a tent moves no row, in a window of any shape" {
   set_time_limit(240s)
-  (night, notes) = each(
-    (1, `"stars":3`),
-    (14, `"stars":3`),
-    (
-      last_night,
-      `"arrows":{"tellers":[["birch","acorn"],["cedar","birch"],["dipper","cedar"],["elk","dipper"]]}`,
-    ),
+  (night, arrows) = each(
+    (1, List<Arrow>()),
+    (14, []),
+    (last_night, trail(["Acorn", "Birch", "Cedar", "Dipper", "Elk"])),
   )
-  tab = open_read_night(night, [notes])
+  tab = open_read_night(night, arrows)
   if night == last_night {
     fill_in(tab, "Dipper", "dropped SPECTRAL TITANS CONQUERED FORBIDDEN SHEETS")
   }
@@ -279,19 +274,13 @@ fn expect_folds_level(tab: BrowserTab, names: [Str]) {
 
 test "the arrow that folds a branch is level with its tent's name" {
   set_time_limit(120s)
-  (night, notes, branches) = each(
-    (
-      25,
-      `"arrows":{"tellers":[["cedar","elk"],["acorn","cedar"],["birch","cedar"],["dipper","cedar"]]}`,
-      ["Elk", "Cedar"],
-    ),
-    (
-      1,
-      `"arrows":{"tellers":[["dipper","cedar"],["acorn","dipper"],["birch","dipper"]]},"is_solved":true`,
-      ["Cedar", "Dipper"],
-    ),
+  (night, is_solved, branches) = each((25, false, ["Elk", "Cedar"]), (1, true, ["Cedar", "Dipper"]))
+  tab = open_read_night(
+    night,
+    true_arrows(night),
+    is_solved: is_solved,
+    has_touch: each(false, true),
   )
-  tab = open_read_night(night, [notes], has_touch: each(false, true))
   for (width, height) in [(1280, 800), (390, 800), (320, 568), (1920, 1080)] {
     tab.resize(width, height)
     expect_folds_level(tab, branches)

@@ -1,7 +1,7 @@
 // On night 25, Elk told Cedar, who is misted and told Acorn, Birch and Dipper.
 import test_tabs { BrowserTab, css, role, wait }
 import ../playing {
-  draw, fill_in, go_to_night, open_game, open_read_night, pin, place, read_lights,
+  draw_all, fill_in, go_to_night, open_game, open_read_night, pin, place, read_lights, true_arrows,
 }
 
 with test_tabs
@@ -12,11 +12,6 @@ fn offered(tab: BrowserTab, number: Int) -> List<Text> {
 
 pub fn guessed(tab: BrowserTab, name: Str = "Cedar") -> List<Text> {
   [1, 2, 3, 4, 5, 6].map(number => tab.value(place(name, number)))
-}
-
-pub fn draw_true_arrows(tab: BrowserTab) {
-  draw(tab, "Elk", "Cedar")
-  for listener in ["Acorn", "Birch", "Dipper"] { draw(tab, "Cedar", listener) }
 }
 
 test "six numbered places start empty, and offer only the words that she has read" {
@@ -55,7 +50,7 @@ test "the row is marked, and marks others, only while all six places are filled"
 test "checking needs every place, guesses outlast a reload, and the right ones lift the mist" {
   set_time_limit(120s)
   tab = open_read_night(25)
-  draw_true_arrows(tab)
+  draw_all(tab, true_arrows(25))
   fill_in(tab, "Cedar", "OUR SLEEPY GUIDE WIPED CLEAN")
   expect tab.is_disabled("Check my tree") and tab.is_visible("5 of 6 words")
   tab.reload()
@@ -73,7 +68,7 @@ test "checking needs every place, guesses outlast a reload, and the right ones l
 test "a verdict and a hint show for a wrong word, and starting over clears the places" {
   set_time_limit(120s)
   tab = open_read_night(25)
-  draw_true_arrows(tab)
+  draw_all(tab, true_arrows(25))
   fill_in(tab, "Cedar", "OUR SLEEPY GUIDE WIPED dropped SPOONS")
   tab.click("Check my tree")
   tab.click("Hint")

@@ -1,6 +1,6 @@
 import test_tabs { BrowserTab, css }
 import ../playing {
-  draw, fill_in, name_in_list, open_read_night, open_traced_night, pin, row, whole_row,
+  draw, fill_in, name_in_list, open_read_night, open_traced_night, pin, row, true_arrows, whole_row,
 }
 import ../rules/guessing
 import ../rules/message { spell }
@@ -146,7 +146,5 @@ test "each night's answer follows from its marks and shadows, with no word being
     }
   }
 
-  expect arrows == Set.of(List.filled_by(truth.tents.size - 1, i => {
-    (truth.tents[truth.tellers[i + 1]].name.title(), truth.tents[i + 1].name.title())
-  }))
+  expect arrows == Set.of(true_arrows(night))
 }

@@ -6,7 +6,7 @@ with test_tabs
 
 test "on every night, the starter's bubble is in the valley, and covers no name and no light" {
   set_time_limit(120s)
-  tab = open_read_night(each(1..=last_night), [`"is_solved":true`])
+  tab = open_read_night(each(1..=last_night), is_solved: true)
   wait(2s)
   for (width, height) in [(390, 800), (640, 360), (1280, 800)] {
     tab.resize(width, height)
