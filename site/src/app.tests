@@ -22,9 +22,9 @@ test "the largest night fits a phone, and choosing a tent leaves the map where i
   expect tab.bounding_box(css(".sketch-map")) == map
   expect not tab.overflows_horizontally(css("html"))
     and not tab.overflows_horizontally(css(".sheet"))
-  rows = tab.bounding_boxes(css(".version"))
-  expect rows.size > 1
-  for i in 1..rows.size { expect rows[i].y >= rows[i - 1].y + rows[i - 1].height }
+  boxes = tab.bounding_boxes(css(".version"))
+  expect boxes.size > 1
+  for i in 1..boxes.size { expect boxes[i].y >= boxes[i - 1].y + boxes[i - 1].height }
 }
 
 test "random clicks and reloads don't break the page" {

@@ -1,6 +1,7 @@
 import test_tabs { BrowserTab, becomes_true, css, wait }
-import ./playing { go_to_night, light, open_game, spelled }
+import ./playing { go_to_night, light, open_game }
 import ./rules/nights { last_night, rumor_for }
+import ./showing { middle, spelled }
 
 with test_tabs
 
@@ -67,11 +68,11 @@ test "a quick pace spells a message sooner" {
 test "the pace outlasts a reload" {
   set_time_limit(120s)
   tab = open_game()
-  chosen = css(".pace [aria-pressed=true]")
-  expect tab.texts(chosen) == ["Steady"]
+  pressed = css(".pace [aria-pressed=true]")
+  expect tab.texts(pressed) == ["Steady"]
   tab.click("Quick")
   tab.reload()
-  expect tab.texts(chosen) == ["Quick"]
+  expect tab.texts(pressed) == ["Quick"]
   tab.click(light("cedar"))
   wait(7s)
   expect spelled(tab) == "TWO DAMP MICE FOUND OUR TOAST"
@@ -102,14 +103,14 @@ test "pips point to the unread lights, and Next light goes through them all" {
   expect not tab.is_visible("Next light") and tab.count(css(".pip")) == 0
 }
 
-fn middle_of(tab: BrowserTab, target: Str) -> (F64, F64) {
-  box = tab.bounding_box(target)
-  (box.x + box.width / 2.0, box.y + box.height / 2.0)
+// Where a tent's light is in the window.
+fn lens_of(tab: BrowserTab, name: Str) -> (F64, F64) {
+  middle(tab.bounding_box(css("[data-tent={name}] .lens")))
 }
 
 fn is_centered(tab: BrowserTab, name: Str) -> Bool {
-  (x, y) = middle_of(tab, css("[data-tent={name}] .lens"))
-  (ring_x, ring_y) = middle_of(tab, css(".ring circle"))
+  (x, y) = lens_of(tab, name)
+  (ring_x, ring_y) = middle(tab.bounding_box(css(".ring circle")))
   (x - ring_x).hypot(y - ring_y) < 3.0
 }
 
@@ -213,12 +214,12 @@ fn sweep_to(tab: BrowserTab, name: Str) {
   pane = tab.bounding_box(css(".lookout"))
   (x, y) = (pane.width / 2.0, pane.height / 2.0)
   loop {
-    light_at = middle_of(tab, css("[data-tent={name}] .lens"))
+    light_at = lens_of(tab, name)
     across = (pane.x + x - light_at.0).clamp(-0.9 * x, 0.9 * x)
     down = (pane.y + y - light_at.1).clamp(-0.9 * y, 0.9 * y)
     if across.hypot(down) < 10.0 { return }
     drag_by(tab, across, down)
-    after = middle_of(tab, css("[data-tent={name}] .lens"))
+    after = lens_of(tab, name)
     if (after.0 - light_at.0).hypot(after.1 - light_at.1) < 1.0 { return }
   }
 }
@@ -275,10 +276,9 @@ test "once the ring shows, any light can be swept into it, and a chosen one foll
     expect tab.is_visible("{tent.name.title()} tent")
 
     tab.click("Look at {tent.name.title()}")
-    lens = css("[data-tent={tent.name.name}] .lens")
-    before = middle_of(tab, lens)
+    before = lens_of(tab, tent.name.name)
     drag_by(tab, 8.0, 8.0)
-    after = middle_of(tab, lens)
+    after = lens_of(tab, tent.name.name)
     expect (after.0 - before.0 - 8.0).hypot(after.1 - before.1 - 8.0) < 1.0
   }
 }
@@ -288,9 +288,9 @@ test "a sweep can start at the very edge of a wide window" {
   tab = open_game()
   tab.resize(2200, 600)
   tab.click("Zoom in")
-  before = middle_of(tab, css("[data-tent=birch] .lens"))
+  before = lens_of(tab, "birch")
   tab.point_at(css(".lookout"), 5.0, 300.0)
   tab.pointer_down()
   tab.point_at(css(".lookout"), 55.0, 300.0)
-  expect (middle_of(tab, css("[data-tent=birch] .lens")).0 - before.0 - 50.0).abs() < 1.0
+  expect (lens_of(tab, "birch").0 - before.0 - 50.0).abs() < 1.0
 }

@@ -1,5 +1,6 @@
 import test_tabs { css, wait }
 import ./playing { draw, first_tents, go_to_night, open_game, pin, read_lights, solve_first_night }
+import ./showing { stars }
 
 with test_tabs
 
@@ -14,7 +15,7 @@ test "a solved night keeps its stars, and the next begins with an empty notebook
   expect tab.count(css(".pin[aria-pressed=true]")) == 0
   tab.reload()
   tab.click("Night 2")
-  expect tab.attribute(css("[data-night='1'] .stars"), "aria-label") == "3 of 3 stars"
+  expect stars(tab, within: "[data-night='1']") == 3
   expect tab.count(css("dialog .stars")) == 1
   tab.click(css("[data-night='24']"))
   expect tab.count(css(".camp")) == 12

@@ -1,5 +1,5 @@
 import test_tabs { css, wait }
-import ./playing { draw, open_game, pin, read_lights }
+import ./playing { draw, open_game, pin, read_lights, row }
 
 with test_tabs
 
@@ -33,7 +33,7 @@ test "the keyboard is enough to read lights and draw an arrow" {
 test "N turns to the next light after one was chosen from the list" {
   set_time_limit(120s)
   tab = open_game()
-  tab.click(css("[data-version=acorn]"))
+  tab.click(row("acorn"))
   wait(1.5s)
   expect tab.is_visible("Acorn tent")
   tab.press("n")
@@ -48,7 +48,7 @@ test "the keys that the help lists work wherever the focus is" {
   read_lights(tab, ["Acorn", "Birch"])
   draw(tab, "Acorn", "Birch")
   tab.click("Slow")
-  tab.click(css("[data-version=birch]"))
+  tab.click(row("birch"))
   tab.focus("Night 1")
   var stops = List<Text>()
   while tab.count(css(":focus")) == 1 and not stops.has(tab.name_of(css(":focus"))) {

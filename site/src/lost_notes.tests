@@ -1,5 +1,6 @@
-import test_tabs { BrowserTab, css, role, wait }
+import test_tabs { BrowserTab, css, wait }
 import ./playing { draw, go_to_night, open_game, open_read_night, read_lights, solve_first_night }
+import ./showing { stars }
 
 with test_tabs
 
@@ -24,7 +25,7 @@ test "a save that's cut short brings a notice, and a fresh night that can be pla
   tab.reload()
   expect shows_notice(tab) and tab.is_visible("0 of 4 lights read")
   solve_first_night(tab)
-  expect tab.is_visible("Next night") and tab.is_visible(role(:img, "3 of 3 stars"))
+  expect tab.is_visible("Next night") and stars(tab) == 3
   expect shows_notice(tab) and tab.stored(:local, "progress.unread") == cut
 }
 
@@ -78,5 +79,5 @@ test "a save that was edited by hand is believed, if it can be read" {
   set_time_limit(120s)
   tab = open_read_night(1, is_solved: true, fields: [`"stars":2`])
   expect not shows_notice(tab)
-  expect tab.is_visible("Next night") and tab.is_visible(role(:img, "2 of 3 stars"))
+  expect tab.is_visible("Next night") and stars(tab) == 2
 }

@@ -1,6 +1,7 @@
 // On night 25, Elk told Cedar, who is misted and told Acorn, Birch and Dipper.
 import test_tabs { BrowserTab, becomes_true, css, role, wait }
-import ./playing { go_to_night, light, open_game, open_read_night, pin, spelled }
+import ./playing { go_to_night, light, open_game, open_read_night, pin }
+import ./showing { chosen, spelled }
 
 with test_tabs
 
@@ -52,7 +53,7 @@ test "a misted tent can be chosen and joined before any light is read" {
   tab.click("Look at Acorn")
   tab.click(pin("Cedar"))
   wait(10s)
-  expect tab.texts(css(".picked b")) == ["Cedar"] and tab.is_visible("1 of 4 lights read")
+  expect chosen(tab) == ["Cedar"] and tab.is_visible("1 of 4 lights read")
   tab.click(pin("Acorn"))
   expect tab.count(css(".arrow[data-to=acorn]")) == 1
 }

@@ -1,14 +1,11 @@
 // What a hint or a wrong tree costs, and how long it lasts.
-import test_tabs { BrowserTab, css }
+import test_tabs
 import ./playing {
   draw, draw_all, first_tents, go_to_night, open_game, open_read_night, read_lights, rub_out, trail,
 }
+import ./showing { remarks, stars }
 
 with test_tabs
-
-fn remarks(tab: BrowserTab) -> List<Text> { tab.texts(css(".remark")) }
-
-fn stars(tab: BrowserTab) -> Int { tab.count(css(".tally .earned")) }
 
 test "a hint stays until its arrow is drawn, and is free the second time" {
   set_time_limit(120s)

@@ -1,5 +1,6 @@
 import test_tabs { BrowserTab, css }
 import ./playing { draw, first_tents, open_game, open_read_night, pin, read_lights }
+import ./showing { refusals }
 
 with test_tabs
 
@@ -50,11 +51,11 @@ test "only the latest refusal shows, until it's dismissed or its time is up" {
   draw(tab, "Cedar", "Acorn")
   test_tabs.wait(3s)
   draw(tab, "Cedar", "Birch")
-  expect tab.texts(css(".toast")) == ["A ridge stands between Cedar and Birch. ×"]
+  expect refusals(tab) == ["A ridge stands between Cedar and Birch. ×"]
   test_tabs.wait(3s)
-  expect tab.count(css(".toast")) == 1
+  expect refusals(tab).size == 1
   if each(true, false) { tab.click("Dismiss") } else { test_tabs.wait(3s) }
-  expect tab.count(css(".toast")) == 0
+  expect refusals(tab) == []
 }
 
 test "choosing a tent twice, or going on to an unread one, draws nothing" {

@@ -71,8 +71,6 @@ pub fn go_to_night(tab: BrowserTab, night: Int) {
 
 pub fn light(name: Str) -> Text { css("[data-tent={name}] .target") }
 
-pub fn spelled(tab: BrowserTab) -> Text { tab.texts(css(".letters")).join("") }
-
 pub const first_tents = ["Acorn", "Birch", "Cedar", "Dipper"]
 
 pub fn read_lights(tab: BrowserTab, names: [Str]) {
@@ -101,15 +99,6 @@ pub fn name_in_list(name: Str) -> Text { css("[data-version={name.lower_ascii()}
 // A row from edge to edge, with its indent, the arrow that folds it and its eraser.
 pub fn whole_row(name: Str) -> Text {
   css("[role=treeitem]:has([data-version={name.lower_ascii()}])")
-}
-
-// Who told a tent, going by the row that it's under in the list.
-pub fn teller_in_list(tab: BrowserTab, listener: Str) -> Text? {
-  names = tab.texts(css(".version b"))
-  level = tab.attribute(whole_row(listener), "aria-level")?.to_int() else panic("a row has a level")
-  names[..names.find(listener) else panic("{listener} has a row")].last_where(
-    name => tab.attribute(whole_row(name), "aria-level") == "{level - 1}"
-  )
 }
 
 pub fn rub_out(tab: BrowserTab, listener: Str) {

@@ -1,14 +1,13 @@
 // Sight is judged in the picture, so what's drawn has to be what the rules go by.
-import test_tabs { BoundingBox, BrowserTab, css }
+import test_tabs { BrowserTab, css }
 import ./playing { go_to_night, open_game, pin, read_lights }
 import ./rules/nights { last_night, rumor_for }
 import ./rules/rumor { Rumor }
 import ./rules/sight { Point, can_see }
 import ./notebook/strokes
+import ./showing { middle }
 
 with test_tabs
-
-fn middle(box: BoundingBox) -> (F64, F64) { (box.x + box.width / 2.0, box.y + box.height / 2.0) }
 
 // The outermost tents give the drawing's scale, and all else on the screen has to agree with that.
 fn expect_drawn(tab: BrowserTab, truth: Rumor, crags: Str, lights: Str) {

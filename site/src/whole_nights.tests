@@ -1,8 +1,9 @@
 // Later nights, each played from its first light to its ending.
-import test_tabs { BrowserTab, css, role, wait }
+import test_tabs { BrowserTab, css, wait }
 import ./playing {
   draw, draw_all, first_tents, go_to_night, open_game, open_phone, pin, place, read_lights, trail,
 }
+import ./showing { chosen, remarks, stars }
 
 with test_tabs
 
@@ -29,7 +30,7 @@ test "on the fourth night, an exact copy has to be drawn the right way round" {
   expect tab.is_visible("A ridge stands between Cedar and Elk.")
   expect tab.is_disabled("Check my tree")
   tab.click("Hint")
-  expect tab.texts(css(".remark"))
+  expect remarks(tab)
     == ["Elk didn't tell Dipper. Their words match, but the message didn't go that way."]
 
   draw_all(tab, trail(["Cedar", "Dipper", "Elk"]))
@@ -38,7 +39,7 @@ test "on the fourth night, an exact copy has to be drawn the right way round" {
   wait(2s)
   expect tab.is_visible("Birch started it. All they said was")
   expect tab.texts(css(".reveal p")) == ["“SOME SMALL DUCKS PASSED RED CANOES”"]
-  expect tab.is_visible(role(:img, "2 of 3 stars")) and tab.count(css(".beam")) == 6
+  expect stars(tab) == 2 and tab.count(css(".beam")) == 6
   expect tab.count(css(".beam[d='M818 682L1076 640']")) == 1
   tab.click("Next night")
   expect tab.is_visible("Night 5") and tab.is_visible("0 of 8 lights read")
@@ -62,7 +63,7 @@ test "night 24, with twelve tents and two exact copies, leads on to the mist" {
   wait(2s)
   expect tab.is_visible("Kestrel started it. All they said was")
   expect tab.texts(css(".reveal p")) == ["“MY AUNT SENT PLAIN OAT BARS”"]
-  expect tab.is_visible(role(:img, "3 of 3 stars")) and tab.count(css(".beam")) == 11
+  expect stars(tab) == 3 and tab.count(css(".beam")) == 11
   expect not tab.is_visible("That was the last night of camp. Sleep well!")
   tab.click("Next night")
   expect tab.is_visible("Night 25") and tab.is_visible("0 of 4 lights read")
@@ -84,7 +85,7 @@ fn expect_last_ending(tab: BrowserTab) {
   wait(2s)
   expect tab.is_visible("Ivy started it. All they said was")
   expect tab.texts(css(".reveal p")) == ["“ALL TIRED CAMPERS FOLDED THEIR SHEETS”"]
-  expect tab.is_visible(role(:img, "3 of 3 stars")) and tab.count(css(".beam")) == 11
+  expect stars(tab) == 3 and tab.count(css(".beam")) == 11
   expect tab.is_visible("That was the last night of camp. Sleep well!")
   expect not tab.is_visible("Next night") and tab.count(css(".mist")) == 0
 }
@@ -109,7 +110,7 @@ test "the last night, whose starter is misted, can be played by finger on a phon
   for (name, text) in last_guesses {
     for i, word in text.split(' ').list() {
       tab.tap(place(name, i + 1))
-      expect tab.is_focused(place(name, i + 1)) and tab.count(css(".picked")) == 0
+      expect tab.is_focused(place(name, i + 1)) and chosen(tab) == []
       tab.press("escape")
       tab.type(place(name, i + 1), word)
     }

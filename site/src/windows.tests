@@ -1,8 +1,9 @@
 // The game in windows of different sizes.
-import test_tabs { BrowserTab, css, role }
+import test_tabs { BrowserTab, css }
 import ./playing {
   draw, first_tents, open_phone, open_read_night, pin, read_lights, solve_first_night, trail,
 }
+import ./showing { remarks, stars }
 
 with test_tabs
 
@@ -24,8 +25,7 @@ test "on a phone held sideways, the stars and the buttons show, and a night can 
   expect_controls_in_window(tab, width, height)
   solve_first_night(tab)
   expect tab.is_visible("Cedar started it. All they said was")
-  expect tab.is_visible(role(:img, "3 of 3 stars"))
-    and is_in_window(tab, "Next night", width, height)
+  expect stars(tab) == 3 and is_in_window(tab, "Next night", width, height)
 }
 
 test "on a phone held sideways, a refusal doesn't cover the notebook" {
@@ -97,7 +97,7 @@ test "on a night of mist, a small phone has room for the buttons and for each pl
     fields: [`"is_checked":true`, `"hint":{"did_not_tell":["elk","cedar"]}`],
   )
   tab.resize(width, height)
-  expect tab.count(css(".remark")) == 2
+  expect remarks(tab).size == 2
   expect_controls_in_window(tab, width, height)
   expect tab.bounding_box(css(".sheet")).height >= 84.0
   expect not tab.overflows_horizontally(css(".sheet"))

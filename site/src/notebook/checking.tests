@@ -1,7 +1,8 @@
-import test_tabs { css, role, wait }
+import test_tabs { css, wait }
 import ../playing {
   draw, draw_all, first_tents, open_game, read_lights, solve_first_night, true_arrows,
 }
+import ../showing { remarks, rows, stars }
 
 with test_tabs
 
@@ -11,14 +12,14 @@ test "the right tree reveals who started it and what they said, and then stays a
   solve_first_night(tab)
   expect tab.is_visible("Cedar started it. All they said was")
   expect tab.is_visible("“TWO DAMP MICE FOUND OUR TOAST”")
-  expect tab.is_visible(role(:img, "3 of 3 stars")) and tab.count(css(".beam")) == 3
+  expect stars(tab) == 3 and tab.count(css(".beam")) == 3
   expect tab.attribute(css(".confession"), "transform") == "translate(1078 467)"
   for beam in ["M1078 467L1379 700", "M1379 700L295 601", "M1379 700L588 733"] {
     expect tab.count(css(".beam[d='{beam}']")) == 1
   }
 
   draw(tab, "Dipper", "Cedar")
-  expect tab.texts(css(".version b")) == ["Cedar", "Dipper", "Acorn", "Birch"]
+  expect rows(tab) == ["Cedar", "Dipper", "Acorn", "Birch"]
 }
 
 test "a tree can't be checked until every light is read and every arrow drawn" {
@@ -39,18 +40,18 @@ test "a wrong tree and a hint each cost a star, and the tree can then be mended"
   for listener in ["Acorn", "Birch", "Cedar"] { draw(tab, "Dipper", listener) }
 
   tab.click("Check my tree")
-  expect tab.is_visible(role(:img, "2 of 3 stars")) and tab.is_disabled("Check my tree")
+  expect stars(tab) == 2 and tab.is_disabled("Check my tree")
   tab.click("Hint")
-  expect tab.texts(css(".remark")) == [
+  expect remarks(tab) == [
     "Not quite: 1 arrow is wrong.",
     "Dipper didn't tell Cedar. Rumors only get wilder, so PIRATE wouldn't turn into OUR.",
   ]
 
   draw(tab, "Cedar", "Dipper")
-  expect tab.count(css(".remark")) == 0 and tab.count(css(".reveal")) == 0
+  expect remarks(tab) == [] and tab.count(css(".reveal")) == 0
   tab.click("Check my tree")
   wait(2s)
-  expect tab.is_visible(role(:img, "1 of 3 stars")) and tab.count(css(".reveal")) == 1
+  expect stars(tab) == 1 and tab.count(css(".reveal")) == 1
 }
 
 test "a double click on Check doesn't skip the ending" {

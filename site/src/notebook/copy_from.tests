@@ -6,6 +6,7 @@ import ../playing {
   true_arrows,
 }
 import ./places { guessed }
+import ../showing { chosen, remarks, stars }
 
 with test_tabs
 
@@ -27,20 +28,14 @@ fn listed(tab: BrowserTab, name: Str = "Cedar") -> List<Text> {
 
 pub fn said(tab: BrowserTab, name: Str = "Cedar") -> Text { guessed(tab, name: name).join(" ") }
 
-fn has_stars(tab: BrowserTab, count: Int) -> Bool {
-  tab.is_visible(role(:img, "{count} of 3 stars"))
-}
-
-fn remarks(tab: BrowserTab) -> List<Text> { tab.texts(css(".remark")) }
-
 test "a copy fills the six places for free, draws no arrow and outlasts a reload" {
   set_time_limit(120s)
   tab = open_read_night(25)
   expect listed(tab) == ["Acorn", "Birch", "Dipper", "Elk"]
   copy_from(tab, "Elk")
-  expect said(tab) == "OUR SLEEPY GUIDE WIPED CLEAN SPOONS" and has_stars(tab, 3)
+  expect said(tab) == "OUR SLEEPY GUIDE WIPED CLEAN SPOONS" and stars(tab) == 3
   expect tab.is_visible("0 of 4 arrows") and tab.is_visible("6 of 6 words")
-  expect tab.texts(css(".copy-from")) == ["Copy from"] and tab.count(css(".picked")) == 0
+  expect tab.texts(css(".copy-from")) == ["Copy from"] and chosen(tab) == []
   tab.reload()
   expect said(tab) == "OUR SLEEPY GUIDE WIPED CLEAN SPOONS"
 }
@@ -56,7 +51,7 @@ test "a copy replaces her words and leaves no link, and the control goes with th
   draw_all(tab, true_arrows(25))
   expect listed(tab) == ["Acorn", "Birch", "Dipper", "Elk"] and tab.count(css(".copy-from")) == 1
   tab.click("Check my tree")
-  expect has_stars(tab, 3) and tab.count(css(".mist")) == 0 and tab.count(css(".copy-from")) == 0
+  expect stars(tab) == 3 and tab.count(css(".mist")) == 0 and tab.count(css(".copy-from")) == 0
 }
 
 test "a verdict outlasts a copy of the same words, and they're paid for when put in by hand" {
@@ -65,14 +60,14 @@ test "a verdict outlasts a copy of the same words, and they're paid for when put
   draw_all(tab, true_arrows(25))
   copy_from(tab, "Birch")
   tab.click("Check my tree")
-  expect remarks(tab) == ["Not quite: 1 word is wrong."] and has_stars(tab, 2)
+  expect remarks(tab) == ["Not quite: 1 word is wrong."] and stars(tab) == 2
   copy_from(tab, "Dipper")
   expect remarks(tab) == ["Not quite: 1 word is wrong."]
   copy_from(tab, "Acorn")
   expect remarks(tab) == []
   fill_in(tab, "Cedar", "OUR SLEEPY GUIDE WIPED dropped COMETS")
   tab.click("Check my tree")
-  expect remarks(tab) == ["Not quite: 1 word is wrong."] and has_stars(tab, 2)
+  expect remarks(tab) == ["Not quite: 1 word is wrong."] and stars(tab) == 2
 }
 
 test "a hint about a word stays until a copy brings that word" {
@@ -81,13 +76,13 @@ test "a hint about a word stays until a copy brings that word" {
   draw_all(tab, true_arrows(25))
   copy_from(tab, "Elk")
   tab.click("Hint")
-  expect remarks(tab) == ["Cedar has COMETS in place 6."] and has_stars(tab, 2)
+  expect remarks(tab) == ["Cedar has COMETS in place 6."] and stars(tab) == 2
   copy_from(tab, "Elk")
   expect remarks(tab) == ["Cedar has COMETS in place 6."]
   copy_from(tab, "Acorn")
   expect remarks(tab) == []
   tab.click("Hint")
-  expect remarks(tab) == ["Cedar has WIPED in place 4."] and has_stars(tab, 1)
+  expect remarks(tab) == ["Cedar has WIPED in place 4."] and stars(tab) == 1
 }
 
 test "a light is listed, but can't be copied until she has read it to its end" {
@@ -105,7 +100,7 @@ test "a light is listed, but can't be copied until she has read it to its end" {
   tab.point_at(role(:menu), 30.0, 20.0)
   tab.pointer_down()
   tab.pointer_up()
-  expect guessed(tab) == ["", "", "", "", "", ""] and tab.count(css(".picked")) == 0
+  expect guessed(tab) == ["", "", "", "", "", ""] and chosen(tab) == []
   wait(7s)
   tab.click(item("Acorn"))
   expect said(tab) == "OUR SLEEPY GUIDE JUGGLED CLEAN COMETS"
@@ -186,9 +181,9 @@ test "the page's keys work on the control, and Escape closes its menu first" {
   tab.click(pin("Cedar"))
   tab.press_in(control("Cedar"), "enter")
   tab.press("escape")
-  expect tab.count(role(:menu)) == 0 and tab.count(css(".picked")) == 1
+  expect tab.count(role(:menu)) == 0 and chosen(tab) == ["Cedar"]
   tab.press("escape")
-  expect tab.count(css(".picked")) == 0 and tab.is_focused(control("Cedar"))
+  expect chosen(tab) == [] and tab.is_focused(control("Cedar"))
   tab.press("n")
   wait(1.5s)
   expect tab.is_visible("Acorn tent")

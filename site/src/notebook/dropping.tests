@@ -1,7 +1,8 @@
 // Where a row that's dragged in the list lands.
 import random
-import test_tabs { BrowserTab, becomes_true, css, role, wait }
-import ../playing { name_in_list, open_traced_night, pin, place, teller_in_list, whole_row }
+import test_tabs { BrowserTab, becomes_true, css, wait }
+import ../playing { name_in_list, open_traced_night, pin, place, whole_row }
+import ../showing { outline, refusals, rows, stars }
 
 with test_tabs
 
@@ -40,7 +41,7 @@ fn drop_on(tab: BrowserTab, hand: Hand, listener: Str, teller: Str, y: F64) {
 
 fn expect_solved_with_three_stars(tab: BrowserTab) {
   tab.click("Check my tree")
-  expect tab.is_visible("Next night") and tab.is_visible(role(:img, "3 of 3 stars"))
+  expect tab.is_visible("Next night") and stars(tab) == 3
 }
 
 test "a drop near the top or the bottom of a row is a drop on that tent" {
@@ -50,7 +51,7 @@ test "a drop near the top or the bottom of a row is a drop on that tent" {
   fit_window(tab, hand)
   height = tab.bounding_box(whole_row("Grouse")).height
   drop_on(tab, hand, "Fern", "Grouse", each(2.0, 9.0, height - 2.0))
-  expect teller_in_list(tab, "Fern") == "Grouse"
+  expect outline(tab).has("Fern under Grouse")
   expect_solved_with_three_stars(tab)
 }
 
@@ -59,18 +60,18 @@ test "a true arrow that's dropped on the first line of its teller's words isn't 
   tab = open_traced_night(4, except: "Grouse", has_touch: true)
   fit_window(tab, :finger)
   drop_on(tab, :finger, "Grouse", "Elk", 9.0)
-  expect tab.texts(css(".toast")) == []
-  expect teller_in_list(tab, "Grouse") == "Elk" and teller_in_list(tab, "Fern") == "Grouse"
+  expect refusals(tab) == []
+  expect outline(tab).has("Grouse under Elk") and outline(tab).has("Fern under Grouse")
 }
 
 test "a drop on the top edge of a row rubs out no arrow" {
   set_time_limit(120s)
-  (teller, refusals) =
+  (teller, expected) =
     each(("Dipper", List<Text>()), ("Cedar", ["A ridge stands between Cedar and Birch. ×"]))
   tab = open_traced_night(1)
   drop_on(tab, :mouse, "Birch", teller, 2.0)
-  expect tab.texts(css(".toast")) == refusals
-  expect teller_in_list(tab, "Birch") == "Dipper" and tab.is_visible("3 of 3 arrows")
+  expect refusals(tab) == expected
+  expect outline(tab).has("Birch under Dipper") and tab.is_visible("3 of 3 arrows")
 }
 
 fn outlined(tab: BrowserTab) -> List<Text> { tab.texts(css(".version.target b")) }
@@ -78,9 +79,9 @@ fn outlined(tab: BrowserTab) -> List<Text> { tab.texts(css(".version.target b"))
 // Her saved notes after some steps, and any refusal, which is then dismissed.
 fn result_of(tab: BrowserTab, steps: fn()) -> (Text?, List<Text>) {
   steps()
-  refusals = tab.texts(css(".toast"))
-  if not refusals.is_empty() { tab.click("Dismiss") }
-  (tab.stored(:local, "progress"), refusals)
+  said = refusals(tab)
+  if not said.is_empty() { tab.click("Dismiss") }
+  (tab.stored(:local, "progress"), said)
 }
 
 // A point along one side of a row. Half of them are at its very ends.
@@ -105,7 +106,7 @@ test "any row, dropped on any point of another, has the same result as that arro
   tab.resize(width, 2600)
   var rng = random.new(night)
   for _ in 0..15 {
-    [listener, teller] = rng.sample(tab.texts(css(".version b")), 2) else panic("two were drawn")
+    [listener, teller] = rng.sample(rows(tab), 2) else panic("two were drawn")
     saved = tab.stored(:local, "progress")
     on_map = result_of(tab, () => tab.drag(pin(teller), pin(listener)))
     tab.store(:local, "progress", saved)
@@ -114,9 +115,9 @@ test "any row, dropped on any point of another, has the same result as that arro
     (x, y) = (somewhere_along(edit rng, box.width), somewhere_along(edit rng, box.height))
     lift(tab, hand, listener)
     carry(tab, hand, whole_row(teller), x, y)
-    outline = outlined(tab)
+    offered = outlined(tab)
     expect result_of(tab, () => let_go(tab, hand)) == on_map
-    expect outline == [teller]
+    expect offered == [teller]
   }
 }
 
@@ -126,7 +127,7 @@ test "any row that's dropped on itself or on no row changes nothing" {
   tab = open_traced_night(1, has_touch: hand is :finger)
   tab.resize(390, 1600)
   untouched = result_of(tab, () => {})
-  for name in tab.texts(css(".version b")) {
+  for name in rows(tab) {
     height = tab.bounding_box(whole_row(name)).height
     last_height = tab.bounding_box(whole_row("Birch")).height
     for (near, x, y) in [
@@ -170,7 +171,7 @@ test "a second finger doesn't drop the row that the first is holding" {
   tab.finger_down(name_in_list("Elk"), 20.0, 8.0, finger: 2)
   tab.finger_up(finger: 2)
   tab.finger_up()
-  expect teller_in_list(tab, "Fern") == "Grouse"
+  expect outline(tab).has("Fern under Grouse")
   expect_solved_with_three_stars(tab)
 }
 

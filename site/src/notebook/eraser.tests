@@ -1,9 +1,9 @@
 import random
 import test_tabs { BrowserTab, css, wait }
 import ../playing {
-  draw_all, name_in_list, open_read_night, open_traced_night, rub_out, teller_in_list, true_arrows,
-  whole_row,
+  draw_all, name_in_list, open_read_night, open_traced_night, rub_out, true_arrows, whole_row,
 }
+import ../showing { chosen, outline, rows }
 
 with test_tabs
 
@@ -17,8 +17,6 @@ fn touch(tab: BrowserTab, name: Str, from_right: F64, rest: Duration = 0s) {
   tab.finger_up()
 }
 
-fn chosen(tab: BrowserTab) -> List<Text> { tab.texts(css(".picked b")) }
-
 test "a tap on the bare end of a row chooses it, and a tap on the eraser that then shows rubs out" {
   set_time_limit(120s)
   tab = open_read_night(1, has_touch: true)
@@ -30,7 +28,7 @@ test "a tap on the bare end of a row chooses it, and a tap on the eraser that th
   expect chosen(tab) == ["Acorn"] and tab.is_visible(eraser("Acorn"))
   wait(1s)
   tab.tap(eraser("Acorn"))
-  expect tab.is_visible("2 of 3 arrows") and teller_in_list(tab, "Acorn") is none
+  expect tab.is_visible("2 of 3 arrows") and outline(tab).has("Acorn")
 }
 
 // Some of the touches come after a press on an eraser that she thought better of.
@@ -40,7 +38,7 @@ test "any touch where an eraser goes rubs out if it was showing, and otherwise c
   tab = open_traced_night(night, has_touch: has_touch)
   tab.resize(width, 2000)
   traced = tab.stored(:local, "progress")
-  listeners = tab.texts(css(".version b"))[1..].list()
+  listeners = rows(tab)[1..].list()
   var rng = random.new(night), name = listeners[0], erasures = 0
   for _ in 0..20 {
     if rng.chance(0.3) and tab.is_visible(eraser(name)) {
@@ -55,7 +53,7 @@ test "any touch where an eraser goes rubs out if it was showing, and otherwise c
     (was_showing, was_chosen) = (tab.is_visible(eraser(name)), chosen(tab) == [name])
     touch(tab, name, 8.0 + 20.0 * rng.float())
     if was_showing {
-      expect teller_in_list(tab, name) is none and tab.count(css(".arrow")) == listeners.size - 1
+      expect outline(tab).has(name) and tab.count(css(".arrow")) == listeners.size - 1
       tab.store(:local, "progress", traced)
       erasures += 1
     } else {
@@ -81,7 +79,7 @@ test "however she rubs out any arrow, a key that she presses next rubs out no ot
   how = each("mouse", "finger", "keys")
   tab = open_traced_night(each(1, 4), has_touch: how == "finger")
   traced = tab.stored(:local, "progress")
-  names = tab.texts(css(".version b"))
+  names = rows(tab)
   for i in 1..names.size {
     tab.store(:local, "progress", traced)
     match how {
@@ -100,6 +98,6 @@ test "however she rubs out any arrow, a key that she presses next rubs out no ot
 
     wait(1s)
     tab.press("space")
-    expect teller_in_list(tab, names[i]) is none and tab.count(css(".arrow")) == names.size - 2
+    expect outline(tab).has(names[i]) and tab.count(css(".arrow")) == names.size - 2
   }
 }

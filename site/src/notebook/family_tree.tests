@@ -1,20 +1,12 @@
 import test_tabs { BrowserTab, css }
 import ../playing {
   Arrow, draw, fill_in, first_tents, name_in_list, open_game, open_read_night, pin, place,
-  read_lights, row, trail, true_arrows,
+  read_lights, row, rub_out, trail, true_arrows,
 }
 import ../rules/nights { last_night }
+import ../showing { chosen, outline, refusals, rows }
 
 with test_tabs
-
-fn depth(tab: BrowserTab, name: Str) -> Text? {
-  tab.attribute(css("[role=treeitem]:has([data-version={name}])"), "aria-level")
-}
-
-// Each row's name and its depth, from the top down.
-fn outline(tab: BrowserTab) -> List<Text> {
-  tab.texts(css(".version b")).map(name => "{name} {depth(tab, name.lower_ascii()) else ""}")
-}
 
 test "each version goes under its teller, with the word that changed marked" {
   set_time_limit(120s)
@@ -22,16 +14,13 @@ test "each version goes under its teller, with the word that changed marked" {
   read_lights(tab, first_tents)
   draw(tab, "Cedar", "Dipper")
   draw(tab, "Dipper", "Birch")
-  expect tab.texts(css(".version b")) == ["Acorn", "Cedar", "Dipper", "Birch"]
-  expect ["acorn", "cedar", "dipper", "birch"].map(name => depth(tab, name) else "")
-    == ["1", "1", "2", "3"]
+  expect outline(tab) == ["Acorn", "Cedar", "Dipper under Cedar", "Birch under Dipper"]
   expect tab.texts(css("[data-version=dipper] mark")) == ["PIRATE"]
   expect tab.texts(css("[data-version=birch] del")) == ["TWO"]
   expect tab.count(css("mark, del")) == 2
 
-  tab.hover(row("birch"))
-  tab.click("Rub out the arrow to Birch")
-  expect depth(tab, "birch") == "1" and tab.count(css(".arrow")) == 1
+  rub_out(tab, "Birch")
+  expect outline(tab).has("Birch") and tab.count(css(".arrow")) == 1
 }
 
 test "choosing a row compares every version with it" {
@@ -51,7 +40,7 @@ test "a row can be dragged onto its teller, which gives away nothing that hasn't
   tab.drag(row("birch"), row("cedar"))
   expect tab.is_visible("A ridge stands between Cedar and Birch.")
   tab.drag(row("birch"), row("dipper"))
-  expect tab.texts(css(".version b")) == ["Acorn", "Cedar", "Dipper", "Birch"]
+  expect rows(tab) == ["Acorn", "Cedar", "Dipper", "Birch"]
   expect tab.count(css(".arrow[data-to=birch]")) == 1 and tab.count(css("mark, del")) == 0
   expect tab.texts(css("[data-version=dipper] .partial")) == ["___ ____ ____ _____ ______ _____"]
 }
@@ -62,14 +51,14 @@ test "the keyboard moves a row under a teller, compares it, and rubs its arrow o
   read_lights(tab, ["Birch"])
   tab.press_in(css("[role=tree]"), "down")
   tab.press("alt+shift+right")
-  expect depth(tab, "birch") == "2" and tab.count(css(".arrow[data-to=birch]")) == 1
+  expect outline(tab).has("Birch under Acorn") and tab.count(css(".arrow[data-to=birch]")) == 1
   tab.press("enter")
-  expect tab.texts(css(".picked b")) == ["Birch"]
+  expect chosen(tab) == ["Birch"]
   tab.press("escape")
-  expect tab.count(css(".picked")) == 0
+  expect chosen(tab) == []
   tab.press("tab")
   tab.press("enter")
-  expect depth(tab, "birch") == "1" and tab.count(css(".arrow")) == 0
+  expect outline(tab).has("Birch") and tab.count(css(".arrow")) == 0
 }
 
 test "dropping a row on one that it told turns the arrow round" {
@@ -77,7 +66,7 @@ test "dropping a row on one that it told turns the arrow round" {
   tab = open_read_night(1)
   draw(tab, "Dipper", "Cedar")
   tab.drag(row("dipper"), row("cedar"))
-  expect outline(tab) == ["Acorn 1", "Birch 1", "Cedar 1", "Dipper 2"]
+  expect outline(tab) == ["Acorn", "Birch", "Cedar", "Dipper under Cedar"]
   expect tab.count(css(".arrow")) == 1 and tab.count(css(".arrow[data-to=dipper]")) == 1
 }
 
@@ -93,14 +82,14 @@ test "dropping a row on one further under it is refused in the map's words" {
   draw(tab, "Acorn", "Birch")
   tab.drag(row(dragged), row("birch"))
   expect tab.is_visible(refusal)
-  expect outline(tab) == ["Cedar 1", "Dipper 2", "Acorn 3", "Birch 4"]
+  expect outline(tab) == ["Cedar", "Dipper under Cedar", "Acorn under Dipper", "Birch under Acorn"]
 }
 
 // The tree that a drag leaves, and what the page says about it. Then the save is put back.
 fn result_of_drag(tab: BrowserTab, from: Str, to: Str) -> (List<Text>, List<Text>) {
   saved = tab.stored(:local, "progress")
   tab.drag(from, to)
-  found = (outline(tab), tab.texts(css(".toast")))
+  found = (outline(tab), refusals(tab))
   if not found.1.is_empty() { tab.click("Dismiss") }
   tab.store(:local, "progress", saved)
   found
@@ -143,7 +132,7 @@ test "a row can be dropped on any part of a misted row" {
   tab = open_read_night(25)
   tab.resize(1280, 800)
   tab.drag(row("Acorn"), each(css(".misted .partial"), place("Cedar", 6)))
-  expect outline(tab) == ["Birch 1", "Cedar 1", "Acorn 2", "Dipper 1", "Elk 1"]
+  expect outline(tab) == ["Birch", "Cedar", "Acorn under Cedar", "Dipper", "Elk"]
 }
 
 test "a drag into a row's own branch draws nothing if it's canceled, or ends anywhere else" {
@@ -163,7 +152,7 @@ test "a drag into a row's own branch draws nothing if it's canceled, or ends any
 
   expect tab.count(css(".version.target")) == 0
   tab.pointer_up()
-  expect tab.count(css(".arrow[data-to=cedar]")) == 1 and tab.count(css(".toast")) == 0
+  expect tab.count(css(".arrow[data-to=cedar]")) == 1 and refusals(tab) == []
 }
 
 test "Escape cancels any other drag of a row too" {
@@ -204,10 +193,10 @@ test "a touch that's interrupted draws nothing, and nor does the next tap" {
 test "no row moves when an eraser appears" {
   set_time_limit(120s)
   tab = open_read_night(1, [("Birch", "Acorn"), ("Dipper", "Cedar")])
-  rows = tab.bounding_boxes(css(".version"))
+  boxes = tab.bounding_boxes(css(".version"))
   for name in ["Acorn", "Cedar"] {
     tab.hover(row(name))
-    expect tab.bounding_boxes(css(".version")) == rows
+    expect tab.bounding_boxes(css(".version")) == boxes
     eraser = tab.bounding_box("Rub out the arrow to {name}")
     expect tab.bounding_boxes(css(".wording")).all(words => not words.overlaps(eraser))
   }
@@ -220,11 +209,11 @@ test "the rows that a chosen tent can't see say so, whether or not they've been 
   tab = open_game()
   read_lights(tab, each(first_tents[..], first_tents[2..3]))
   expect not tab.is_visible("behind a ridge")
-  rows = tab.bounding_boxes(css(".version"))
+  boxes = tab.bounding_boxes(css(".version"))
   tab.click(pin("Cedar"))
   expect behind_a_ridge(tab) == ["Acorn", "Birch"]
   expect tab.texts(css(".behind")) == ["behind a ridge", "behind a ridge"]
-  expect tab.bounding_boxes(css(".version")) == rows
+  expect tab.bounding_boxes(css(".version")) == boxes
   tab.press("escape")
   expect behind_a_ridge(tab) == []
 }
@@ -241,14 +230,14 @@ test "choosing a tent moves no row, in a window of any shape" {
     fill_in(tab, "Dipper", "dropped SPECTRAL TITANS CONQUERED FORBIDDEN SHEETS")
   }
 
-  names = tab.texts(css(".version b"))
+  names = rows(tab)
   for (width, height) in [(320, 568), (390, 800), (640, 360), (1280, 800), (1920, 1080)] {
     tab.resize(width, height)
     tab.focus(pin("Acorn"))
-    rows = rows_from_map(tab)
+    boxes = rows_from_map(tab)
     for name in names {
       tab.press_in(pin(name), "enter")
-      expect rows_from_map(tab) == rows
+      expect rows_from_map(tab) == boxes
       expect behind_a_ridge(tab).sorted() == tab.texts(css(".out-of-sight span"))
       tab.press("escape")
     }
@@ -288,6 +277,6 @@ test "the arrow that folds a branch is level with its tent's name" {
 
   // It still folds, and stays level once it has turned.
   tab.click(css("[aria-level='1'] .tree-arrow svg"))
-  expect tab.texts(css(".version b")) == [branches[0]]
+  expect rows(tab) == [branches[0]]
   expect_folds_level(tab, branches[..1])
 }

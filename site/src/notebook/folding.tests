@@ -2,17 +2,16 @@
 // Fern told both, and Elk's branch has Cedar, Dipper, Acorn and Birch.
 import random
 import test_tabs { BrowserTab, css }
-import ../playing { draw, open_traced_night, place, teller_in_list }
+import ../playing { draw, open_traced_night, place }
 import ../rules/nights { rumor_for }
 import ./copy_from { control, copy_from, said }
+import ../showing { outline, rows }
 
 with test_tabs
 
 fn fold(tab: BrowserTab, name: Str) {
   tab.click(css("[role=treeitem]:has([data-version={name.lower_ascii()}]) .tree-arrow svg"))
 }
-
-fn shown(tab: BrowserTab) -> List<Text> { tab.texts(css(".version b")) }
 
 const with_elk_folded: List<Text> = ["Fern", "Elk", "Ivy", "Grouse", "Heron"]
 
@@ -24,23 +23,23 @@ test "filling places and copying leave a branch folded, and her keys in their ro
   tab.focus(place("Ivy", 1))
   for key in ["o", "tab", "q", "tab", "d"] {
     tab.press(key)
-    expect shown(tab) == with_elk_folded
+    expect rows(tab) == with_elk_folded
   }
 
   expect said(tab, name: "Ivy").trim() == "OUR QUIET DRIVER" and tab.is_focused(place("Ivy", 3))
   expect said(tab, name: "Elk") == "OUR QUIET DRIVER PARKED BOTH VANS"
   copy_from(tab, "Heron", into: "Ivy")
   expect said(tab, name: "Ivy") == "OUR QUIET MUMMY PARKED BOTH UFOS"
-  expect tab.is_focused(control("Ivy")) and shown(tab) == with_elk_folded
+  expect tab.is_focused(control("Ivy")) and rows(tab) == with_elk_folded
 }
 
 test "a new arrow doesn't leave its tent in a folded branch" {
   set_time_limit(120s)
   tab = open_traced_night(32, except: "Cedar")
   fold(tab, "Elk")
-  expect not shown(tab).has("Dipper")
+  expect not rows(tab).has("Dipper")
   draw(tab, "Elk", "Cedar")
-  expect teller_in_list(tab, "Cedar") == "Elk"
+  expect outline(tab).has("Cedar under Elk")
 }
 
 // On each of these nights, a branch can be folded with a misted row still showing.
@@ -52,9 +51,9 @@ test "with any branch folded, any change of words moves no row, no focus and no 
   var rng = random.new(night), changes = 0
   for branch in tab.texts(css("[aria-expanded=true] .version b")) {
     fold(tab, branch)
-    rows = shown(tab)
-    for name in misted.filter(it => rows.has(it)) {
-      others = misted.filter(other => other != name and rows.has(other))
+    showing = rows(tab)
+    for name in misted.filter(it => showing.has(it)) {
+      others = misted.filter(other => other != name and showing.has(other))
       their_words = others.map(other => said(tab, name: other))
       for change in ["copy", "empty", "choose"] {
         var used = place(name, rng.between(1, 6))
@@ -69,7 +68,7 @@ test "with any branch folded, any change of words moves no row, no focus and no 
           else => tab.press_in(used, "down")
         }
 
-        expect shown(tab) == rows and tab.is_focused(used)
+        expect rows(tab) == showing and tab.is_focused(used)
         expect others.map(other => said(tab, name: other)) == their_words
         changes += 1
       }

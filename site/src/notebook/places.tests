@@ -1,8 +1,9 @@
 // On night 25, Elk told Cedar, who is misted and told Acorn, Birch and Dipper.
-import test_tabs { BrowserTab, css, role, wait }
+import test_tabs { BrowserTab, css, wait }
 import ../playing {
   draw_all, fill_in, go_to_night, open_game, open_read_night, pin, place, read_lights, true_arrows,
 }
+import ../showing { chosen, remarks, stars }
 
 with test_tabs
 
@@ -41,10 +42,10 @@ test "the row is marked, and marks others, only while all six places are filled"
   expect tab.count(css("[data-version=cedar] :is(mark, del)")) == 0
   tab.press("escape")
   tab.click(pin("Cedar"))
-  expect tab.texts(css(".picked b")) == ["Cedar"] and tab.count(css("mark, del")) == 0
+  expect chosen(tab) == ["Cedar"] and tab.count(css("mark, del")) == 0
   tab.type(place("Cedar", 6), "dropped")
   expect tab.texts(css("[data-version=elk] .marked")) == ["WIPED dull", "SPOONS dull"]
-  expect tab.is_visible(role(:img, "3 of 3 stars"))
+  expect stars(tab) == 3
 }
 
 test "checking needs every place, guesses outlast a reload, and the right ones lift the mist" {
@@ -59,7 +60,7 @@ test "checking needs every place, guesses outlast a reload, and the right ones l
   tab.type(place("Cedar", 6), "COMETS")
   expect tab.count(css(".mist")) == 1
   tab.click("Check my tree")
-  expect tab.is_visible(role(:img, "3 of 3 stars")) and tab.is_visible("Next night")
+  expect stars(tab) == 3 and tab.is_visible("Next night")
   expect tab.count(css(".mist, select")) == 0
   expect tab.texts(css("[data-version=cedar] .wording"))
     == ["OUR SLEEPY GUIDE WIPED CLEAN COMETS wild"]
@@ -73,10 +74,9 @@ test "a verdict and a hint show for a wrong word, and starting over clears the p
   tab.click("Check my tree")
   tab.click("Hint")
   tab.reload()
-  expect tab.texts(css(".remark"))
-    == ["Not quite: 2 words are wrong.", "Cedar has CLEAN in place 5."]
+  expect remarks(tab) == ["Not quite: 2 words are wrong.", "Cedar has CLEAN in place 5."]
   tab.type(place("Cedar", 6), "COMETS")
-  expect tab.texts(css(".remark")) == ["Cedar has CLEAN in place 5."]
+  expect remarks(tab) == ["Cedar has CLEAN in place 5."]
   tab.click("Night 25")
   tab.click("Start tonight over")
   tab.click("Start over")
@@ -90,7 +90,7 @@ test "a place takes a click or its own keys without choosing the row, and the pa
   tab.click(place("Cedar", 1))
   tab.press("escape")
   tab.press_in(place("Cedar", 1), "down")
-  expect guessed(tab)[0] == "dropped" and tab.count(css(".picked")) == 0
+  expect guessed(tab)[0] == "dropped" and chosen(tab) == []
   tab.press("up")
   expect guessed(tab)[0] == "" and tab.is_focused(place("Cedar", 1))
   tab.press("n")

@@ -5,6 +5,7 @@ import ../playing {
 import ../rules/guessing
 import ../rules/message { spell }
 import ../rules/nights { last_night, rumor_for }
+import ../showing { rows }
 
 with test_tabs
 
@@ -25,8 +26,7 @@ test "a word shows as dull or wild just where it's marked as different" {
   expect marked(tab, "heron") == ["ENDED dull"]
   expect marked(tab, "juniper") == ["ENDED dull", "PLANET wild"]
   expect marked(tab, "elk") == ["CUSTARD wild"]
-  expect tab.name_of(css("[role=treeitem]:has([data-version=juniper])"))
-    .ends_with("LIGHT RAIN JUST ENDED dull OUR PLANET wild")
+  expect tab.name_of(whole_row("Juniper")).ends_with("LIGHT RAIN JUST ENDED dull OUR PLANET wild")
   expect tab.has_text(css("aside"), "marks each word that differs from its version as dull or wild")
 }
 
@@ -89,7 +89,7 @@ test "whatever it's compared with, a row's name gives just the words that its te
 data Comparison { marks: List<List<Text>>, hidden: List<Text> }
 
 fn comparison_with(tab: BrowserTab, name: Str) -> Comparison {
-  tab.click(css("[data-version={name.lower_ascii()}] b"))
+  tab.click(name_in_list(name))
   var marks = List<List<Text>>()
   for text in tab.texts(css(".version b, .version small, .version del")) {
     if text == "dull" or text == "wild" {
@@ -115,7 +115,7 @@ test "each night's answer follows from its marks and shadows, with no word being
     fill_in(tab, tent.name.title(), tent.message.map(guessing.label).join(" "))
   }
 
-  names = tab.texts(css(".version b"))
+  names = rows(tab)
   seen = names.map(name => comparison_with(tab, name))
 
   // Each tent's possible tellers, by the rules under "How rumors travel".
