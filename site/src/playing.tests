@@ -116,6 +116,16 @@ pub fn solve_first_night(tab: BrowserTab) {
 // Places count from 1, as they do on the page.
 pub fn place(name: Str, number: Int) -> Text { "{name}'s place {number}" }
 
+// Puts the words in by hand, a place at a time.
 pub fn fill_in(tab: BrowserTab, name: Str, text: Str) {
   for i, word in text.split(' ').list() { tab.type(place(name, i + 1), word) }
+}
+
+pub fn copy_menu(name: Str) -> Text { "Copy from another tent into {name}'s row" }
+
+pub fn menu_item(text: Str) -> Text { css("[role=menuitem]", text: text) }
+
+pub fn copy_from(tab: BrowserTab, source: Str, into: Str) {
+  tab.click(copy_menu(into))
+  tab.click(menu_item(source))
 }

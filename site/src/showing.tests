@@ -1,6 +1,6 @@
 // How the page tests read back what the page shows. Their steps are in playing.tests.
 import test_tabs { BoundingBox, BrowserTab, css }
-import ./playing { whole_row }
+import ./playing { place, whole_row }
 
 // The stars that are lit, which a screen reader has to be told of too.
 pub fn stars(tab: BrowserTab, within: Str = ".tally") -> Int {
@@ -35,6 +35,12 @@ pub fn outline(tab: BrowserTab) -> List<Text> {
 
 // The rows that show as chosen.
 pub fn chosen(tab: BrowserTab) -> List<Text> { tab.texts(css(".picked b")) }
+
+// The words in a misted tent's places, with _ for an empty one.
+pub fn guessed(tab: BrowserTab, name: Str) -> Text {
+  words = [1, 2, 3, 4, 5, 6].map(number => tab.value(place(name, number)))
+  words.map(word => if word.is_empty() { "_" } else { word }).join(" ")
+}
 
 pub fn middle(box: BoundingBox) -> (F64, F64) {
   (box.x + box.width / 2.0, box.y + box.height / 2.0)

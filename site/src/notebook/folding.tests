@@ -2,10 +2,9 @@
 // Fern told both, and Elk's branch has Cedar, Dipper, Acorn and Birch.
 import random
 import test_tabs { BrowserTab, css }
-import ../playing { draw, open_traced_night, place }
+import ../playing { copy_from, copy_menu, draw, open_traced_night, place }
 import ../rules/nights { rumor_for }
-import ./copy_from { control, copy_from, said }
-import ../showing { outline, rows }
+import ../showing { guessed, outline, rows }
 
 with test_tabs
 
@@ -26,11 +25,11 @@ test "filling places and copying leave a branch folded, and her keys in their ro
     expect rows(tab) == with_elk_folded
   }
 
-  expect said(tab, name: "Ivy").trim() == "OUR QUIET DRIVER" and tab.is_focused(place("Ivy", 3))
-  expect said(tab, name: "Elk") == "OUR QUIET DRIVER PARKED BOTH VANS"
+  expect guessed(tab, "Ivy") == "OUR QUIET DRIVER _ _ _" and tab.is_focused(place("Ivy", 3))
+  expect guessed(tab, "Elk") == "OUR QUIET DRIVER PARKED BOTH VANS"
   copy_from(tab, "Heron", into: "Ivy")
-  expect said(tab, name: "Ivy") == "OUR QUIET MUMMY PARKED BOTH UFOS"
-  expect tab.is_focused(control("Ivy")) and rows(tab) == with_elk_folded
+  expect guessed(tab, "Ivy") == "OUR QUIET MUMMY PARKED BOTH UFOS"
+  expect tab.is_focused(copy_menu("Ivy")) and rows(tab) == with_elk_folded
 }
 
 test "a new arrow doesn't leave its tent in a folded branch" {
@@ -54,12 +53,12 @@ test "with any branch folded, any change of words moves no row, no focus and no 
     showing = rows(tab)
     for name in misted.filter(it => showing.has(it)) {
       others = misted.filter(other => other != name and showing.has(other))
-      their_words = others.map(other => said(tab, name: other))
+      their_words = others.map(other => guessed(tab, other))
       for change in ["copy", "empty", "choose"] {
         var used = place(name, rng.between(1, 6))
         match change {
           "copy" => {
-            used = control(name)
+            used = copy_menu(name)
             tab.press_in(used, "enter")
             for _ in 0..rng.below(4) { tab.press("down") }
             tab.press("enter")
@@ -69,7 +68,7 @@ test "with any branch folded, any change of words moves no row, no focus and no 
         }
 
         expect rows(tab) == showing and tab.is_focused(used)
-        expect others.map(other => said(tab, name: other)) == their_words
+        expect others.map(other => guessed(tab, other)) == their_words
         changes += 1
       }
     }

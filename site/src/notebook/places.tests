@@ -3,7 +3,7 @@ import test_tabs { BrowserTab, css, wait }
 import ../playing {
   draw_all, fill_in, go_to_night, open_game, open_read_night, pin, place, read_lights, true_arrows,
 }
-import ../showing { chosen, remarks, stars }
+import ../showing { chosen, guessed, remarks, stars }
 
 with test_tabs
 
@@ -11,16 +11,12 @@ fn offered(tab: BrowserTab, number: Int) -> List<Text> {
   tab.texts(css(".place:nth-child({number}) option"))
 }
 
-pub fn guessed(tab: BrowserTab, name: Str = "Cedar") -> List<Text> {
-  [1, 2, 3, 4, 5, 6].map(number => tab.value(place(name, number)))
-}
-
 test "six numbered places start empty, and offer only the words that she has read" {
   set_time_limit(120s)
   tab = open_game()
   go_to_night(tab, 25)
   expect tab.texts(css(".place > span")) == ["1", "2", "3", "4", "5", "6"]
-  expect guessed(tab) == ["", "", "", "", "", ""] and offered(tab, 6) == ["", "dropped"]
+  expect guessed(tab, "Cedar") == "_ _ _ _ _ _" and offered(tab, 6) == ["", "dropped"]
   read_lights(tab, ["Elk"])
   tab.type(place("Cedar", 6), "SPOONS")
   tab.click("Look at Acorn")
@@ -29,7 +25,7 @@ test "six numbered places start empty, and offer only the words that she has rea
   wait(7s)
   expect offered(tab, 6) == ["", "COMETS", "SPOONS", "dropped"]
   expect offered(tab, 4) == ["", "JUGGLED", "WIPED", "dropped"]
-  expect guessed(tab) == ["", "", "", "", "", "SPOONS"]
+  expect guessed(tab, "Cedar") == "_ _ _ _ _ SPOONS"
 }
 
 test "the row is marked, and marks others, only while all six places are filled" {
@@ -56,7 +52,7 @@ test "checking needs every place, guesses outlast a reload, and the right ones l
   expect tab.is_disabled("Check my tree") and tab.is_visible("5 of 6 words")
   tab.reload()
   expect tab.is_visible("4 of 4 arrows")
-  expect guessed(tab) == ["OUR", "SLEEPY", "GUIDE", "WIPED", "CLEAN", ""]
+  expect guessed(tab, "Cedar") == "OUR SLEEPY GUIDE WIPED CLEAN _"
   tab.type(place("Cedar", 6), "COMETS")
   expect tab.count(css(".mist")) == 1
   tab.click("Check my tree")
@@ -80,7 +76,7 @@ test "a verdict and a hint show for a wrong word, and starting over clears the p
   tab.click("Night 25")
   tab.click("Start tonight over")
   tab.click("Start over")
-  expect guessed(tab) == ["", "", "", "", "", ""]
+  expect guessed(tab, "Cedar") == "_ _ _ _ _ _"
 }
 
 test "a place takes a click or its own keys without choosing the row, and the page's keys work" {
@@ -90,9 +86,9 @@ test "a place takes a click or its own keys without choosing the row, and the pa
   tab.click(place("Cedar", 1))
   tab.press("escape")
   tab.press_in(place("Cedar", 1), "down")
-  expect guessed(tab)[0] == "dropped" and chosen(tab) == []
+  expect guessed(tab, "Cedar") == "dropped _ _ _ _ _" and chosen(tab) == []
   tab.press("up")
-  expect guessed(tab)[0] == "" and tab.is_focused(place("Cedar", 1))
+  expect guessed(tab, "Cedar") == "_ _ _ _ _ _" and tab.is_focused(place("Cedar", 1))
   tab.press("n")
   wait(1.5s)
   expect tab.is_visible("Acorn tent")
@@ -105,5 +101,5 @@ test "two tabs fill in one row" {
   (first, second) = (open_read_night(25), open_game())
   first.type(place("Cedar", 1), "OUR")
   second.type(place("Cedar", 2), "SLEEPY")
-  expect guessed(first) == guessed(second) == ["OUR", "SLEEPY", "", "", "", ""]
+  expect guessed(first, "Cedar") == guessed(second, "Cedar") == "OUR SLEEPY _ _ _ _"
 }
