@@ -1,8 +1,11 @@
-// Where a row that's dragged in the list lands.
+// Moving a row of the list, by mouse, by finger or by keys.
 import random
 import test_tabs { BrowserTab, becomes_true, css, wait }
-import ../playing { name_in_list, open_traced_night, pin, place, whole_row }
-import ../showing { outline, refusals, rows, stars }
+import ../playing {
+  Arrow, draw, first_tents, name_in_list, open_game, open_read_night, open_traced_night, pin, place,
+  read_lights, row, trail, true_arrows, whole_row,
+}
+import ../showing { chosen, outline, refusals, rows, stars }
 
 with test_tabs
 
@@ -39,9 +42,77 @@ fn drop_on(tab: BrowserTab, hand: Hand, listener: Str, teller: Str, y: F64) {
   let_go(tab, hand)
 }
 
+// The rows that offer to take a drop.
+fn targets(tab: BrowserTab) -> List<Text> { tab.texts(css(".version.target b")) }
+
+data Outcome { notes: Text?, outline: List<Text>, refusals: List<Text> }
+
+// What some steps lead to. Any refusal is then dismissed, and her notes are put back as they were.
+fn result_of(tab: BrowserTab, steps: fn()) -> Outcome {
+  before = tab.stored(:local, "progress")
+  steps()
+  outcome = Outcome {
+    notes: tab.stored(:local, "progress"),
+    outline: outline(tab),
+    refusals: refusals(tab),
+  }
+
+  if not outcome.refusals.is_empty() { tab.click("Dismiss") }
+  tab.store(:local, "progress", before)
+  outcome
+}
+
+fn result_on_map(tab: BrowserTab, teller: Str, listener: Str) -> Outcome {
+  result_of(tab, () => tab.drag(pin(teller), pin(listener)))
+}
+
 fn expect_solved_with_three_stars(tab: BrowserTab) {
   tab.click("Check my tree")
   expect tab.is_visible("Next night") and stars(tab) == 3
+}
+
+test "a row can be dragged onto its teller, which gives away nothing that hasn't been read" {
+  set_time_limit(120s)
+  tab = open_game()
+  read_lights(tab, ["Birch"])
+  tab.drag(row("birch"), row("cedar"))
+  expect tab.is_visible("A ridge stands between Cedar and Birch.")
+  tab.drag(row("birch"), row("dipper"))
+  expect rows(tab) == ["Acorn", "Cedar", "Dipper", "Birch"]
+  expect tab.count(css(".arrow[data-to=birch]")) == 1 and tab.count(css("mark, del")) == 0
+  expect tab.texts(css("[data-version=dipper] .partial")) == ["___ ____ ____ _____ ______ _____"]
+}
+
+test "dropping a row on one that it told turns the arrow round" {
+  set_time_limit(120s)
+  tab = open_read_night(1)
+  draw(tab, "Dipper", "Cedar")
+  tab.drag(row("dipper"), row("cedar"))
+  expect outline(tab) == ["Acorn", "Birch", "Cedar", "Dipper under Cedar"]
+  expect tab.count(css(".arrow")) == 1 and tab.count(css(".arrow[data-to=dipper]")) == 1
+}
+
+test "dropping a row on one further under it is refused in the map's words" {
+  set_time_limit(120s)
+  (dragged, refusal) = each(
+    ("dipper", "That would send the rumor round in a circle."),
+    ("cedar", "A ridge stands between Birch and Cedar."),
+  )
+  tab = open_read_night(1)
+  draw(tab, "Cedar", "Dipper")
+  draw(tab, "Dipper", "Acorn")
+  draw(tab, "Acorn", "Birch")
+  tab.drag(row(dragged), row("birch"))
+  expect tab.is_visible(refusal)
+  expect outline(tab) == ["Cedar", "Dipper under Cedar", "Acorn under Dipper", "Birch under Acorn"]
+}
+
+test "a row can be dropped on any part of a misted row" {
+  set_time_limit(120s)
+  tab = open_read_night(25)
+  tab.resize(1280, 800)
+  tab.drag(row("Acorn"), each(css(".misted .partial"), place("Cedar", 6)))
+  expect outline(tab) == ["Birch", "Cedar", "Acorn under Cedar", "Dipper", "Elk"]
 }
 
 test "a drop near the top or the bottom of a row is a drop on that tent" {
@@ -74,14 +145,36 @@ test "a drop on the top edge of a row rubs out no arrow" {
   expect outline(tab).has("Birch under Dipper") and tab.is_visible("3 of 3 arrows")
 }
 
-fn outlined(tab: BrowserTab) -> List<Text> { tab.texts(css(".version.target b")) }
+test "every arrow has the same result in the list as on the map" {
+  set_time_limit(300s)
+  (arrows, is_solved): (List<Arrow>, Bool) = each(
+    (trail(["Cedar", "Dipper", "Acorn", "Birch"]), false),
+    ([("Dipper", "Acorn"), ("Dipper", "Birch"), ("Dipper", "Cedar")], false),
+    ([("Birch", "Acorn"), ("Dipper", "Cedar")], false),
+    (true_arrows(1), true),
+  )
+  tab = open_read_night(1, arrows, is_solved: is_solved)
+  for teller in first_tents {
+    for listener in first_tents {
+      if teller == listener { continue }
+      on_map = result_on_map(tab, teller, listener)
+      expect result_of(tab, () => tab.drag(row(listener), row(teller))) == on_map
+    }
+  }
+}
 
-// Her saved notes after some steps, and any refusal, which is then dismissed.
-fn result_of(tab: BrowserTab, steps: fn()) -> (Text?, List<Text>) {
-  steps()
-  said = refusals(tab)
-  if not said.is_empty() { tab.click("Dismiss") }
-  (tab.stored(:local, "progress"), said)
+test "on a night of mist, a row that's dropped on a name has the same result as on the map" {
+  set_time_limit(300s)
+  tab = open_read_night(25, each(List<Arrow>(), trail(["Elk", "Cedar", "Acorn"])))
+  tab.resize(320, 1400)
+  names = first_tents[..] + ["Elk"]
+  for teller in names {
+    for listener in names {
+      if teller == listener { continue }
+      on_map = result_on_map(tab, teller, listener)
+      expect result_of(tab, () => tab.drag(name_in_list(listener), name_in_list(teller))) == on_map
+    }
+  }
 }
 
 // A point along one side of a row. Half of them are at its very ends.
@@ -107,18 +200,36 @@ test "any row, dropped on any point of another, has the same result as that arro
   var rng = random.new(night)
   for _ in 0..15 {
     [listener, teller] = rng.sample(rows(tab), 2) else panic("two were drawn")
-    saved = tab.stored(:local, "progress")
-    on_map = result_of(tab, () => tab.drag(pin(teller), pin(listener)))
-    tab.store(:local, "progress", saved)
+    on_map = result_on_map(tab, teller, listener)
 
     box = tab.bounding_box(whole_row(teller))
     (x, y) = (somewhere_along(edit rng, box.width), somewhere_along(edit rng, box.height))
     lift(tab, hand, listener)
     carry(tab, hand, whole_row(teller), x, y)
-    offered = outlined(tab)
+    offered = targets(tab)
     expect result_of(tab, () => let_go(tab, hand)) == on_map
     expect offered == [teller]
+    tab.store(:local, "progress", on_map.notes)
   }
+}
+
+test "a drag draws nothing if Escape cancels it, or it ends on its own row or outside the list" {
+  set_time_limit(120s)
+  ending = each("escape", "own row", "outside")
+  tab = open_read_night(1, each(List<Arrow>(), trail(["Dipper", "Cedar"])))
+  before = outline(tab)
+  lift(tab, :mouse, "Dipper")
+  carry(tab, :mouse, row("Cedar"), 20.0, 12.0)
+  expect targets(tab) == ["Cedar"]
+  match ending {
+    "escape" => tab.press("escape")
+    "own row" => carry(tab, :mouse, row("Dipper"), 40.0, 12.0)
+    else => carry(tab, :mouse, row("Cedar"), -300.0, 12.0)
+  }
+
+  expect targets(tab) == []
+  let_go(tab, :mouse)
+  expect outline(tab) == before and refusals(tab) == []
 }
 
 test "any row that's dropped on itself or on no row changes nothing" {
@@ -138,7 +249,7 @@ test "any row that's dropped on itself or on no row changes nothing" {
       lift(tab, hand, name)
       carry(tab, hand, whole_row(if name == "Acorn" { "Dipper" } else { "Acorn" }), 220.0, 15.0)
       carry(tab, hand, whole_row(near), x, y)
-      expect outlined(tab) == []
+      expect targets(tab) == []
       expect result_of(tab, () => let_go(tab, hand)) == untouched
     }
   }
@@ -153,13 +264,37 @@ test "as the list scrolls under a resting pointer, the outline and the drop keep
   sheet = tab.bounding_box(css(".sheet"))
   lift(tab, hand, "Kestrel")
   carry(tab, hand, css(".sheet"), 220.0, sheet.height - 10.0)
-  first = outlined(tab)
-  expect becomes_true(2s, () => outlined(tab) != first)
-  [teller] = outlined(tab) else panic("one row is outlined")
+  first = targets(tab)
+  expect becomes_true(2s, () => targets(tab) != first)
+  [teller] = targets(tab) else panic("one row is outlined")
   (box, y) = (tab.bounding_box(whole_row(teller)), sheet.y + sheet.height - 10.0)
   expect box.y <= y < box.y + box.height
   in_list = result_of(tab, () => let_go(tab, hand))
-  expect in_list == result_of(tab, () => tab.drag(pin(teller), pin("Kestrel")))
+  expect in_list == result_on_map(tab, teller, "Kestrel")
+}
+
+test "a finger turns an arrow round once it has rested on the row, and otherwise only scrolls" {
+  set_time_limit(120s)
+  (rest, listener) = each((1s, "dipper"), (0s, "cedar"))
+  tab = open_read_night(1)
+  draw(tab, "Dipper", "Cedar")
+  tab.finger_down(row("dipper"), 20.0, 12.0)
+  wait(rest)
+  tab.finger_move(row("cedar"), 20.0, 12.0)
+  tab.finger_up()
+  expect tab.count(css(".arrow")) == 1 and tab.count(css(".arrow[data-to={listener}]")) == 1
+}
+
+test "a touch that's interrupted draws nothing, and nor does the next tap" {
+  set_time_limit(120s)
+  tab = open_read_night(1)
+  draw(tab, "Dipper", "Cedar")
+  tab.finger_down(row("dipper"), 20.0, 12.0)
+  wait(1s)
+  tab.finger_move(row("cedar"), 20.0, 12.0)
+  tab.cancel_touch()
+  tab.tap(row("cedar"))
+  expect tab.count(css(".arrow[data-to=cedar]")) == 1
 }
 
 test "a second finger doesn't drop the row that the first is holding" {
@@ -182,9 +317,9 @@ test "whatever another pointer does in the list, a drag ends as it would have wi
   is_carried = each(false, true)
   tab = open_traced_night(25, has_touch: true)
   tab.resize(390, 2600)
-  saved = tab.stored(:local, "progress")
+  untouched = result_of(tab, () => {})
   alone = result_of(tab, () => hold_birch(tab, is_carried, () => {}))
-  expect (alone == (saved, [])) == not is_carried
+  expect (alone == untouched) == not is_carried
 
   (list, last) = (tab.bounding_box(css("[role=tree]")), tab.bounding_box(whole_row("Dipper")))
   bare_paper = last.y + last.height + 30.0 - list.y
@@ -197,7 +332,6 @@ test "whatever another pointer does in the list, a drag ends as it would have wi
     (Hand.finger, css("[role=tree]"), bare_paper),
     (Hand.mouse, whole_row("Acorn"), 20.0),
   ] {
-    tab.store(:local, "progress", saved)
     expect alone == result_of(tab, () => hold_birch(tab, is_carried, () => {
       if other is :finger {
         tab.finger_down(target, 20.0, y, finger: 2)
@@ -208,7 +342,7 @@ test "whatever another pointer does in the list, a drag ends as it would have wi
         tab.point_at(name_in_list("Elk"), 30.0, 8.0)
       }
 
-      expect outlined(tab) == if is_carried { ["Dipper"] } else { [] }
+      expect targets(tab) == if is_carried { ["Dipper"] } else { [] }
       if other is :finger { tab.finger_up(finger: 2) } else { tab.pointer_up() }
     }))
   }
@@ -219,4 +353,20 @@ fn hold_birch(tab: BrowserTab, is_carried: Bool, meanwhile: fn()) {
   if is_carried { carry(tab, :finger, whole_row("Dipper"), 220.0, 2.0) }
   meanwhile()
   let_go(tab, :finger)
+}
+
+test "the keyboard moves a row under a teller, compares it, and rubs its arrow out" {
+  set_time_limit(120s)
+  tab = open_game()
+  read_lights(tab, ["Birch"])
+  tab.press_in(css("[role=tree]"), "down")
+  tab.press("alt+shift+right")
+  expect outline(tab).has("Birch under Acorn") and tab.count(css(".arrow[data-to=birch]")) == 1
+  tab.press("enter")
+  expect chosen(tab) == ["Birch"]
+  tab.press("escape")
+  expect chosen(tab) == []
+  tab.press("tab")
+  tab.press("enter")
+  expect outline(tab).has("Birch") and tab.count(css(".arrow")) == 0
 }
