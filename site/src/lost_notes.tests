@@ -32,6 +32,7 @@ test "a save that's cut short brings a notice, and a fresh night that can be pla
 test "the notice lasts until she dismisses it, and then stays away" {
   set_time_limit(120s)
   tab = open_with_save(`{"latest_night": 99}`)
+  expect tab.is_visible("Night 1")
   match each("nothing", "a letter", "another night") {
     "a letter" => read_lights(tab, ["Birch"])
     "another night" => go_to_night(tab, 2)

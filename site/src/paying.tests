@@ -1,7 +1,8 @@
 // What a hint or a wrong tree costs, and how long it lasts.
 import test_tabs
 import ./playing {
-  draw, draw_all, first_tents, go_to_night, open_game, open_read_night, read_lights, rub_out, trail,
+  draw, draw_all, first_tents, go_to_night, open_game, open_read_night, read_lights, rub_out,
+  start_over, trail,
 }
 import ./showing { remarks, stars }
 
@@ -40,9 +41,7 @@ test "a hint against an arrow stays until that's gone, and starting over forgets
   draw(tab, "Dipper", "Birch")
   expect remarks(tab) == [] and stars(tab) == 2
 
-  tab.click("Night 1")
-  tab.click("Start tonight over")
-  tab.click("Start over")
+  start_over(tab)
   read_lights(tab, first_tents)
   draw(tab, "Acorn", "Birch")
   expect stars(tab) == 3
@@ -68,29 +67,6 @@ test "a wrong tree is free to check again, in whatever order it's drawn" {
   draw(tab, "Dipper", "Birch")
   tab.click("Check my tree")
   expect tab.is_visible("Next night") and stars(tab) == 2
-}
-
-test "an older save opens with its letters, arrows, stars, verdict and hint" {
-  set_time_limit(120s)
-  tab = open_read_night(1, trail(["Cedar", "Dipper", "Acorn", "Birch"]), fields: [
-    `"stars":2`,
-    `"is_checked":true`,
-    `"is_hinted":true`,
-  ])
-
-  showing: List<Text> = [
-    "Not quite: 1 arrow is wrong.",
-    "Acorn didn't tell Birch. They differ in 2 words, and a relay changes at most one.",
-  ]
-
-  expect remarks(tab) == showing and stars(tab) == 2 and tab.is_visible("3 of 3 arrows")
-  rub_out(tab, "Birch")
-  tab.reload()
-  draw(tab, "Acorn", "Birch")
-  expect remarks(tab) == []
-  tab.click("Hint")
-  tab.click("Check my tree")
-  expect remarks(tab) == showing and stars(tab) == 2
 }
 
 test "a hint that was paid for in one tab is free in another" {

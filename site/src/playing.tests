@@ -69,6 +69,12 @@ pub fn go_to_night(tab: BrowserTab, night: Int) {
   tab.click(css("[data-night='{night}']"))
 }
 
+pub fn start_over(tab: BrowserTab) {
+  tab.click(css("[data-tip='Choose a night']"))
+  tab.click("Start tonight over")
+  tab.click("Start over")
+}
+
 pub fn light(name: Str) -> Text { css("[data-tent={name}] .target") }
 
 pub const first_tents = ["Acorn", "Birch", "Cedar", "Dipper"]
@@ -99,6 +105,10 @@ pub fn name_in_list(name: Str) -> Text { css("[data-version={name.lower_ascii()}
 // A row from edge to edge, with its indent, the arrow that folds it and its eraser.
 pub fn whole_row(name: Str) -> Text {
   css("[role=treeitem]:has([data-version={name.lower_ascii()}])")
+}
+
+pub fn fold_arrow(name: Str) -> Text {
+  css("[role=treeitem]:has([data-version={name.lower_ascii()}]) .tree-arrow svg")
 }
 
 pub fn rub_out(tab: BrowserTab, listener: Str) {

@@ -7,6 +7,24 @@ import ./showing { chosen, remarks, stars }
 
 with test_tabs
 
+test "on the second night, a ridge decides between two tents whose words both fit" {
+  set_time_limit(120s)
+  tab = open_game()
+  go_to_night(tab, 2)
+  read_lights(tab, first_tents + ["Elk", "Fern"])
+  draw(tab, "Acorn", "Cedar")
+  draw(tab, "Cedar", "Birch")
+  draw(tab, "Cedar", "Fern")
+  draw(tab, "Dipper", "Elk")
+  draw(tab, "Birch", "Dipper")
+  expect tab.is_visible("A ridge stands between Birch and Dipper.")
+  draw(tab, "Fern", "Dipper")
+  tab.click("Check my tree")
+  wait(2s)
+  expect tab.texts(css(".hearsay")) == ["“SAM HATCHED FANGED LAVA SOCKS”"]
+  expect tab.texts(css(".reveal p")) == ["“SAM LOST TWO OLD WOOL SOCKS”"]
+}
+
 test "on the fourth night, an exact copy has to be drawn the right way round" {
   set_time_limit(300s)
   tab = open_game()

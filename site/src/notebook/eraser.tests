@@ -1,7 +1,7 @@
 import random
 import test_tabs { BrowserTab, css, wait }
 import ../playing {
-  draw_all, name_in_list, open_read_night, open_traced_night, rub_out, true_arrows, whole_row,
+  draw_all, name_in_list, open_read_night, open_traced_night, row, rub_out, true_arrows, whole_row,
 }
 import ../showing { chosen, outline, rows }
 
@@ -99,5 +99,17 @@ test "however she rubs out any arrow, a key that she presses next rubs out no ot
     wait(1s)
     tab.press("space")
     expect outline(tab).has(names[i]) and tab.count(css(".arrow")) == names.size - 2
+  }
+}
+
+test "no row moves when an eraser appears" {
+  set_time_limit(120s)
+  tab = open_read_night(1, [("Birch", "Acorn"), ("Dipper", "Cedar")])
+  boxes = tab.bounding_boxes(css(".version"))
+  for name in ["Acorn", "Cedar"] {
+    tab.hover(row(name))
+    expect tab.bounding_boxes(css(".version")) == boxes
+    button = tab.bounding_box(eraser(name))
+    expect tab.bounding_boxes(css(".wording")).all(words => not words.overlaps(button))
   }
 }

@@ -1,7 +1,7 @@
 import test_tabs { BrowserTab, css }
 import ../playing {
-  Arrow, draw, fill_in, first_tents, name_in_list, open_game, open_read_night, pin, read_lights,
-  row, rub_out, trail, true_arrows,
+  Arrow, draw, fill_in, first_tents, open_game, open_read_night, pin, read_lights, row, rub_out,
+  trail,
 }
 import ../rules/nights { last_night }
 import ../showing { outline, rows }
@@ -31,18 +31,6 @@ test "choosing a row compares every version with it" {
   expect tab.texts(css("mark, del")) == ["TROLLS", "PIRATE", "TWO", "PIRATE", "PIRATE"]
   tab.click(pin("Cedar"))
   expect tab.count(css("mark, del")) == 0
-}
-
-test "no row moves when an eraser appears" {
-  set_time_limit(120s)
-  tab = open_read_night(1, [("Birch", "Acorn"), ("Dipper", "Cedar")])
-  boxes = tab.bounding_boxes(css(".version"))
-  for name in ["Acorn", "Cedar"] {
-    tab.hover(row(name))
-    expect tab.bounding_boxes(css(".version")) == boxes
-    eraser = tab.bounding_box("Rub out the arrow to {name}")
-    expect tab.bounding_boxes(css(".wording")).all(words => not words.overlaps(eraser))
-  }
 }
 
 fn behind_a_ridge(tab: BrowserTab) -> List<Text> { tab.texts(css(".version:has(.behind) b")) }
@@ -91,35 +79,4 @@ test "choosing a tent moves no row, in a window of any shape" {
 fn rows_from_map(tab: BrowserTab) -> List<(F64, F64)> {
   map = tab.bounding_box(css(".sketch-map"))
   tab.bounding_boxes(css(".version")).map(box => (box.y - map.y, box.height))
-}
-
-fn expect_folds_level(tab: BrowserTab, names: [Str]) {
-  expect tab.bounding_boxes(css(".tree-arrow svg")).size == names.size
-  for name in names {
-    label = tab.bounding_box(name_in_list(name))
-    fold = tab.bounding_box(
-      css("[role=treeitem]:has([data-version={name.lower_ascii()}]) .tree-arrow svg")
-    )
-    expect (fold.y + fold.height / 2.0 - label.y - label.height / 2.0).abs() <= 1.0
-  }
-}
-
-test "the arrow that folds a branch is level with its tent's name" {
-  set_time_limit(120s)
-  (night, is_solved, branches) = each((25, false, ["Elk", "Cedar"]), (1, true, ["Cedar", "Dipper"]))
-  tab = open_read_night(
-    night,
-    true_arrows(night),
-    is_solved: is_solved,
-    has_touch: each(false, true),
-  )
-  for (width, height) in [(1280, 800), (390, 800), (320, 568), (1920, 1080)] {
-    tab.resize(width, height)
-    expect_folds_level(tab, branches)
-  }
-
-  // It still folds, and stays level once it has turned.
-  tab.click(css("[aria-level='1'] .tree-arrow svg"))
-  expect rows(tab) == [branches[0]]
-  expect_folds_level(tab, branches[..1])
 }

@@ -1,16 +1,15 @@
-// What opens a folded branch, and where her keys go afterward. On night 32, Elk and Ivy are misted.
-// Fern told both, and Elk's branch has Cedar, Dipper, Acorn and Birch.
+// Folding a branch, what opens it, and where her keys go afterward. On night 32, Elk and Ivy are
+// misted. Fern told both, and Elk's branch has Cedar, Dipper, Acorn and Birch.
 import random
 import test_tabs { BrowserTab, css }
-import ../playing { copy_from, copy_menu, draw, open_traced_night, place }
+import ../playing {
+  copy_from, copy_menu, draw, fold_arrow, name_in_list, open_read_night, open_traced_night, place,
+  true_arrows,
+}
 import ../rules/nights { rumor_for }
 import ../showing { guessed, outline, rows }
 
 with test_tabs
-
-fn fold(tab: BrowserTab, name: Str) {
-  tab.click(css("[role=treeitem]:has([data-version={name.lower_ascii()}]) .tree-arrow svg"))
-}
 
 const with_elk_folded: List<Text> = ["Fern", "Elk", "Ivy", "Grouse", "Heron"]
 
@@ -18,7 +17,7 @@ test "filling places and copying leave a branch folded, and her keys in their ro
   set_time_limit(120s)
   tab = open_traced_night(32)
   copy_from(tab, "Fern", into: "Elk")
-  fold(tab, "Elk")
+  tab.click(fold_arrow("Elk"))
   tab.focus(place("Ivy", 1))
   for key in ["o", "tab", "q", "tab", "d"] {
     tab.press(key)
@@ -35,7 +34,7 @@ test "filling places and copying leave a branch folded, and her keys in their ro
 test "a new arrow doesn't leave its tent in a folded branch" {
   set_time_limit(120s)
   tab = open_traced_night(32, except: "Cedar")
-  fold(tab, "Elk")
+  tab.click(fold_arrow("Elk"))
   expect not rows(tab).has("Dipper")
   draw(tab, "Elk", "Cedar")
   expect outline(tab).has("Cedar under Elk")
@@ -49,7 +48,7 @@ test "with any branch folded, any change of words moves no row, no focus and no 
   misted = rumor_for(night).tents.filter(tent => tent.is_misted).map(tent => tent.name.title())
   var rng = random.new(night), changes = 0
   for branch in tab.texts(css("[aria-expanded=true] .version b")) {
-    fold(tab, branch)
+    tab.click(fold_arrow(branch))
     showing = rows(tab)
     for name in misted.filter(it => showing.has(it)) {
       others = misted.filter(other => other != name and showing.has(other))
@@ -73,8 +72,37 @@ test "with any branch folded, any change of words moves no row, no focus and no 
       }
     }
 
-    fold(tab, branch)
+    tab.click(fold_arrow(branch))
   }
 
   expect changes > 0
+}
+
+fn expect_folds_level(tab: BrowserTab, names: [Str]) {
+  expect tab.bounding_boxes(css(".tree-arrow svg")).size == names.size
+  for name in names {
+    label = tab.bounding_box(name_in_list(name))
+    fold = tab.bounding_box(fold_arrow(name))
+    expect (fold.y + fold.height / 2.0 - label.y - label.height / 2.0).abs() <= 1.0
+  }
+}
+
+test "the arrow that folds a branch is level with its tent's name" {
+  set_time_limit(120s)
+  (night, is_solved, branches) = each((25, false, ["Elk", "Cedar"]), (1, true, ["Cedar", "Dipper"]))
+  tab = open_read_night(
+    night,
+    true_arrows(night),
+    is_solved: is_solved,
+    has_touch: each(false, true),
+  )
+  for (width, height) in [(1280, 800), (390, 800), (320, 568), (1920, 1080)] {
+    tab.resize(width, height)
+    expect_folds_level(tab, branches)
+  }
+
+  // It still folds, and stays level once it has turned.
+  tab.click(fold_arrow(branches[0]))
+  expect rows(tab) == [branches[0]]
+  expect_folds_level(tab, branches[..1])
 }

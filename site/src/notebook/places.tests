@@ -1,7 +1,8 @@
 // On night 25, Elk told Cedar, who is misted and told Acorn, Birch and Dipper.
 import test_tabs { BrowserTab, css, wait }
 import ../playing {
-  draw_all, fill_in, go_to_night, open_game, open_read_night, pin, place, read_lights, true_arrows,
+  draw_all, fill_in, go_to_night, open_game, open_read_night, pin, place, read_lights, start_over,
+  true_arrows,
 }
 import ../showing { chosen, guessed, remarks, stars }
 
@@ -73,9 +74,7 @@ test "a verdict and a hint show for a wrong word, and starting over clears the p
   expect remarks(tab) == ["Not quite: 2 words are wrong.", "Cedar has CLEAN in place 5."]
   tab.type(place("Cedar", 6), "COMETS")
   expect remarks(tab) == ["Cedar has CLEAN in place 5."]
-  tab.click("Night 25")
-  tab.click("Start tonight over")
-  tab.click("Start over")
+  start_over(tab)
   expect guessed(tab, "Cedar") == "_ _ _ _ _ _"
 }
 
