@@ -1,8 +1,8 @@
 import ./marks { compare }
-import ./samples { small_valley, words }
+import ./samples { dipper_in_mist, words }
 
 fn offered(read: [Name], place: Size) -> List<Text> {
-  choices(read.filter_map(name => small_valley().tent(name)), place).map(label)
+  choices(read.filter_map(name => dipper_in_mist().tent(name)), place).map(label)
 }
 
 test "a place offers the words that she has read there, alphabetically, and then none" {
@@ -18,7 +18,7 @@ test "her words make a version to compare only while all six places are filled" 
   var tree = Tree()
   for place, word in words("TWO DAMP TROLLS! FOUND OUR TOAST") { tree.guess(:dipper, place, word) }
 
-  cedars = small_valley().origin().message
+  cedars = dipper_in_mist().origin().message
   guess = version(tree, :dipper) else panic("every place is filled")
   expect compare(guess, cedars).filter(mark => mark is not :same(_)) == [:wild("TROLLS")]
   tree.guess(:dipper, 5, none)

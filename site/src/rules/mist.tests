@@ -1,16 +1,16 @@
 import ./answers { answers }
 import ./rumor { Name, Tent }
-import ./samples { first_night_with_mist, misted, small_valley, tent }
+import ./samples { dipper_in_mist, first_night_with_mist, misted, tent }
 import ./sight { Crag, Point }
 
-test "the small valley has one answer" {
-  expect is_solvable(small_valley())
-  expect answers(small_valley())
+test "night 1 with Dipper misted has one answer" {
+  expect is_solvable(dipper_in_mist())
+  expect answers(dipper_in_mist())
     == ["Dipper>Acorn, Dipper>Birch, Cedar>Dipper, Dipper: TWO DAMP MICE FOUND PIRATE! TOAST"]
 }
 
 test "without Birch it could never be a night, since either word might have changed first" {
-  whole = small_valley()
+  whole = dipper_in_mist()
   named = [Name.cedar, :dipper, :acorn].filter_map(name => whole.tent(name))
   var valley = Rumor(whole.crags, named[0])
   expect valley.relay(0, named[1]) and valley.relay(1, named[2])

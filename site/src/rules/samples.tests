@@ -1,9 +1,5 @@
-// A small rumor for tests, which is worked out by hand.
-//
-//   Acorn -----> Birch
-//     |       ^    |
-//     v      / \   v
-//   Cedar   /___\ Dipper
+// What the tests of the rules share: a shorthand for tents, a rumor that was worked out by hand,
+// and night 1 with one tent misted.
 import ./message { Message, Word }
 import ./nights
 import ./rumor { Name, Rumor, Tent }
@@ -22,6 +18,16 @@ pub fn tent(name: Name, x: Coordinate, y: Coordinate, text: Str) -> Tent {
   Tent { name, place: Point { x, y }, message: words(text) }
 }
 
+pub fn misted(name: Name, x: Coordinate, y: Coordinate, text: Str) -> Tent {
+  Tent { ..tent(name, x, y, text), is_misted: true }
+}
+
+// Four tents round one crag.
+//
+//   Acorn -----> Birch
+//     |       ^    |
+//     v      / \   v
+//   Cedar   /___\ Dipper
 pub fn small_rumor() -> Rumor {
   crag = Crag {
     left: Point { x: 30, y: 110 },
@@ -44,11 +50,8 @@ pub fn first_night_with_mist(name: Name) -> Rumor {
   made
 }
 
-pub fn small_valley() -> Rumor { first_night_with_mist(:dipper) }
-
-pub fn misted(name: Name, x: Coordinate, y: Coordinate, text: Str) -> Tent {
-  Tent { ..tent(name, x, y, text), is_misted: true }
-}
+// Dipper says TWO DAMP MICE FOUND PIRATE TOAST, which Acorn and Birch give away between them.
+pub fn dipper_in_mist() -> Rumor { first_night_with_mist(:dipper) }
 
 pub fn flashes(signal: Signal, from: Size, until: Size) -> Text {
   List.filled_by(until - from, i => if signal.at(from + i).is_lit { "#" } else { "_" }).join("")

@@ -1,5 +1,5 @@
 import ./nights { last_night, rumor_for }
-import ./samples { small_rumor, small_valley, words }
+import ./samples { dipper_in_mist, small_rumor, words }
 import ./sight
 
 fn drawn(pairs: [(Name, Name)]) -> Tree {
@@ -108,7 +108,7 @@ test "a verdict counts the wrong arrows and the wrong words" {
     (Name.acorn, "TWO DAMP MICE FOUND OUR TOAST", "1 arrow and 1 word are"),
   )
   tree = drawn([(:cedar, :dipper), (:dipper, :acorn), (birchs_teller, :birch)])
-  expect complaint(small_valley(), guessed(tree, :dipper, text)) == "Not quite: {wrong} wrong."
+  expect complaint(dipper_in_mist(), guessed(tree, :dipper, text)) == "Not quite: {wrong} wrong."
 }
 
 test "hints give the first wrong or empty place, taking the tents alphabetically" {
