@@ -111,9 +111,27 @@ pub fn fold_arrow(name: Str) -> Text {
   css("[role=treeitem]:has([data-version={name.lower_ascii()}]) .tree-arrow svg")
 }
 
+pub fn press_until(tab: BrowserTab, key: Str, is_done: fn() -> Bool) {
+  for _ in 0..50 {
+    if is_done() { return }
+    tab.press(key)
+  }
+
+  panic("pressing {key} never got there")
+}
+
+// Goes down the list with the arrow keys, as far as this tent's row.
+pub fn put_keys_on(tab: BrowserTab, name: Str) {
+  (list, id) = (css("[role=tree]"), tab.attribute(whole_row(name), "id"))
+  tab.press_in(list, "home")
+  press_until(tab, "down", () => tab.attribute(list, "aria-activedescendant") == id)
+}
+
+pub fn eraser(name: Str) -> Text { "Rub out the arrow to {name}" }
+
 pub fn rub_out(tab: BrowserTab, listener: Str) {
   tab.hover(row(listener))
-  tab.click("Rub out the arrow to {listener}")
+  tab.click(eraser(listener))
 }
 
 pub fn solve_first_night(tab: BrowserTab) {

@@ -77,3 +77,12 @@ test "an older save opens with its letters, arrows, stars, verdict and hint" {
   tab.click("Check my tree")
   expect remarks(tab) == showing and stars(tab) == 2
 }
+
+test "each tab keeps to its own night, and a reload goes to the one that was chosen last" {
+  set_time_limit(120s)
+  (first, second) = (open_game(), open_game())
+  go_to_night(second, 25)
+  expect first.is_visible("Night 1") and second.is_visible("Night 25")
+  first.reload()
+  expect first.is_visible("Night 25")
+}

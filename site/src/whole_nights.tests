@@ -1,7 +1,8 @@
 // Later nights, each played from its first light to its ending.
 import test_tabs { BrowserTab, css, wait }
 import ./playing {
-  draw, draw_all, first_tents, go_to_night, open_game, open_phone, pin, place, read_lights, trail,
+  draw, draw_all, first_tents, go_to_night, open_game, open_phone, pin, place, press_until,
+  read_lights, trail,
 }
 import ./showing { chosen, remarks, stars }
 
@@ -137,15 +138,6 @@ test "the last night, whose starter is misted, can be played by finger on a phon
   expect not tab.overflows_horizontally(css(".sheet"))
   tab.tap("Check my tree")
   expect_last_ending(tab)
-}
-
-fn press_until(tab: BrowserTab, key: Str, is_done: fn() -> Bool) {
-  for _ in 0..50 {
-    if is_done() { return }
-    tab.press(key)
-  }
-
-  panic("pressing {key} never got there")
 }
 
 fn enter(tab: BrowserTab, target: Str, key: Str = "tab") {

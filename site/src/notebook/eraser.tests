@@ -1,13 +1,12 @@
 import random
 import test_tabs { BrowserTab, css, wait }
 import ../playing {
-  draw_all, name_in_list, open_read_night, open_traced_night, row, rub_out, true_arrows, whole_row,
+  draw_all, eraser, name_in_list, open_read_night, open_traced_night, put_keys_on, row, rub_out,
+  true_arrows, whole_row,
 }
 import ../showing { chosen, outline, rows }
 
 with test_tabs
-
-fn eraser(name: Str) -> Text { "Rub out the arrow to {name}" }
 
 // Touches a row halfway down, at some distance from its right edge.
 fn touch(tab: BrowserTab, name: Str, from_right: F64, rest: Duration = 0s) {
@@ -89,8 +88,7 @@ test "however she rubs out any arrow, a key that she presses next rubs out no ot
         tab.tap(eraser(names[i]))
       }
       else => {
-        tab.press_in(css("[role=tree]"), "home")
-        for _ in 0..i { tab.press("down") }
+        put_keys_on(tab, names[i])
         tab.press("tab")
         tab.press("enter")
       }

@@ -2,10 +2,10 @@
 import random
 import test_tabs { BrowserTab, becomes_true, css, wait }
 import ../playing {
-  Arrow, draw, first_tents, name_in_list, open_game, open_read_night, open_traced_night, pin, place,
-  read_lights, row, trail, true_arrows, whole_row,
+  Arrow, draw, eraser, first_tents, fold_arrow, name_in_list, open_game, open_read_night,
+  open_traced_night, pin, place, put_keys_on, read_lights, row, trail, true_arrows, whole_row,
 }
-import ../showing { chosen, outline, refusals, rows, stars }
+import ../showing { chosen, middle, outline, refusals, rows, stars }
 
 with test_tabs
 
@@ -115,6 +115,15 @@ test "a row can be dropped on any part of a misted row" {
   expect outline(tab) == ["Birch", "Cedar", "Acorn under Cedar", "Dipper", "Elk"]
 }
 
+test "a misted row can be dragged by a place's number, but not by the place itself" {
+  set_time_limit(120s)
+  (handle, line) =
+    each((css(".place:first-child > span"), "Cedar under Elk"), (place("Cedar", 1), "Cedar"))
+  tab = open_read_night(25)
+  tab.drag(handle, row("Elk"))
+  expect outline(tab).has(line)
+}
+
 test "a drop near the top or the bottom of a row is a drop on that tent" {
   set_time_limit(120s)
   hand = each(Hand.finger, Hand.mouse)
@@ -124,6 +133,18 @@ test "a drop near the top or the bottom of a row is a drop on that tent" {
   drop_on(tab, hand, "Fern", "Grouse", each(2.0, 9.0, height - 2.0))
   expect outline(tab).has("Fern under Grouse")
   expect_solved_with_three_stars(tab)
+}
+
+test "a drop near the top of a folded row opens its branch, with the dropped row in it" {
+  set_time_limit(120s)
+  hand = each(Hand.finger, Hand.mouse)
+  tab = open_traced_night(4, except: "Acorn", has_touch: hand is :finger)
+  fit_window(tab, hand)
+  tab.click(fold_arrow("Birch"))
+  expect rows(tab) == ["Acorn", "Birch"]
+  drop_on(tab, hand, "Acorn", "Birch", 2.0)
+  expect rows(tab).size == 7 and outline(tab).has("Acorn under Birch")
+  expect tab.is_visible("6 of 6 arrows")
 }
 
 test "a true arrow that's dropped on the first line of its teller's words isn't refused" {
@@ -255,6 +276,19 @@ test "any row that's dropped on itself or on no row changes nothing" {
   }
 }
 
+test "a row that's behind the notebook's foot takes no drop" {
+  set_time_limit(120s)
+  tab = open_read_night(24)
+  foot = tab.bounding_box(css(".notebook footer"))
+  (x, y) = middle(tab.bounding_box(whole_row("Kestrel")))
+  expect foot.y < y < foot.y + foot.height
+  lift(tab, :mouse, "Acorn")
+  carry(tab, :mouse, css(".notebook footer"), x - foot.x, y - foot.y)
+  expect targets(tab) == []
+  let_go(tab, :mouse)
+  expect refusals(tab) == [] and tab.is_visible("0 of 11 arrows")
+}
+
 test "as the list scrolls under a resting pointer, the outline and the drop keep to the pointer" {
   set_time_limit(120s)
   hand = each(Hand.finger, Hand.mouse)
@@ -369,4 +403,37 @@ test "the keyboard moves a row under a teller, compares it, and rubs its arrow o
   tab.press("tab")
   tab.press("enter")
   expect outline(tab).has("Birch") and tab.count(css(".arrow")) == 0
+}
+
+fn move_left(tab: BrowserTab, name: Str) {
+  put_keys_on(tab, name)
+  tab.press("alt+shift+left")
+}
+
+test "the keys move a row out from under its teller, but not across a ridge" {
+  set_time_limit(120s)
+  tab = open_traced_night(1)
+  move_left(tab, "Birch")
+  expect tab.is_visible("A ridge stands between Cedar and Birch.")
+  expect outline(tab).has("Birch under Dipper")
+  move_left(tab, "Dipper")
+  expect outline(tab) == ["Cedar", "Dipper", "Acorn under Dipper", "Birch under Dipper"]
+  expect tab.is_visible("2 of 3 arrows")
+}
+
+test "once the night is solved, no row has an eraser, and neither a drag nor the keys move one" {
+  set_time_limit(120s)
+  tab = open_traced_night(1)
+  tab.hover(row("Birch"))
+  expect tab.is_visible(eraser("Birch"))
+  expect_solved_with_three_stars(tab)
+  solved = result_of(tab, () => {})
+  tab.hover(row("Birch"))
+  expect not tab.is_visible(eraser("Birch"))
+  lift(tab, :mouse, "Birch")
+  carry(tab, :mouse, whole_row("Cedar"), 220.0, 15.0)
+  expect targets(tab) == []
+  expect result_of(tab, () => let_go(tab, :mouse)) == solved
+  expect result_of(tab, () => move_left(tab, "Dipper")) == solved
+  expect solved.refusals == [] and tab.is_visible("3 of 3 arrows")
 }
