@@ -2,21 +2,17 @@
 import icons { Icon }
 import widgets/menus
 import ../game
-import ../keys
 import ../rules/rumor { Name, Tent }
+import ./list_rows { keep_key_from_row, keep_press_from_row }
 
-// This is a menu, since a select would copy the first tent as soon as an arrow key reached it. The
-// row round it mustn't take a press here as a choice or a drag, nor a key as a move.
+// This is a menu, since a select would copy the first tent as soon as an arrow key reached it.
 pub view CopyFrom(name: Name) {
   <span
     class="copy-from"
     role="presentation"
-    on.click={event.stop_propagation()}
-    on.pointerdown={event.stop_propagation()}
-    on.keydown={
-      event.stop_propagation()
-      keys.press(event)
-    }
+    on.click={keep_press_from_row(event)}
+    on.pointerdown={keep_press_from_row(event)}
+    on.keydown={keep_key_from_row(event)}
   >
     <menus.Menu
       aria-label="Copy from another tent into {name.title()}'s row"
