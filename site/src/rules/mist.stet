@@ -1,28 +1,10 @@
 // Whether the player can work out what the misted tents said.
-import ./message { Message, Word, can_relay, differences }
-import ./rumor { Rumor, could_tell, has_one_answer }
+import ./message { Word, can_relay, differences }
+import ./one_answer { Answer, has_one_answer }
+import ./rumor { Rumor, could_tell }
 import ./sight { can_see, is_clear }
 
 part proofs/mist
-
-// What someone might take to have happened: who started it, who told each other tent, what each
-// said, and when each heard.
-pub data Answer { start: Size, tellers: List<Size>, words: List<Message>, times: List<Size> }
-
-// It fits if it has each light's words, and every relay keeps the rules. A misted tent may have
-// said anything at all, and the starter's words needn't all be dull.
-pub spec fn Answer.fits(self, rumor: Rumor) -> Bool {
-  @tellers.size == @words.size == @times.size == rumor.tents.size
-    and @start < rumor.tents.size
-    and (every i, tent in rumor.tents { tent.is_misted or @words[i] == tent.message })
-    and every i, teller in @tellers {
-      i == @start
-        or (teller < @tellers.size
-          and @times[teller] < @times[i]
-          and is_clear(rumor.crags, rumor.tents[teller].place, rumor.tents[i].place)
-          and can_relay(@words[teller], @words[i]))
-    }
-}
 
 // Whether an answer that fits has to have this tent's true words, and each of those is in a light.
 spec fn is_settled(rumor: Rumor, position: Size) -> Bool {
@@ -110,15 +92,8 @@ fn has_no_other_teller(rumor: Rumor, unknown: [Bool], teller: Size, listener: Si
   true
 }
 
-// The truth fits the clues.
-pub proof fn the_truth_fits(rumor: Rumor, answer: Answer) {
-  require answer.start == 0 and answer.tellers == rumor.tellers
-  require answer.words.size == answer.times.size == rumor.tents.size
-  require every i, tent in rumor.tents { answer.words[i] == tent.message and answer.times[i] == i }
-  claim answer.fits(rumor)
-}
-
-// Nothing else does, in its arrows or its words, and each of its words can be read in some light.
+// Nothing but the truth fits a solvable night, in its arrows or its words, and each of its words
+// can be read in some light.
 pub proof fn mist_leaves_one_answer(rumor: Rumor, answer: Answer) {
   require is_solvable(rumor) and answer.fits(rumor)
   claim every i, tent in rumor.tents {

@@ -1,10 +1,7 @@
 // What really happened on one night. The claims on Rumor hold for every night that can be played,
-// however it was thought up.
+// however it was thought up. one_answer.stet shows why they leave her just one answer.
 import json { Json }
-import ./marks { compare, shows_as_relay }
-import ./message {
-  Message, can_relay, reads_as_relay, seems_relayed, sorts_rightly, spell, words_in,
-}
+import ./message { Message, can_relay, seems_relayed, spell }
 import ./sight { Crag, Point, can_see, is_clear }
 import ./signal { Signal }
 
@@ -146,93 +143,6 @@ pub proof fn changes_are_inherited(rumor: Rumor, later: Size, earlier: Size, pla
   }
 }
 
-// A guess names a teller for every tent but `start`. It fits if the clues allow each of those, and
-// no two tents are said to have told each other.
-spec fn fits_the_clues(rumor: Rumor, start: Size, guess: [Size]) -> Bool {
-  guess.size == rumor.tents.size and every i, teller in guess {
-    i == start
-      or (teller < guess.size
-        and teller != i
-        and (teller == start or guess[teller] != i)
-        and could_tell(rumor.crags, rumor.tents[teller], rumor.tents[i]))
-  }
-}
-
-// Only the truth fits the clues, for someone who knows where each word was dropped.
-pub proof fn has_one_answer(rumor: Rumor, start: Size, guess: [Size], position: Size) {
-  require fits_the_clues(rumor, start, guess) and 0 < position < guess.size
-  claim start == 0 and guess[position] == rumor.tellers[position]
-  decreases guess.size - position
-
-  if guess[position] > position { has_one_answer(rumor, start, guess, guess[position]) }
-}
-
-// What the player has to go on, apart from the picture: each tent's text, and which words are wild.
-spec data Reading { texts: List<List<u8>>, wild: List<List<u8>> }
-
-spec fn Reading.is_of(self, rumor: Rumor) -> Bool {
-  @texts.size == rumor.tents.size and every i, tent in rumor.tents {
-    spell(tent.message) returns _
-      and spell(tent.message).bytes == @texts[i]
-      and sorts_rightly(@wild, tent.message)
-  }
-}
-
-// This is like `fits_the_clues`, but never looks at a Message.
-spec fn Reading.fits(self, rumor: Rumor, start: Size, guess: [Size]) -> Bool {
-  guess.size == rumor.tents.size == @texts.size and every i, teller in guess {
-    i == start
-      or (teller < guess.size
-        and teller != i
-        and (teller == start or guess[teller] != i)
-        and is_clear(rumor.crags, rumor.tents[teller].place, rumor.tents[i].place)
-        and reads_as_relay(words_in(@texts[teller]), words_in(@texts[i]), @wild))
-  }
-}
-
-// A player who reasons soundly is never told that she's wrong. The truth fits what she reads, and
-// nothing else does.
-pub proof fn reads_as_one_answer(rumor: Rumor, reading: Reading, start: Size, guess: [Size]) {
-  require rumor.is_fair() and reading.is_of(rumor)
-  claim reading.fits(rumor, 0, rumor.tellers)
-  claim if reading.fits(rumor, start, guess) {
-    every position in 1..guess.size { start == 0 and guess[position] == rumor.tellers[position] }
-  }
-
-  prove every i, a in rumor.tents {
-    every j, b in rumor.tents {
-      reads_as_relay(words_in(reading.texts[i]), words_in(reading.texts[j]), reading.wild)
-        == can_relay(a.message, b.message)
-    }
-  } by {
-    message.seems_as_it_reads(a.message, b.message, reading.wild)
-  }
-
-  if reading.fits(rumor, start, guess) {
-    prove every position in 1..guess.size {
-      start == 0 and guess[position] == rumor.tellers[position]
-    } by {
-      has_one_answer(rumor, start, guess, position)
-    }
-  }
-}
-
-// This is like `fits_the_clues` too, but goes by the notebook's marks, and by no opinion of a word.
-spec fn fits_the_marks(rumor: Rumor, start: Size, guess: [Size]) -> Bool {
-  guess.size == rumor.tents.size and every i, teller in guess {
-    i == start
-      or (teller < guess.size
-        and teller != i
-        and (teller == start or guess[teller] != i)
-        and is_clear(rumor.crags, rumor.tents[teller].place, rumor.tents[i].place)
-        and is_marked_as_relay(rumor.tents[teller].message, rumor.tents[i].message))
-  }
-}
-
-spec fn is_marked_as_relay(heard: Message, repeated: Message) -> Bool {
-  heard.size == repeated.size and shows_as_relay(compare(heard, repeated), compare(repeated, heard))
-}
-
 // Any two versions line up, so the notebook can compare them.
 pub proof fn versions_line_up(rumor: Rumor, position: Size) {
   require position < rumor.tents.size
@@ -240,28 +150,4 @@ pub proof fn versions_line_up(rumor: Rumor, position: Size) {
   decreases position
 
   if position > 0 { versions_line_up(rumor, rumor.tellers[position]) }
-}
-
-// The truth fits the marks, and nothing else does.
-pub proof fn marks_leave_one_answer(rumor: Rumor, start: Size, guess: [Size]) {
-  claim fits_the_marks(rumor, 0, rumor.tellers)
-  claim if fits_the_marks(rumor, start, guess) {
-    every position in 1..guess.size { start == 0 and guess[position] == rumor.tellers[position] }
-  }
-
-  prove every a in rumor.tents {
-    every b in rumor.tents {
-      is_marked_as_relay(a.message, b.message) == can_relay(a.message, b.message)
-    }
-  } by {
-    if a.message.size == b.message.size { marks.marks_show_each_relay(a.message, b.message) }
-  }
-
-  if fits_the_marks(rumor, start, guess) {
-    prove every position in 1..guess.size {
-      start == 0 and guess[position] == rumor.tellers[position]
-    } by {
-      has_one_answer(rumor, start, guess, position)
-    }
-  }
 }
