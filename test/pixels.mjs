@@ -78,7 +78,7 @@ function aBlinkCanBeSeen() {
 // Dipper is dragged along the right of the list, so its label is out of the strip that's compared.
 function onlyTheRowThatWouldTakeADropIsOutlined() {
   const row = name => `css("[role=treeitem]:has([data-version=${name}])")`;
-  const places = [
+  const points = [
     ["own-row", "dipper", 18], ["under-the-list", "dipper", 45], ["over-the-list", "acorn", -2],
     ["middle", "birch", 18], ["top", "birch", 2], ["bottom", "birch", 33],
   ];
@@ -86,7 +86,7 @@ function onlyTheRowThatWouldTakeADropIsOutlined() {
     `tab.click("Look at Acorn"); wait(20s)`,
     `tab.press_in(css("[role=tree]"), "enter"); tab.screenshot("drag-not-begun")`,
     `tab.point_at(${row("dipper")}, 300.0, 18.0); tab.pointer_down()`,
-    ...places.map(([shot, name, y]) =>
+    ...points.map(([shot, name, y]) =>
       `tab.point_at(${row(name)}, 380.0, ${y}.0); tab.screenshot("drag-${shot}")`),
   ]);
 

@@ -33,7 +33,7 @@ live signals = Map.of(game.tents, tent => (tent.name, tent.signal()))
 pub live are_raised = @zoom.scale >= aim.reading_scale
 
 pub live held =
-  game.tents.first_where(tent => aim.is_in_ring(tent.place, @zoom.scale, @zoom.x, @zoom.y))
+  game.tents.first_where(tent => aim.is_in_ring(tent.site, @zoom.scale, @zoom.x, @zoom.y))
 
 pub fn beat_of(name: Name) -> Beat { @signals[name].at(@time) }
 
@@ -57,8 +57,8 @@ pub fn look_at(tent: Tent) {
   glide_to(
     Zoom(
       scale: close_scale,
-      x: F64(tent.place.x) / F64(valley_width),
-      y: F64(tent.place.y) / F64(valley_height),
+      x: F64(tent.site.x) / F64(valley_width),
+      y: F64(tent.site.y) / F64(valley_height),
     )
   )
 }
@@ -66,7 +66,7 @@ pub fn look_at(tent: Tent) {
 // The first light to the east that's still to be read, or else the first of all.
 pub live next_light = {
   others = game.unread.filter(tent => tent != @held)
-  others.first_where(tent => @held is some(current) and tent.place.x >= current.place.x)
+  others.first_where(tent => @held is some(current) and tent.site.x >= current.site.x)
     else others.first()
 }
 

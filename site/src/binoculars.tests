@@ -134,8 +134,8 @@ fn outermost() -> List<(Int, Tent)> {
     all.append(rumor_for(night).tents.map(tent => (night, tent)))
   }
 
-  across = all.sorted_by(((_, tent)) => tent.place.x)
-  down = all.sorted_by(((_, tent)) => tent.place.y)
+  across = all.sorted_by(((_, tent)) => tent.site.x)
+  down = all.sorted_by(((_, tent)) => tent.site.y)
   [across[0], across[all.size - 1], down[0], down[all.size - 1]]
 }
 

@@ -66,7 +66,7 @@ fn version_of(tent: Tent) -> Message? {
   if is_unread(tent) { none } else { tent.message }
 }
 
-pub fn can_see(a: Tent, b: Tent) -> Bool { sight.can_see(@scene.crags, a.place, b.place) }
+pub fn can_see(a: Tent, b: Tent) -> Bool { sight.can_see(@scene.crags, a.site, b.site) }
 
 pub fn tent_named(name: Name) -> Tent? { @tents.first_where(tent => tent.name == name) }
 
@@ -103,7 +103,7 @@ pub fn guess(name: Name, place: Size, word: Word?) {
 // Does nothing unless the notebook has the source's words. For a misted source, those are hers.
 pub fn copy_words(source: Name, name: Name) {
   words = copy (@versions.get(source) else return)
-  update((edit it, tonight) => copying.fill_in(edit it, tonight, name, words))
+  update((edit it, tonight) => copying.copy_into_row(edit it, tonight, name, words))
 }
 
 pub fn check() {

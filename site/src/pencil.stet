@@ -4,47 +4,47 @@ import ./binoculars
 import ./game
 import ./rules/rumor { Name, Tent }
 
-var picked_name: Name? = none
+var chosen_name: Name? = none
 
 // The tent that the others are being compared with, and that the next arrow will start from.
-pub live picked =
-  game.tents.first_where(tent => tent.name == @picked_name and not game.is_unread(tent))
+pub live chosen =
+  game.tents.first_where(tent => tent.name == @chosen_name and not game.is_unread(tent))
 
-pub fn put_down() { @picked_name = none }
+pub fn put_down() { @chosen_name = none }
 
-// Otherwise a tent that was picked on one night would be picked again as soon as it's read on the
+// Otherwise a tent that was chosen on one night would be chosen again as soon as it's read on the
 // next.
-task forget_pick {
+task forget_choice {
   restart on game.night
 
   put_down()
 }
 
-// The same goes for starting over. A misted tent that's picked before any light is read stays so.
-task forget_pick_on_fresh_notes {
+// The same goes for starting over. A misted tent that's chosen before any light is read stays so.
+task forget_choice_on_fresh_notes {
   run while game.lights_read == 0
 
   put_down()
 }
 
 // A light that hasn't been read has nothing to compare, so the binoculars turn to it instead.
-pub fn pick(tent: Tent) {
+pub fn choose(tent: Tent) {
   if not game.is_unread(tent) {
-    @picked_name = if @picked == tent { none } else { tent.name }
+    @chosen_name = if @chosen == tent { none } else { tent.name }
   } else {
     put_down()
     binoculars.look_at(tent)
   }
 }
 
-pub fn pick_or_join(tent: Tent) {
-  if @picked is some(teller)
+pub fn choose_or_join(tent: Tent) {
+  if @chosen is some(teller)
       and teller != tent
       and not game.is_unread(tent)
       and not game.is_solved {
     join(teller, tent)
   } else {
-    pick(tent)
+    choose(tent)
   }
 }
 

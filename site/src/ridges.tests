@@ -17,11 +17,11 @@ fn expect_drawn(tab: BrowserTab, truth: Rumor, crags: Str, lights: Str) {
     expect tab.count(css("{crags}[d='M{corners}Z']")) == 1
   }
 
-  places = truth.tents.sorted_by(tent => Int(tent.name)).map(tent => tent.place)
+  sites = truth.tents.sorted_by(tent => Int(tent.name)).map(tent => tent.site)
   spots = tab.bounding_boxes(css(lights)).map(middle)
-  expect spots.size == places.size
-  last = places.size - 1
-  scale = (spots[last].0 - spots[0].0) / F64(places[last].x - places[0].x)
+  expect spots.size == sites.size
+  last = sites.size - 1
+  scale = (spots[last].0 - spots[0].0) / F64(sites[last].x - sites[0].x)
 
   middles = truth.crags.map(crag => Point {
     x: (crag.left.x + crag.right.x) / 2,
@@ -29,14 +29,14 @@ fn expect_drawn(tab: BrowserTab, truth: Rumor, crags: Str, lights: Str) {
   })
 
   drawn = spots + tab.bounding_boxes(css(crags)).map(middle)
-  for i, place in places + middles {
-    across = (drawn[i].0 - spots[0].0) / scale - F64(place.x - places[0].x)
-    down = (drawn[i].1 - spots[0].1) / scale - F64(place.y - places[0].y)
+  for i, site in sites + middles {
+    across = (drawn[i].0 - spots[0].0) / scale - F64(site.x - sites[0].x)
+    down = (drawn[i].1 - spots[0].1) / scale - F64(site.y - sites[0].y)
     expect across.hypot(down) < 1.0
   }
 }
 
-test "the valley and the map show just the night's crags and tents, each in its place" {
+test "the valley and the map show just the night's crags and tents, each at its site" {
   set_time_limit(240s)
   tab = open_game()
   for night in 1..=last_night {
@@ -55,12 +55,12 @@ test "every crag casts a chosen tent's shadows, and the tents behind them are ma
   read_lights(tab, ["Grouse"])
   tab.click(pin("Grouse"))
   truth = rumor_for(last_night)
-  light = truth.tent(:grouse)?.place else panic("the last night has every tent")
+  light = truth.tent(:grouse)?.site else panic("the last night has every tent")
   shadows = truth.crags.flat_map(crag => strokes.shadows(light, crag))
   expect tab.count(css(".shadow")) == shadows.size == 36
   for shadow in shadows { expect tab.count(css(".shadow[d='{shadow}']")) == 1 }
 
-  hidden = truth.tents.filter(tent => not can_see(truth.crags, light, tent.place))
+  hidden = truth.tents.filter(tent => not can_see(truth.crags, light, tent.site))
   expect 0 < hidden.size < 11
   expect tab.texts(css(".out-of-sight span")) == hidden.map(tent => tent.name.title()).sorted()
 }

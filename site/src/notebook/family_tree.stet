@@ -20,13 +20,13 @@ pub view FamilyTree() {
     tent => game.teller_of(tent).map(teller => Text(teller.name.name)),
   )
 
-  // The tree isn't told which row is picked, since it would scroll there and take the map out of
+  // The tree isn't told which row is chosen, since it would scroll there and take the map out of
   // view.
   live tree = tree_view.tree(
     @outline,
     open: @open,
     selects_branches: true,
-    on.select: pick(value),
+    on.select: choose(value),
     on.open: @open = value,
   )
 
@@ -56,18 +56,18 @@ pub view FamilyTree() {
 
 fn is_erasable(tent: Tent) -> Bool { game.teller_of(tent) is not none and not game.is_solved }
 
-fn pick(id: Str) {
-  if tent_with(id) is some(tent) { pencil.pick(tent) }
+fn choose(id: Str) {
+  if tent_with(id) is some(tent) { pencil.choose(tent) }
 }
 
-// A version is compared with the picked tent's, or else with its teller's.
+// A version is compared with the chosen tent's, or else with its teller's.
 view Version(tent: Tent, is_target: Bool) {
-  live other = pencil.picked else game.teller_of(tent) else tent
-  live is_hidden = pencil.picked is some(chosen) and not game.can_see(chosen, tent)
+  live other = pencil.chosen else game.teller_of(tent) else tent
+  live is_hidden = pencil.chosen is some(chosen) and not game.can_see(chosen, tent)
 
   <span
     class="version"
-    class.picked={pencil.picked == tent}
+    class.picked={pencil.chosen == tent}
     class.erasable={is_erasable(tent)}
     class.target={is_target}
     class.misted={tent.is_misted}

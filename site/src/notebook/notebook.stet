@@ -25,7 +25,7 @@ pub view Notebook() {
 fn prompt() -> Text {
   if game.is_solved {
     "You've traced it. Here's how it grew, a word at a time."
-  } else if pencil.picked is some(tent) {
+  } else if pencil.chosen is some(tent) {
     "{tent.name.title()} can see the lit ground. Choose a tent there that it told."
   } else if game.lights_read < 2 {
     "Read some lights first. Choose a ? to turn your binoculars to it."

@@ -28,7 +28,7 @@ pub view SketchMap() {
     on.cancel: let_go(),
   )
   var tip: Spot? = none
-  live lamp = if @dragged_from is none { pencil.picked } else { @dragged_from }
+  live lamp = if @dragged_from is none { pencil.chosen } else { @dragged_from }
 
   fn lift(teller: Tent) {
     @dragged_from = teller
@@ -81,11 +81,11 @@ pub view SketchMap() {
           class="arrow"
           data-to={listener.name.name}
           style.stroke="hsl({hue(teller.name)} 60% 30%)"
-          d={strokes.arrow_to_pin(teller.place, listener.place)}
+          d={strokes.arrow_to_pin(teller.site, listener.site)}
         />
       }
       if @dragged_from is some(teller) and @tip is some(end) {
-        <path class="arrow unfinished" d={strokes.arrow(spot(teller.place), end, 0.0)}/>
+        <path class="arrow unfinished" d={strokes.arrow(spot(teller.site), end, 0.0)}/>
       }
     </svg>
     for tent in game.tents {
@@ -99,13 +99,13 @@ pub view SketchMap() {
 }
 
 fn tent_near(end: Spot) -> Tent? {
-  game.tents.first_where(tent => spot(tent.place).distance_to(end) < reach)
+  game.tents.first_where(tent => spot(tent.site).distance_to(end) < reach)
 }
 
 // Lights up the ground that a tent can see.
 view Shadows(tent: Tent) {
   <rect class="lamplight" x={left} y={top} width={width} height={height}/>
-  for i, shadow in game.scene.crags.flat_map(crag => strokes.shadows(tent.place, crag)) key i {
+  for i, shadow in game.scene.crags.flat_map(crag => strokes.shadows(tent.site, crag)) key i {
     <path class="shadow" d={shadow}/>
   }
 }
@@ -121,8 +121,8 @@ view Pin(tent: Tent, is_hidden: Bool, ...button) {
     class.misted={tent.is_misted}
     class.out-of-sight={is_hidden}
     class.watched={binoculars.held == tent}
-    style.left="{(F64(tent.place.x) - left) * 100.0 / width}%"
-    style.top="{(F64(tent.place.y) - top) * 100.0 / height}%"
+    style.left="{(F64(tent.site.x) - left) * 100.0 / width}%"
+    style.top="{(F64(tent.site.y) - top) * 100.0 / height}%"
     style.--hue={hue(tent.name)}
     aria-label={
       if @is_unread {
@@ -133,8 +133,8 @@ view Pin(tent: Tent, is_hidden: Bool, ...button) {
         @label
       }
     }
-    aria-pressed={pencil.picked == tent}
-    on.click={pencil.pick_or_join(tent)}
+    aria-pressed={pencil.chosen == tent}
+    on.click={pencil.choose_or_join(tent)}
     ...
   >
     if @is_unread {

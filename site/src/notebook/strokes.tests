@@ -17,10 +17,10 @@ fn covers(path: Str, point: Point) -> Bool {
 test "on every night, a tent is in shadow just if it's out of sight" {
   truth = rumor_for(each(1..=last_night))
   for chosen in truth.tents {
-    cast = truth.crags.flat_map(crag => shadows(chosen.place, crag))
+    cast = truth.crags.flat_map(crag => shadows(chosen.site, crag))
     for other in truth.tents {
-      expect cast.any(path => covers(path, other.place))
-        != sight.can_see(truth.crags, chosen.place, other.place)
+      expect cast.any(path => covers(path, other.site))
+        != sight.can_see(truth.crags, chosen.site, other.site)
     }
   }
 }

@@ -38,7 +38,7 @@ fn one_relay_from(said: Said, vocabulary: [Text]) -> List<Said> {
 pub fn answers(truth: Rumor) -> List<Text> {
   tents = truth.tents.sorted_by(tent => Int(tent.name))
   all = List.filled_by(tents.size, i => i)
-  sees = tents.map(a => tents.map(b => can_see(truth.crags, a.place, b.place)))
+  sees = tents.map(a => tents.map(b => can_see(truth.crags, a.site, b.site)))
   (lit, misted) = (all.filter(i => not tents[i].is_misted), all.filter(i => tents[i].is_misted))
   var texts = tents.map(tent => if tent.is_misted { Said() } else { as_read(tent) })
   var vocabulary = Set.of(texts.flat_map(text => text))

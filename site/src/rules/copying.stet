@@ -6,7 +6,7 @@ import ./progress { Progress }
 import ./rumor { Name }
 
 // A copy is a guess at each place in turn, so it does just what putting the words in by hand does.
-pub fn fill_in(edit progress: Progress, night: Night, name: Name, words: [Word]) {
+pub fn copy_into_row(edit progress: Progress, night: Night, name: Name, words: [Word]) {
   spec earlier = (old progress).notes_on(night)
   claim earlier.is_solved or holds(progress.notes_on(night).tree, name, words)
 

@@ -14,28 +14,28 @@ fn with_true_arrows() -> Progress {
 
 test "a copy replaces what was there, and a dropped word keeps its place" {
   var progress = Progress()
-  fill_in(edit progress, 1, :acorn, words(cedars))
-  fill_in(edit progress, 1, :dipper, words(cedars))
-  fill_in(edit progress, 1, :dipper, words(birchs))
+  copy_into_row(edit progress, 1, :acorn, words(cedars))
+  copy_into_row(edit progress, 1, :dipper, words(cedars))
+  copy_into_row(edit progress, 1, :dipper, words(birchs))
   expect guessing.version(progress.notes_on(1).tree, :dipper) == words(birchs)
   expect guessing.version(progress.notes_on(1).tree, :acorn) == words(cedars)
 }
 
 test "a verdict and a hint outlast a copy of the same words, but not one that uses the hint" {
   var progress = with_true_arrows()
-  fill_in(edit progress, 1, :dipper, words(cedars))
+  copy_into_row(edit progress, 1, :dipper, words(cedars))
   progress.check(1, dipper_in_mist())
   progress.take_hint(1, dipper_in_mist())
-  fill_in(edit progress, 1, :dipper, words(cedars))
+  copy_into_row(edit progress, 1, :dipper, words(cedars))
   expect progress.notes_on(1).is_checked
   expect progress.notes_on(1).hint == :has_word(:dipper, 4, :wild("PIRATE"))
-  fill_in(edit progress, 1, :dipper, words(birchs))
+  copy_into_row(edit progress, 1, :dipper, words(birchs))
   expect not progress.notes_on(1).is_checked and progress.notes_on(1).hint is none
 }
 
 test "a tree that was copied is the same one when it's put in by hand, in another order" {
   var progress = with_true_arrows()
-  fill_in(edit progress, 1, :dipper, words(birchs))
+  copy_into_row(edit progress, 1, :dipper, words(birchs))
   progress.check(1, dipper_in_mist())
   for place in 0..6 { progress.guess(1, :dipper, place, none) }
 
@@ -47,9 +47,9 @@ test "a tree that was copied is the same one when it's put in by hand, in anothe
 
 test "a copy can't spoil a solved night" {
   var progress = with_true_arrows()
-  fill_in(edit progress, 1, :dipper, words("TWO DAMP MICE FOUND PIRATE! TOAST"))
+  copy_into_row(edit progress, 1, :dipper, words("TWO DAMP MICE FOUND PIRATE! TOAST"))
   progress.check(1, dipper_in_mist())
   solved = copy progress
-  fill_in(edit progress, 1, :dipper, words(birchs))
+  copy_into_row(edit progress, 1, :dipper, words(birchs))
   expect progress == solved and progress.notes_on(1).is_solved
 }

@@ -81,7 +81,7 @@ fn has_no_other_teller(rumor: Rumor, unknown: [Bool], teller: Size, listener: Si
   for position, rival in rumor.tents {
     if position == teller or position == listener { continue }
     might_have = if unknown[position] {
-      can_see(rumor.crags, rival.place, rumor.tents[listener].place)
+      can_see(rumor.crags, rival.site, rumor.tents[listener].site)
     } else {
       could_tell(rumor.crags, rival, rumor.tents[listener])
     }

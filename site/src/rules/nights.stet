@@ -82,16 +82,21 @@ fn attempt(edit rng: Rng, plan: Plan, story: Story, start: Int) -> Rumor? {
   sites = try terrain.find_campsites(edit rng, crags, plan.tents)
   first_words = story.map(slot => Word.plain(slot.plain))
   var spreading =
-    Rumor(crags, Tent { name: Name.all[start], place: sites[start], message: first_words })
+    Rumor(crags, Tent { name: Name.all[start], site: sites[start], message: first_words })
   for _ in 0..400 {
     teller = rng.below(spreading.tents.size)
-    site = rng.below(sites.size)
+    listener = rng.below(sites.size)
     var words = copy spreading.tents[teller].message
     if not (plan.allows_copies and rng.chance(0.3)) { garble(edit rng, edit words, story) }
-    from = spreading.tents[teller].place
-    if terrain.passes_over_camp(sites, from, sites[site]) { continue }
-    if plan.misted > 0 and terrain.skims_rock(crags, from, sites[site]) { continue }
-    _ = spreading.relay(teller, Tent { name: Name.all[site], place: sites[site], message: words })
+    from = spreading.tents[teller].site
+    if terrain.passes_over_camp(sites, from, sites[listener]) { continue }
+    if plan.misted > 0 and terrain.skims_rock(crags, from, sites[listener]) { continue }
+    _ = spreading.relay(teller, Tent {
+      name: Name.all[listener],
+      site: sites[listener],
+      message: words,
+    })
+
     if spreading.tents.size == plan.tents { return spreading }
   }
 
@@ -135,6 +140,6 @@ fn is_worth_solving(candidate: Rumor, plan: Plan) -> Bool {
 fn red_herring_count(candidate: Rumor) -> Int {
   candidate.tents.count(listener => candidate.tents.any(teller => {
     can_relay(teller.message, listener.message)
-      and not can_see(candidate.crags, teller.place, listener.place)
+      and not can_see(candidate.crags, teller.site, listener.site)
   }))
 }

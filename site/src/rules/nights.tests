@@ -4,12 +4,12 @@ import ./sight { Crag, Point }
 test "every night can be made, with its tents named from west to east and apart from each other" {
   night = each(1..=last_night)
   made = rumor_for(night)
-  tents = made.tents.sorted_by(tent => (tent.place.x, Int(tent.name)))
+  tents = made.tents.sorted_by(tent => (tent.site.x, Int(tent.name)))
   expect tents.map(tent => tent.name) == Name.all[..tent_count(night)]
   expect made.origin().message.all(word => word is :plain(_))
   for tent in tents {
-    expect can_see(made.crags, tent.place, tent.place)
-    expect tents.all(other => other == tent or tent.place.is_beyond(170, other.place))
+    expect can_see(made.crags, tent.site, tent.site)
+    expect tents.all(other => other == tent or tent.site.is_beyond(170, other.site))
   }
 }
 
@@ -43,7 +43,7 @@ test "a word that's dull on one night is never wild, on that night or another" {
 // saves under.
 test "the nights stay the same from one build to the next" {
   tents = List.filled_by(24, i => rumor_for(i + 1)).flat_map(made => made.tents)
-  expect tents.sum(tent => tent.place.x * message.spell(tent.message).size) == 5_846_835
+  expect tents.sum(tent => tent.site.x * message.spell(tent.message).size) == 5_846_835
 }
 
 // A save also holds who told whom, which that sum wouldn't notice a change to.
@@ -58,7 +58,7 @@ test "each night keeps its ridges, its words and its answer" {
 
     for i, tent in made.tents {
       text.add(
-        "{made.tellers[i]} {tent.name.name} {tent.place.x} {tent.place.y} {message.spell(tent.message)},"
+        "{made.tellers[i]} {tent.name.name} {tent.site.x} {tent.site.y} {message.spell(tent.message)},"
       )
       if tent.is_misted { text.add("misted,") }
     }
@@ -121,7 +121,7 @@ fn distance_to_beam(spot: (F64, F64), from: Point, to: Point) -> F64 {
 test "on a night of mist, each true relay clears the rock by 25 units" {
   made = rumor_for(each(25..=last_night))
   for i in 1..made.tents.size {
-    (from, to) = (made.tents[made.tellers[i]].place, made.tents[i].place)
+    (from, to) = (made.tents[made.tellers[i]].site, made.tents[i].site)
     expect made.crags.all(crag => distance_to_rock(crag, from, to) >= 25.0)
   }
 }

@@ -58,7 +58,7 @@ spec fn Reading.fits(self, rumor: Rumor, start: Size, guess: [Size]) -> Bool {
       or (teller < guess.size
         and teller != i
         and (teller == start or guess[teller] != i)
-        and is_clear(rumor.crags, rumor.tents[teller].place, rumor.tents[i].place)
+        and is_clear(rumor.crags, rumor.tents[teller].site, rumor.tents[i].site)
         and reads_as_relay(words_in(@texts[teller]), words_in(@texts[i]), @wild))
   }
 }
@@ -97,7 +97,7 @@ spec fn fits_the_marks(rumor: Rumor, start: Size, guess: [Size]) -> Bool {
       or (teller < guess.size
         and teller != i
         and (teller == start or guess[teller] != i)
-        and is_clear(rumor.crags, rumor.tents[teller].place, rumor.tents[i].place)
+        and is_clear(rumor.crags, rumor.tents[teller].site, rumor.tents[i].site)
         and is_marked_as_relay(rumor.tents[teller].message, rumor.tents[i].message))
   }
 }
@@ -144,7 +144,7 @@ pub spec fn Answer.fits(self, rumor: Rumor) -> Bool {
       i == @start
         or (teller < @tellers.size
           and @times[teller] < @times[i]
-          and is_clear(rumor.crags, rumor.tents[teller].place, rumor.tents[i].place)
+          and is_clear(rumor.crags, rumor.tents[teller].site, rumor.tents[i].site)
           and can_relay(@words[teller], @words[i]))
     }
 }

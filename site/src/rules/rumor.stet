@@ -23,8 +23,9 @@ pub Name is Json
 
 pub fn Name.title(self) -> Text { @name[..1].upper_ascii() + @name[1..] }
 
-// Mist hides a tent's light from the player, and from nobody else.
-pub data Tent { key name: Name, place: Point, message: Message, is_misted: Bool = false }
+// Its `site` is where its light is in the valley. Mist hides that light from the player, and from
+// nobody else.
+pub data Tent { key name: Name, site: Point, message: Message, is_misted: Bool = false }
 
 pub fn Tent.signal(self) -> Signal {
   claim result.text == spell(@message)
@@ -45,7 +46,7 @@ pub type Rumor {
     every j in 0..i { @tents[i].name != @tents[j].name }
   }
   // A message passes only between tents with a clear line of sight.
-  claim every i in 1..@tents.size { is_clear(@crags, @tents[@tellers[i]].place, @tents[i].place) }
+  claim every i in 1..@tents.size { is_clear(@crags, @tents[@tellers[i]].site, @tents[i].site) }
   // No crag is moved out of a relay's way.
   claim every method { @crags == old @crags }
   // Each relay changes at most one word, and keeps the changes that were made before it.
@@ -62,7 +63,7 @@ pub type Rumor {
 
 // Whether the clues allow that one tent told another.
 pub fn could_tell(crags: [Crag], teller: Tent, listener: Tent) -> Bool {
-  can_relay(teller.message, listener.message) and can_see(crags, teller.place, listener.place)
+  can_relay(teller.message, listener.message) and can_see(crags, teller.site, listener.site)
 }
 
 pub fn Rumor.new(take crags: List<Crag>, take origin: Tent) -> Rumor {

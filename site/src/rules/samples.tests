@@ -15,7 +15,7 @@ pub fn words(text: Str) -> Message {
 }
 
 pub fn tent(name: Name, x: Coordinate, y: Coordinate, text: Str) -> Tent {
-  Tent { name, place: Point { x, y }, message: words(text) }
+  Tent { name, site: Point { x, y }, message: words(text) }
 }
 
 pub fn misted(name: Name, x: Coordinate, y: Coordinate, text: Str) -> Tent {

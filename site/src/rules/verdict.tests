@@ -56,7 +56,7 @@ test "on every night, each arrow but the true ones is wrong, and its hint gives 
       }
 
       if said.contains("ridge") {
-        expect not sight.can_see(truth.crags, teller.place, listener.place)
+        expect not sight.can_see(truth.crags, teller.site, listener.site)
       }
 
       if said.contains("match") { expect teller.message == listener.message }

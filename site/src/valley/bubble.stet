@@ -17,7 +17,7 @@ const choices = [
 ]
 
 // `lights` has the starter's too.
-pub fn place(starter: Point, lights: [Point]) -> Bubble {
+pub fn beside(starter: Point, lights: [Point]) -> Bubble {
   choices.min_by(
     bubble => lights.count(light => bubble.covers_camp(light.x - starter.x, light.y - starter.y))
   ) else panic("there are always choices")

@@ -21,7 +21,7 @@ pub view Gradients() {
 pub view Camp(tent: Tent, is_lit: Bool, is_read: Bool, is_close: Bool, on.choose) {
   live tint = hue(tent.name)
 
-  <g class="camp" data-tent={tent.name.name} transform="translate({tent.place.x} {tent.place.y})">
+  <g class="camp" data-tent={tent.name.name} transform="translate({tent.site.x} {tent.site.y})">
     <ellipse fill="url(#glow)" opacity="0.4" cx="-8" cy="16" rx="70" ry="18"/>
     <path class="ropes" d="M-38 -12L-58 17M-19 -15v-4M-38 -12v-4"/>
     <path fill="hsl({@tint} 38% 29%)" d="M-19 -15L-38 -12L-51 14L-34 17Z"/>

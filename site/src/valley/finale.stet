@@ -5,12 +5,12 @@ import ./bubble
 
 // Beams of light retrace the rumor's way, one relay after another.
 pub view Replay(truth: Rumor) {
-  live origin = truth.origin().place
-  live speech = bubble.place(@origin, truth.tents.map(tent => tent.place))
+  live origin = truth.origin().site
+  live speech = bubble.beside(@origin, truth.tents.map(tent => tent.site))
 
   for position in 1..truth.tents.size {
-    from = truth.tents[truth.tellers[position]].place
-    to = truth.tents[position].place
+    from = truth.tents[truth.tellers[position]].site
+    to = truth.tents[position].site
     <g class="relay" style.--turn={truth.trail(position).size - 1}>
       <path class="halo" pathLength="1" d="M{from.x} {from.y}L{to.x} {to.y}"/>
       <path class="beam" pathLength="1" d="M{from.x} {from.y}L{to.x} {to.y}"/>

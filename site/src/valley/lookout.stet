@@ -14,7 +14,7 @@ pub view Lookout() {
       <div class="picture">
         <Scenery
           crags={game.scene.crags}
-          clearings={game.tents.map(tent => tent.place)}
+          clearings={game.tents.map(tent => tent.site)}
           is_dawn={game.is_solved}
         />
         // The lights have an svg of their own, so that a blink doesn't repaint the forest.
@@ -72,7 +72,7 @@ view Eyepieces() {
         // A pip points the way to each light that's still to be read.
         for tent in game.unread {
           if tent == binoculars.held { continue }
-          angle = aim.bearing(tent.place, binoculars.zoom.x, binoculars.zoom.y)
+          angle = aim.bearing(tent.site, binoculars.zoom.x, binoculars.zoom.y)
           <path
             class="pip"
             d="M{ring_radius + 42.0} -11l22 11l-22 11z"

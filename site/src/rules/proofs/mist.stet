@@ -10,7 +10,7 @@ spec fn only_one_could_tell(rumor: Rumor, unknown: [Bool], teller: Size, listene
   not unknown[listener] and every position, rival in rumor.tents {
     position == teller
       or position == listener
-      or not is_clear(rumor.crags, rival.place, rumor.tents[listener].place)
+      or not is_clear(rumor.crags, rival.site, rumor.tents[listener].site)
       or (not unknown[position] and not can_relay(rival.message, rumor.tents[listener].message))
   }
 }
