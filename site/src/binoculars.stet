@@ -63,7 +63,8 @@ pub fn look_at(tent: Tent) {
   )
 }
 
-// The first light to the east that's still to be read, or else the first of all.
+// The first light to the east that's still to be read, or else the first of all. The tents are in
+// alphabetical order, which is also from west to east.
 pub live next_light = {
   others = game.unread.filter(tent => tent != @held)
   others.first_where(tent => @held is some(current) and tent.site.x >= current.site.x)

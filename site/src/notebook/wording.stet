@@ -23,12 +23,15 @@ pub view Wording(words: [Word], other: [Word], all: [Message]) {
   </span>
 }
 
+// A marked word has "dull" or "wild" after it in small print, which is no wider than this.
+const label_room = "XXXX"
+
 // Plain text that's at least as wide, word for word, as the marked message.
 fn filler(words: [Word], other: [Word]) -> Text {
   marks.compare(words, other)
     .filter_map(mark => match mark {
       :same(text) | :struck(text) => some(Text(text))
-      :dull(text) | :wild(text) => some("{text}XXXX")
+      :dull(text) | :wild(text) => some("{text}{label_room}")
       :gap => none
     })
     .join(" ")

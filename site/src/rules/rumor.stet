@@ -5,6 +5,7 @@ import ./message { Message, can_relay, seems_relayed, spell }
 import ./sight { Crag, Point, can_see, is_clear }
 import ./signal { Signal }
 
+// These are in alphabetical order, and nights.stet gives them out from west to east.
 pub type Name =
   | acorn
   | birch
@@ -22,6 +23,9 @@ pub type Name =
 pub Name is Json
 
 pub fn Name.title(self) -> Text { @name[..1].upper_ascii() + @name[1..] }
+
+// A key to sort by.
+pub fn Name.alphabetical_order(self) -> Int { Int(self) }
 
 // Its `site` is where its light is in the valley. Mist hides that light from the player, and from
 // nobody else.

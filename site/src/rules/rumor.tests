@@ -1,6 +1,7 @@
 import ./samples { small_rumor, tent }
 
 expect Name.juniper.title() == "Juniper"
+expect Name.all.sorted_by(it => it.alphabetical_order()) == Name.all.sorted_by(it => it.title())
 expect small_rumor().trail(3).map(it => it.name) == [:acorn, :birch, :dipper]
 
 fn accepts(teller: Size, listener: Tent) -> Bool {

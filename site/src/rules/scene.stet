@@ -3,8 +3,8 @@ import ./message { Message, spell }
 import ./rumor { Rumor, Tent }
 import ./sight { Crag }
 
-// The tents go from west to east, since the order in which they heard would give the answer away.
-// A misted one's message is empty, so its light stays dark and leaves nothing to read.
+// The tents are in alphabetical order, since the one in which they heard would give the answer
+// away. A misted one's message is empty, so its light stays dark and leaves nothing to read.
 pub data Scene { crags: List<Crag>, tents: List<Tent>, hearsay: Text }
 
 pub fn Scene.new(truth: Rumor) -> Scene {
@@ -15,7 +15,7 @@ pub fn Scene.new(truth: Rumor) -> Scene {
   seen = truth.tents.map(as_seen)
   Scene {
     crags: truth.crags,
-    tents: seen.sorted_by(tent => Int(tent.name)),
+    tents: seen.sorted_by(tent => tent.name.alphabetical_order()),
     hearsay: spell(most_garbled(seen)),
   }
 }
@@ -26,7 +26,9 @@ fn as_seen(tent: Tent) -> Tent {
 
 // The tents of a night that has been solved, in the same order.
 pub fn without_mist(truth: Rumor) -> List<Tent> {
-  truth.tents.map(tent => Tent { ..tent, is_misted: false }).sorted_by(tent => Int(tent.name))
+  truth.tents
+    .map(tent => Tent { ..tent, is_misted: false })
+    .sorted_by(tent => tent.name.alphabetical_order())
 }
 
 // The version that has strayed furthest, of those that a light shows. If none does, there's nothing

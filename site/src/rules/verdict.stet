@@ -94,7 +94,7 @@ pub fn hint(truth: Rumor, tree: Tree) -> Hint {
 }
 
 fn hint_about_words(truth: Rumor, tree: Tree) -> Hint {
-  for tent in truth.tents.sorted_by(it => Int(it.name)) {
+  for tent in truth.tents.sorted_by(it => it.name.alphabetical_order()) {
     if wrong_places(tent, tree).first() is some(place) {
       return :has_word(tent.name, place, tent.message[place])
     }
