@@ -4,9 +4,10 @@ import storage
 import extra/zoomable { Zoom }
 import ./game
 import ./rules/aim
-import ./rules/rumor { Name, Tent }
+import ./rules/rumor { Name }
+import ./rules/scene { SeenTent }
 import ./rules/sight { valley_height, valley_width }
-import ./rules/signal { Beat }
+import ./rules/signal { Beat, signal_for }
 
 const close_scale = 4.5
 const glide_ms = 700.0
@@ -28,14 +29,19 @@ pub live pace = @saved_pace.value
 var beats_passed = 5000.0
 
 live time = @beats_passed.to_int_clamped(0, 1 << 50)
-live signals = Map.of(game.tents, tent => (tent.name, tent.signal()))
+
+live signals =
+  Map.of(game.tents.filter_map(tent => (tent.name, signal_for(try tent.message))), entry => entry)
 
 pub live are_raised = @zoom.scale >= aim.reading_scale
 
 pub live held =
   game.tents.first_where(tent => aim.is_in_ring(tent.site, @zoom.scale, @zoom.x, @zoom.y))
 
-pub fn beat_of(name: Name) -> Beat { @signals[name].at(@time) }
+// A misted tent has no signal, and stays dark.
+pub fn beat_of(name: Name) -> Beat {
+  if @signals.get(name) is some(light) { light.at(@time) } else { Beat {} }
+}
 
 pub fn set_pace(chosen: Pace) { @saved_pace.set(chosen) }
 
@@ -53,7 +59,7 @@ task keep_watch {
   }
 }
 
-pub fn look_at(tent: Tent) {
+pub fn look_at(tent: SeenTent) {
   glide_to(
     Zoom(
       scale: close_scale,

@@ -1,6 +1,7 @@
 import test_tabs { BrowserTab, becomes_true, css, wait }
 import ./playing { go_to_night, light, open_game }
 import ./rules/nights { last_night, rumor_for }
+import ./rules/rumor { Tent }
 import ./showing { middle, spelled }
 
 with test_tabs

@@ -6,8 +6,8 @@ import ./rules/inquiry { Stars }
 import ./rules/message { Message, Word }
 import ./rules/nights { Night }
 import ./rules/progress { Progress }
-import ./rules/rumor { Name, Rumor, Tent }
-import ./rules/scene { Scene }
+import ./rules/rumor { Name, Rumor }
+import ./rules/scene { Scene, SeenTent }
 import ./rules/sight
 import ./rules/signal { Signal }
 import ./rules/verdict
@@ -45,33 +45,41 @@ pub live complaint: Text? = if @inquiry.is_checked {
 pub live hint = @inquiry.hint.map(given => given.sentence(@truth))
 
 pub live tents = if @solution is some(solved) { scene.without_mist(solved) } else { @scene.tents }
-pub live has_mist = @scene.tents.any(tent => tent.is_misted)
+pub live has_mist = @scene.tents.any(tent => tent.is_misted())
 
-// A tent that was misted never counts as one of these, even once the mist has lifted.
-pub live lights = @scene.tents.filter(tent => not tent.is_misted)
-pub live unread = @lights.filter(tent => not @letters.has_read(tent))
-pub live lights_read = @lights.size - @unread.size
+// The lights that she has to read. A tent that was misted is never one, even once the mist lifts.
+pub live light_count = @scene.tents.count(tent => not tent.is_misted())
 
-// A misted tent is neither read nor unread.
-pub fn is_unread(tent: Tent) -> Bool { @unread.has(tent) }
+pub live unread = @scene.tents.filter(
+  tent => tent.message is some(message) and not @letters.has_read(tent.name, message)
+)
 
-pub fn is_read(tent: Tent) -> Bool { not tent.is_misted and not is_unread(tent) }
+pub live lights_read = @light_count - @unread.size
+
+pub fn is_unread(tent: SeenTent) -> Bool { @unread.has(tent) }
+
+// The messages that she has read to their ends, and those that the mist has lifted from.
+pub live messages_read: Map<Name, Message> = Map.of(
+  @tents.filter_map(tent => if is_unread(tent) { none } else { (tent.name, try tent.message) }),
+  entry => entry,
+)
+
+pub fn is_read(tent: SeenTent) -> Bool { @messages_read.has(tent.name) }
 
 // The words that the notebook has for each tent, and can compare.
 pub live versions: Map<Name, Message> =
   Map.of(@tents.filter_map(tent => (tent.name, try version_of(tent))), entry => entry)
 
-fn version_of(tent: Tent) -> Message? {
-  if tent.is_misted { return guessing.version(@tree, tent.name) }
-  if is_unread(tent) { none } else { tent.message }
+fn version_of(tent: SeenTent) -> Message? {
+  if tent.is_misted() { guessing.version(@tree, tent.name) } else { @messages_read.get(tent.name) }
 }
 
-pub fn can_see(a: Tent, b: Tent) -> Bool { sight.can_see(@scene.crags, a.site, b.site) }
+pub fn can_see(a: SeenTent, b: SeenTent) -> Bool { sight.can_see(@scene.crags, a.site, b.site) }
 
-pub fn tent_named(name: Name) -> Tent? { @tents.first_where(tent => tent.name == name) }
+pub fn tent_named(name: Name) -> SeenTent? { @tents.first_where(tent => tent.name == name) }
 
 // Who told this tent, according to the player.
-pub fn teller_of(listener: Tent) -> Tent? { tent_named(try @tree.teller_of(listener.name)) }
+pub fn teller_of(listener: SeenTent) -> SeenTent? { tent_named(try @tree.teller_of(listener.name)) }
 
 // This is none for a night that hasn't been solved.
 pub fn stars_for(number: Night) -> Stars? {

@@ -2,7 +2,8 @@
 import widgets/toasts
 import ./binoculars
 import ./game
-import ./rules/rumor { Name, Tent }
+import ./rules/rumor { Name }
+import ./rules/scene { SeenTent }
 
 var chosen_name: Name? = none
 
@@ -28,7 +29,7 @@ task forget_choice_on_fresh_notes {
 }
 
 // A light that hasn't been read has nothing to compare, so the binoculars turn to it instead.
-pub fn choose(tent: Tent) {
+pub fn choose(tent: SeenTent) {
   if not game.is_unread(tent) {
     @chosen_name = if @chosen == tent { none } else { tent.name }
   } else {
@@ -37,7 +38,7 @@ pub fn choose(tent: Tent) {
   }
 }
 
-pub fn choose_or_join(tent: Tent) {
+pub fn choose_or_join(tent: SeenTent) {
   if @chosen is some(teller)
       and teller != tent
       and not game.is_unread(tent)
@@ -48,7 +49,7 @@ pub fn choose_or_join(tent: Tent) {
   }
 }
 
-pub fn join(teller: Tent, listener: Tent) {
+pub fn join(teller: SeenTent, listener: SeenTent) {
   if not game.can_see(teller, listener) {
     refuse("A ridge stands between {teller.name.title()} and {listener.name.title()}.")
   } else if not game.draw(teller.name, listener.name) {

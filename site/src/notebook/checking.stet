@@ -10,7 +10,7 @@ import ../stars { Stars }
 pub view Checking() {
   live drawn = game.tents.count(tent => game.teller_of(tent) is not none)
   live needed = game.tents.size - 1
-  live misted = game.tents.filter(tent => tent.is_misted)
+  live misted = game.tents.filter(tent => tent.is_misted())
   live filled = @misted.sum(tent => guessing.places_filled(game.tree, tent.name))
   live places = @misted.size * words_in_a_story
   live is_ready = game.unread.is_empty() and @drawn == @needed and @filled == @places
@@ -31,7 +31,7 @@ pub view Checking() {
           if game.unread.is_empty() {
             "{@drawn} of {@needed} arrows"
           } else {
-            "{game.lights_read} of {game.lights.size} lights read"
+            "{game.lights_read} of {game.light_count} lights read"
           }
         </small>
         if game.unread.is_empty() and @places > 0 { <small>"{@filled} of {@places} words"</small> }

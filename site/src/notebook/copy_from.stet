@@ -2,7 +2,8 @@
 import icons { Icon }
 import widgets/menus
 import ../game
-import ../rules/rumor { Name, Tent }
+import ../rules/rumor { Name }
+import ../rules/scene { SeenTent }
 import ./list_rows { keep_key_from_row, keep_press_from_row }
 
 // This is a menu, since a select would copy the first tent as soon as an arrow key reached it.
@@ -27,7 +28,7 @@ pub view CopyFrom(name: Name) {
 }
 
 // Only a version that the notebook already has can be copied, so a copy gives nothing away.
-view Source(source: Tent, name: Name) {
+view Source(source: SeenTent, name: Name) {
   live is_known = game.versions.has(source.name)
 
   <menus.MenuItem disabled={not @is_known} on.click={game.copy_words(source.name, name)}>
@@ -35,7 +36,7 @@ view Source(source: Tent, name: Name) {
     if not @is_known {
       " "
       <small>
-        if source.is_misted { "not filled in yet" } else { "not read yet" }
+        if source.is_misted() { "not filled in yet" } else { "not read yet" }
       </small>
     }
   </menus.MenuItem>

@@ -3,7 +3,7 @@ import extra/tree_view
 import extra/viewers/trees
 import ../game
 import ../pencil
-import ../rules/rumor { Tent }
+import ../rules/scene { SeenTent }
 import ../valley/camp { hue }
 import ./copy_from { CopyFrom }
 import ./eraser { Eraser }
@@ -54,14 +54,14 @@ pub view FamilyTree() {
   </MovableRows>
 }
 
-fn is_erasable(tent: Tent) -> Bool { game.teller_of(tent) is not none and not game.is_solved }
+fn is_erasable(tent: SeenTent) -> Bool { game.teller_of(tent) is not none and not game.is_solved }
 
 fn choose(id: Str) {
   if tent_with(id) is some(tent) { pencil.choose(tent) }
 }
 
 // A version is compared with the chosen tent's, or else with its teller's.
-view Version(tent: Tent, is_target: Bool) {
+view Version(tent: SeenTent, is_target: Bool) {
   live other = pencil.chosen else game.teller_of(tent) else tent
   live is_hidden = pencil.chosen is some(chosen) and not game.can_see(chosen, tent)
 
@@ -70,12 +70,12 @@ view Version(tent: Tent, is_target: Bool) {
     class.picked={pencil.chosen == tent}
     class.erasable={is_erasable(tent)}
     class.target={is_target}
-    class.misted={tent.is_misted}
+    class.misted={tent.is_misted()}
     data-version={tent.name.name}
   >
     <span class="tag">
       <b style.--hue={hue(tent.name)}>{tent.name.title()}</b>
-      if tent.is_misted { <span class="sr-only">" misted "</span> }
+      if tent.is_misted() { <span class="sr-only">" misted "</span> }
       if @is_hidden { <i class="behind">"behind a ridge"</i> }
     </span>
     if game.versions.get(tent.name) is some(words) {
@@ -84,12 +84,12 @@ view Version(tent: Tent, is_target: Bool) {
         other={game.versions.get(@other.name) else words}
         all={game.versions.values()}
       />
-    } else if tent.is_misted {
-      <span class="partial">"Misted. What did it say?"</span>
+    } else if tent.message is some(message) {
+      <span class="partial">{game.letters.transcript(tent.name, message)}</span>
     } else {
-      <span class="partial">{game.letters.transcript(tent)}</span>
+      <span class="partial">"Misted. What did it say?"</span>
     }
-    if tent.is_misted {
+    if tent.is_misted() {
       <span class="guess" key={tent.name}>
         <CopyFrom name={tent.name}/><Places name={tent.name}/>
       </span>

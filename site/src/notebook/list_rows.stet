@@ -1,12 +1,13 @@
 // What the parts of the list know about its rows.
 import ../game
 import ../keys
-import ../rules/rumor { Name, Tent }
+import ../rules/rumor { Name }
+import ../rules/scene { SeenTent }
 
 // A row's id is its tent's name.
 pub const all_ids = Name.all.map(name => Text(name.name))
 
-pub fn tent_with(id: Str) -> Tent? { game.tent_named(try Name.from_name(id)) }
+pub fn tent_with(id: Str) -> SeenTent? { game.tent_named(try Name.from_name(id)) }
 
 // A control in a row gives this its clicks and presses, or the row would take them as a choice or a
 // drag.

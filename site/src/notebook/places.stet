@@ -13,7 +13,7 @@ pub view Places(name: Name) {
 
 // A click on the number doesn't choose the row, but the row can be dragged by it.
 view Place(name: Name, place: Size) {
-  live choices = guessing.choices(game.lights.filter(game.is_read), place)
+  live choices = guessing.choices(game.messages_read.values(), place)
   live chosen: Text = game.tree.word_of(name, place).map(label) else ""
 
   <span class="place" role="presentation" on.click={keep_press_from_row(event)}>

@@ -18,14 +18,14 @@ import extra/tree_view/movable { Movable, Move }
 import ../game
 import ../keys
 import ../pencil
-import ../rules/rumor { Tent }
+import ../rules/scene { SeenTent }
 import ./list_rows { all_ids, tent_with }
 
 // `text` draws a tent's row, and is told whether that row would take the drop.
 pub view MovableRows(
   tree: tree_view.tree,
   label: Str,
-  text: view(Tent, Bool),
+  text: view(SeenTent, Bool),
   buttons: view(Row),
   ...div,
 ) {
@@ -69,11 +69,11 @@ fn move_by_keys(change: Move) {
 
 // Follows the row that Movable has lifted, and draws an arrow if it's dropped on another.
 helper row_drag(list_id: HtmlName) {
-  var held: Tent? = none
+  var held: SeenTent? = none
   pub live is_holding = @held is not none
 
   // The tent whose row would take the drop.
-  pub var target: Tent? = none
+  pub var target: SeenTent? = none
 
   // Where the pointer that lifted the row was last. No other pointer has a say.
   var lifter = PointerEvent {}
@@ -136,10 +136,10 @@ helper row_drag(list_id: HtmlName) {
   }
 }
 
-fn row_of(tent: Tent) -> Text { "[role=treeitem]:has([data-version={tent.name.name}])" }
+fn row_of(tent: SeenTent) -> Text { "[role=treeitem]:has([data-version={tent.name.name}])" }
 
 // The tent whose row the pointer is on, unless that's the one that's held.
-fn aimed_at(held: Tent, pointer: PointerEvent) -> Tent? {
+fn aimed_at(held: SeenTent, pointer: PointerEvent) -> SeenTent? {
   // A row that has scrolled out of the sheet still has a box.
   if not is_on(pointer, ".sheet") { return none }
   game.tents.first_where(tent => tent != held and is_on(pointer, row_of(tent)))

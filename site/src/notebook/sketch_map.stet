@@ -5,7 +5,7 @@ import extra/sortable/dragging
 import ../binoculars
 import ../game
 import ../pencil
-import ../rules/rumor { Tent }
+import ../rules/scene { SeenTent }
 import ../valley/camp { hue }
 import ../valley/shapes
 import ./strokes { Spot, spot }
@@ -20,8 +20,8 @@ const height = 690.0
 const reach = 85.0
 
 pub view SketchMap() {
-  var dragged_from: Tent? = none
-  live drag = dragging.drag<Tent>(
+  var dragged_from: SeenTent? = none
+  live drag = dragging.drag<SeenTent>(
     on.lift: lift(value),
     on.follow: follow(),
     on.drop: drop(),
@@ -30,7 +30,7 @@ pub view SketchMap() {
   var tip: Spot? = none
   live lamp = if @dragged_from is none { pencil.chosen } else { @dragged_from }
 
-  fn lift(teller: Tent) {
+  fn lift(teller: SeenTent) {
     @dragged_from = teller
     follow()
   }
@@ -98,27 +98,27 @@ pub view SketchMap() {
   </div>
 }
 
-fn tent_near(end: Spot) -> Tent? {
+fn tent_near(end: Spot) -> SeenTent? {
   game.tents.first_where(tent => spot(tent.site).distance_to(end) < reach)
 }
 
 // Lights up the ground that a tent can see.
-view Shadows(tent: Tent) {
+view Shadows(tent: SeenTent) {
   <rect class="lamplight" x={left} y={top} width={width} height={height}/>
   for i, shadow in game.scene.crags.flat_map(crag => strokes.shadows(tent.site, crag)) key i {
     <path class="shadow" d={shadow}/>
   }
 }
 
-view Pin(tent: Tent, is_hidden: Bool, ...button) {
+view Pin(tent: SeenTent, is_hidden: Bool, ...button) {
   live title = tent.name.title()
   live is_unread = game.is_unread(tent)
-  live label = if tent.is_misted { "{@title}, misted" } else { @title }
+  live label = if tent.is_misted() { "{@title}, misted" } else { @title }
 
   <button
     class="plain pin"
     class.unread={@is_unread}
-    class.misted={tent.is_misted}
+    class.misted={tent.is_misted()}
     class.out-of-sight={is_hidden}
     class.watched={binoculars.held == tent}
     style.left="{(F64(tent.site.x) - left) * 100.0 / width}%"
@@ -139,7 +139,7 @@ view Pin(tent: Tent, is_hidden: Bool, ...button) {
   >
     if @is_unread {
       "?"
-    } else if tent.is_misted {
+    } else if tent.is_misted() {
       <Icon name={icons.cloud_fog}/>
     } else {
       {@title.first_bytes(1)}

@@ -1,19 +1,18 @@
 // The words that she may put in a misted tent's places, and the version that they make.
 import ./message { Message, Word }
 import ./notes { Tree }
-import ./rumor { Name, Tent }
+import ./rumor { Name }
 import ./stories { words_in_a_story }
 
-// The words that these lights have in one place, alphabetically, and then a dropped one.
-pub fn choices(lights: [Tent], place: Size) -> List<Word> {
+// The words that these messages have in one place, alphabetically, and then a dropped one.
+pub fn choices(messages: [Message], place: Size) -> List<Word> {
   claim every word: Word {
-    result.has(word)
-      == (word is :dropped or any light in lights { light.message.get(place) == word })
+    result.has(word) == (word is :dropped or any message in messages { message.get(place) == word })
   }
 
   var words = List<Word>()
-  for light in lights {
-    if light.message.get(place) is some(word) and word is not :dropped and not words.has(word) {
+  for message in messages {
+    if message.get(place) is some(word) and word is not :dropped and not words.has(word) {
       words.push(word)
     }
   }

@@ -2,7 +2,7 @@ import ./marks { compare }
 import ./samples { dipper_in_mist, words }
 
 fn offered(read: [Name], place: Size) -> List<Text> {
-  choices(read.filter_map(name => dipper_in_mist().tent(name)), place).map(label)
+  choices(read.filter_map(name => dipper_in_mist().tent(name)?.message), place).map(label)
 }
 
 test "a place offers the words that she has read there, alphabetically, and then none" {

@@ -2,7 +2,7 @@
 // and the words she's guessed.
 import json { Json }
 import ./message { Word, spell }
-import ./rumor { Name, Tent }
+import ./rumor { Name }
 import ./signal { Signal }
 
 // For each tent, the positions in its message of the letters that she has read.
@@ -73,26 +73,25 @@ pub fn Letters.would_gain(self, name: Name, light: Signal, from: Size, until: Si
   light.watch(from, until).any(position => not @has(name, position))
 }
 
-pub fn Letters.has_read(self, tent: Tent) -> Bool {
-  claim result == every position, letter in spell(tent.message).bytes {
-    letter == ' ' or @has(tent.name, position)
-  }
+pub fn Letters.has_read(self, name: Name, message: [Word]) -> Bool {
+  claim result
+    == every position, letter in spell(message).bytes { letter == ' ' or @has(name, position) }
 
-  claim result == (@transcript(tent) == spell(tent.message))
+  claim result == (@transcript(name, message) == spell(message))
 
-  not @transcript(tent).has('_')
+  not @transcript(name, message).has('_')
 }
 
-// The tent's message, with an underscore for each letter that she's yet to catch.
-pub fn Letters.transcript(self, tent: Tent) -> Text {
-  claim result.size == spell(tent.message).size
-  claim every position, letter in spell(tent.message).bytes {
-    result[position] == if letter == ' ' or @has(tent.name, position) { letter } else { '_' }
+// A tent's message, with an underscore for each letter that she's yet to catch.
+pub fn Letters.transcript(self, name: Name, message: [Word]) -> Text {
+  claim result.size == spell(message).size
+  claim every position, letter in spell(message).bytes {
+    result[position] == if letter == ' ' or @has(name, position) { letter } else { '_' }
   }
 
   var text = ""
-  for position, letter in spell(tent.message).bytes {
-    text.push(if letter == ' ' or @has(tent.name, position) { letter } else { '_' })
+  for position, letter in spell(message).bytes {
+    text.push(if letter == ' ' or @has(name, position) { letter } else { '_' })
   }
 
   text

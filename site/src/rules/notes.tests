@@ -1,4 +1,4 @@
-import ./samples { tent }
+import ./samples { words }
 import ./signal { Signal }
 
 test "a transcript shows just the letters caught from that tent" {
@@ -6,16 +6,16 @@ test "a transcript shows just the letters caught from that tent" {
   letters.write(:acorn, 1)
   letters.write(:acorn, 4)
   letters.write(:birch, 0)
-  expect letters.transcript(tent(:acorn, 0, 0, "TWO - MICE")) == "_W_ M___"
+  expect letters.transcript(:acorn, words("TWO - MICE")) == "_W_ M___"
 }
 
 test "watching for one period reads a whole message, whenever it starts" (start: u32) {
-  acorn = tent(:acorn, 0, 0, "TWO - MICE")
+  message = words("TWO - MICE")
   light = Signal("TWO MICE")
   var letters = Letters()
-  expect not letters.has_read(acorn)
+  expect not letters.has_read(:acorn, message)
   letters.watch(:acorn, light, start, Int(start) + light.period())
-  expect letters.has_read(acorn)
+  expect letters.has_read(:acorn, message)
 }
 
 test "an arrow drawn the other way replaces the first" {

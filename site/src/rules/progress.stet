@@ -4,7 +4,7 @@ import ./inquiry { Inquiry }
 import ./message { Word }
 import ./nights { Night, last_night }
 import ./rumor { Name, Rumor, Tent }
-import ./signal { Signal }
+import ./signal { Signal, signal_for }
 import ./verdict
 
 pub type Progress {
@@ -160,10 +160,10 @@ pub fn one_repeat_reads_a_tent(
   frames: [Size],
 ) -> Bool {
   require frames.size > 0
-  require frames[frames.size - 1] - frames[0] >= tent.signal().period()
+  require frames[frames.size - 1] - frames[0] >= signal_for(tent.message).period()
   claim result
 
-  light = tent.signal()
+  light = signal_for(tent.message)
   for frame in 1..frames.size {
     invariant progress.notes_on(night).letters
       .has_seen(tent.name, light, frames[0], frames[frame - 1])
@@ -177,5 +177,5 @@ pub fn one_repeat_reads_a_tent(
     signal.comes_round_again(light, position, frames[0], frames[0] + light.period())
   }
 
-  progress.notes_on(night).letters.has_read(tent)
+  progress.notes_on(night).letters.has_read(tent.name, tent.message)
 }

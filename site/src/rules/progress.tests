@@ -1,4 +1,4 @@
-import ./samples { small_rumor, tent }
+import ./samples { small_rumor, tent, words }
 
 test "a save from the first release reads back, and can be played on" {
   text = `{"latest_night":2,"inquiries":[[2,{"letters":{"caught":[["acorn",[4,0]]]},`
@@ -10,7 +10,7 @@ test "a save from the first release reads back, and can be played on" {
   progress.check(2, small_rumor())
   notes = progress.notes_on(2)
   expect notes.is_solved and notes.stars == 2
-  expect notes.letters.transcript(tent(:acorn, 0, 0, "TWO DAMP MICE")) == "T__ D___ ____"
+  expect notes.letters.transcript(:acorn, words("TWO DAMP MICE")) == "T__ D___ ____"
 }
 
 expect one_repeat_reads_a_tent(Progress(), 1, tent(:acorn, 0, 0, "AN - E"), [27, 27, 40, 62])
@@ -46,7 +46,7 @@ test "a save from before the mist keeps its letters, arrows, verdict, hint and p
   truth = nights.rumor_for(1)
   notes = progress.notes_on(1)
   expect progress.latest_night == 24 and notes.is_checked and notes.tree.tellers.size == 3
-  expect notes.letters.transcript(truth.origin()).starts_with("TW_ ")
+  expect notes.letters.transcript(:cedar, truth.origin().message).starts_with("TW_ ")
   expect notes.hint == verdict.Hint.did_not_tell(:acorn, :birch)
   progress.erase(1, :birch)
   expect progress.draw(1, :acorn, :birch)

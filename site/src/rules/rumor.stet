@@ -1,9 +1,8 @@
 // What really happened on one night. The claims on Rumor hold for every night that can be played,
 // however it was thought up. one_answer.stet shows why they leave her just one answer.
 import json { Json }
-import ./message { Message, can_relay, seems_relayed, spell }
+import ./message { Message, can_relay, seems_relayed }
 import ./sight { Crag, Point, can_see, is_clear }
-import ./signal { Signal }
 
 // These are in alphabetical order, and nights.stet gives them out from west to east.
 pub type Name =
@@ -30,12 +29,6 @@ pub fn Name.alphabetical_order(self) -> Int { Int(self) }
 // Its `site` is where its light is in the valley. Mist hides that light from the player, and from
 // nobody else.
 pub data Tent { key name: Name, site: Point, message: Message, is_misted: Bool = false }
-
-pub fn Tent.signal(self) -> Signal {
-  claim result.text == spell(@message)
-
-  Signal(spell(@message))
-}
 
 // The tents are in the order in which they heard, and `tellers` has the position of the tent that
 // told each. The first tent started it, and counts as its own teller.

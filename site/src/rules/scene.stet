@@ -1,34 +1,50 @@
 // What the page may know of a night until it's solved. No misted tent's words are in it.
 import ./message { Message, spell }
-import ./rumor { Rumor, Tent }
-import ./sight { Crag }
+import ./rumor { Name, Rumor, Tent }
+import ./sight { Crag, Point }
 
-// The tents are in alphabetical order, since the one in which they heard would give the answer
-// away. A misted one's message is empty, so its light stays dark and leaves nothing to read.
-pub data Scene { crags: List<Crag>, tents: List<Tent>, hearsay: Text }
+// A tent as the player can see it. While it's misted, it has no message for her to read.
+pub data SeenTent { key name: Name, site: Point, message: Message? }
+
+pub fn SeenTent.is_misted(self) -> Bool { @message is none }
+
+// The tents go alphabetically, since the order in which they heard would give the answer away.
+pub data Scene { crags: List<Crag>, tents: List<SeenTent>, hearsay: Text }
 
 pub fn Scene.new(truth: Rumor) -> Scene {
-  claim every tent in result.tents {
-    if tent.is_misted { tent.message.is_empty() } else { truth.tents.has(tent) }
+  claim every seen in result.tents {
+    if seen.message is some(message) {
+      truth.tents.has(Tent { name: seen.name, site: seen.site, message, is_misted: false })
+    }
   }
 
-  seen = truth.tents.map(as_seen)
   Scene {
     crags: truth.crags,
-    tents: seen.sorted_by(tent => tent.name.alphabetical_order()),
-    hearsay: spell(most_garbled(seen)),
+    tents: alphabetically(truth.tents.map(through_mist)),
+    hearsay: spell(most_garbled(truth.tents)),
   }
 }
 
-fn as_seen(tent: Tent) -> Tent {
-  if tent.is_misted { Tent { ..tent, message: [] } } else { tent }
+fn through_mist(tent: Tent) -> SeenTent {
+  SeenTent {
+    name: tent.name,
+    site: tent.site,
+    message: if tent.is_misted { none } else { tent.message },
+  }
 }
 
-// The tents of a night that has been solved, in the same order.
-pub fn without_mist(truth: Rumor) -> List<Tent> {
-  truth.tents
-    .map(tent => Tent { ..tent, is_misted: false })
-    .sorted_by(tent => tent.name.alphabetical_order())
+// The tents of a night that has been solved.
+pub fn without_mist(truth: Rumor) -> List<SeenTent> {
+  alphabetically(truth.tents.map(tent => SeenTent {
+    name: tent.name,
+    site: tent.site,
+    message: tent.message,
+  }))
+}
+
+fn alphabetically(take tents: List<SeenTent>) -> List<SeenTent> {
+  tents.sort_by(tent => tent.name.alphabetical_order())
+  tents
 }
 
 // The version that has strayed furthest, of those that a light shows. If none does, there's nothing

@@ -1,4 +1,5 @@
 // A message as a flashlight blinks it, in Morse code, over and over. Time is counted in beats.
+import ./message { Word, spell }
 
 const codes: List<Text> = [
   ".-", "-...", "-.-.", "-..", ".", "..-.", "--.", "....", "..", ".---", "-.-", ".-..", "--",
@@ -34,6 +35,12 @@ pub fn Signal.new(text: Str) -> Signal {
   }
 
   Signal { text, beats }
+}
+
+pub fn signal_for(message: [Word]) -> Signal {
+  claim result.text == spell(message)
+
+  Signal(spell(message))
 }
 
 // A dot is lit for one beat and a dash for three, with one dark beat between them.

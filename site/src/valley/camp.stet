@@ -1,5 +1,6 @@
 // A tent, with the camper who holds its flashlight. The light is at the origin.
-import ../rules/rumor { Name, Tent }
+import ../rules/rumor { Name }
+import ../rules/scene { SeenTent }
 
 // Names that are close in the alphabet are neighbors in the valley, so they get hues far apart.
 pub fn hue(name: Name) -> Int { (25 + Int(name) * 150) % 360 }
@@ -18,7 +19,7 @@ pub view Gradients() {
   </radialGradient>
 }
 
-pub view Camp(tent: Tent, is_lit: Bool, is_read: Bool, is_close: Bool, on.choose) {
+pub view Camp(tent: SeenTent, is_lit: Bool, is_read: Bool, is_close: Bool, on.choose) {
   live tint = hue(tent.name)
 
   <g class="camp" data-tent={tent.name.name} transform="translate({tent.site.x} {tent.site.y})">
@@ -35,7 +36,7 @@ pub view Camp(tent: Tent, is_lit: Bool, is_read: Bool, is_close: Bool, on.choose
       d="M7.6 -4.2a4.5 4.8 0 0 1 4-4.2a1.3 1.3 0 1 1 1.4 0a4.5 4.8 0 0 1 3.5 5z"
     />
     <circle class="lens" r="2.2"/>
-    if tent.is_misted {
+    if tent.is_misted() {
       <g class="mist" fill="url(#mist)">
         <ellipse cx="-30" cy="10" rx="66" ry="17"/>
         <ellipse cx="14" cy="5" rx="62" ry="20"/>

@@ -48,7 +48,7 @@ pub view Lookout() {
 
 fn description() -> Text {
   tents = "{game.tents.size} tents, blinking on dark hillsides"
-  misted = game.tents.filter(tent => tent.is_misted).map(tent => tent.name.title())
+  misted = game.tents.filter(tent => tent.is_misted()).map(tent => tent.name.title())
   if misted.is_empty() { tents } else { "{tents}. Mist hides {misted.join(" and ")}." }
 }
 

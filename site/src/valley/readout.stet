@@ -2,8 +2,8 @@
 import icons { Icon }
 import ../binoculars { Pace }
 import ../game
-import ../rules/message { spell }
-import ../rules/rumor { Tent }
+import ../rules/message { Word, spell }
+import ../rules/scene { SeenTent }
 
 pub view Readout() {
   <div class="pace segmented" role="group" aria-label="How fast the lights blink">
@@ -19,7 +19,11 @@ pub view Readout() {
   </div>
   if binoculars.held is some(tent) {
     <div class="readout">
-      if tent.is_misted { <Misted tent={tent}/> } else { <Spelling tent={tent}/> }
+      if tent.message is some(message) {
+        <Spelling tent={tent} message={message}/>
+      } else {
+        <Misted tent={tent}/>
+      }
       if not game.is_unread(tent) and binoculars.next_light is some(next) {
         <button class="primary small next" on.click={binoculars.look_at(next)}>
           "Next light"<Icon name={icons.arrow_right}/>
@@ -37,17 +41,17 @@ pub view Readout() {
   }
 }
 
-view Misted(tent: Tent) {
+view Misted(tent: SeenTent) {
   <strong>"{tent.name.title()} tent"</strong>
   <p class="excuse" role="status">
     "Mist hides its light. Work out its words from the other tents."
   </p>
 }
 
-view Spelling(tent: Tent) {
+view Spelling(tent: SeenTent, message: [Word]) {
   live marks = binoculars.beat_of(tent.name).marks
   live is_read = game.is_read(tent)
-  live text = if @is_read { spell(tent.message) } else { game.letters.transcript(tent) }
+  live text = if @is_read { spell(message) } else { game.letters.transcript(tent.name, message) }
 
   <div class="heading">
     <strong>"{tent.name.title()} tent"</strong>
