@@ -1,11 +1,12 @@
 // How far the player has got with one night.
 import json { Json }
 import ./message { Word }
-import ./nights { Night }
 import ./notes { Letters, Tree }
 import ./rumor { Name, Rumor }
 import ./signal { Signal }
 import ./verdict { Hint }
+
+part old_saves
 
 pub type Stars = Int where 1 <= it <= 3
 
@@ -20,7 +21,7 @@ pub type Inquiry {
   pub readonly hint: Hint? = none,
   pub readonly paid_hints: List<Hint> = [],
   pub readonly paid_trees: List<Tree> = [],
-  // An older save has this in place of `hint`. Only `catch_up` reads it.
+  // No rule uses this. It's for old_saves.stet.
   is_hinted: Bool = false,
 }
   // Only watching changes her letters, and that loses none.
@@ -38,10 +39,10 @@ pub type Inquiry {
   claim every pub method except [guess] { identical(@tree.words, old @tree.words) }
   claim every pub method except [check, take_hint] { @stars == old @stars }
   claim every pub method { @keeps_payments(old self) }
-  claim every pub method except [take_hint, catch_up] { @keeps_hint_until_used(old self) }
+  claim every pub method except [take_hint] { @keeps_hint_until_used(old self) }
   // Nothing is free that she hasn't had.
-  claim every pub method except [take_hint, catch_up] { @paid_hints == old @paid_hints }
-  claim every pub method except [check, catch_up] { identical(@paid_trees, old @paid_trees) }
+  claim every pub method except [take_hint] { @paid_hints == old @paid_hints }
+  claim every pub method except [check] { identical(@paid_trees, old @paid_trees) }
 
 pub Inquiry is Json { tree as "arrows" }
 
@@ -185,18 +186,6 @@ pub spec fn Inquiry.was_charged_for_hint(self, earlier: Inquiry) -> Bool {
     @stars == earlier.stars and @paid_hints == earlier.paid_hints
   } else {
     @stars == max(earlier.stars - 1, 1) and @paid_hints == earlier.paid_hints + [hint]
-  }
-}
-
-// An older save says only that a hint or a verdict is showing. Each counts as paid for.
-pub fn Inquiry.catch_up(edit self, night: Night) {
-  if @is_solved { return }
-  if @is_checked and not @paid_trees.has(@tree) { @paid_trees.push(@tree) }
-  if @is_hinted {
-    hint = verdict.hint(nights.rumor_for(night), @tree)
-    @hint = hint
-    @paid_hints.push(hint)
-    @is_hinted = false
   }
 }
 

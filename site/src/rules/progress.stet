@@ -63,7 +63,9 @@ pub fn Progress.new(has_lost_notes: Bool = false) -> Progress { Progress { has_l
 pub fn from_text(text: Str) -> Progress? {
   var progress = try json.try_decode<Progress>(text)
   for night in 1..=last_night {
-    if edit progress.inquiries.get(night) is some(notes) { notes.catch_up(night) }
+    if edit progress.inquiries.get(night) is some(notes) {
+      inquiry.catch_up(edit notes, () => nights.rumor_for(night))
+    }
   }
 
   progress
