@@ -1,146 +1,113 @@
 # Flashlights Across the Valley
 
-After lights out, campers pass a rumor from tent to tent in Morse code, and it gets wilder on the way. Sweep your binoculars over the valley, read the lights, and trace the rumor back to the tent that started it. There are 36 nights. The first 24 grow from 4 tents to 12, and on the last twelve, mist hides a light or two. Your notes are kept in the browser.
+This is a puzzle game in a web page. After lights out, campers pass a rumor from tent to tent in Morse code, and it gets wilder on the way. You read their lights through binoculars, draw who told whom, and find the tent that started it. There are 36 nights. The first 24 grow from 4 tents to 12, and on the rest, mist hides a light or two.
 
-The page is HTML and SVG, written in Stet. Stet's pages are experimental, and this one has been tried only in Chromium.
+## How to run it
 
-    stet run --watch    # serves it on port 8080, and needs Node 22.15 or later
-    stet test --scripts # the page tests need Chromium
-    stet prove
+You need Stet, and Node 22.15 or later. The page is HTML and SVG. Stet's pages are experimental, and this one has been tried only in Chromium.
+
+    stet run --watch    # serves the game at http://127.0.0.1:8080
+    stet test --scripts # runs the tests, which need Chromium
+    stet prove          # checks the proofs
     stet release        # writes the site to site/dist
 
-## The owner's rules
+## How to solve night 1
 
-**She pays only once.** Until she starts a night over, she never pays twice for the same hint or the same tree.
+1. Press N to turn your binoculars to a light, and wait until the page says "In your notebook". Do that four times. The notebook's list now has these messages.
 
-- A hint stays on the page until it's used, and Hint is off meanwhile. "A told B" is used when that arrow is drawn, "A didn't tell B" when that arrow is gone, and a hint about a word when she chooses that word. "Your tree looks right" goes when an arrow or a word changes.
-- A used hint doesn't come back by itself. If Hint gives a sentence that she has already had on this night, it's free.
-- Checking a tree that she has already checked on this night gives the same verdict, free. The same arrows and words make the same tree, in whatever order they were put in.
-- What she has paid for outlasts a reload and a visit to another night. Starting over forgets it, for that night alone. In a save from before these rules, a hint or a verdict that's showing counts as paid for.
+       Acorn   TWO DAMP TROLLS FOUND PIRATE TOAST
+       Birch   DAMP MICE FOUND PIRATE TOAST
+       Cedar   TWO DAMP MICE FOUND OUR TOAST
+       Dipper  TWO DAMP MICE FOUND PIRATE TOAST
 
-**An arrow has the same result in the list as on the map.** A drop anywhere on another tent's row, from edge to edge, means that this tent told the dragged one. Dropping a row on one that's under it in the tree turns the arrow round, or is refused in the map's words.
+2. Choose Cedar on the notebook's map. The list marks PIRATE as "wild" wherever Cedar has OUR. Words only get wilder, so Cedar started the rumor.
+3. Acorn and Birch say "behind a ridge", so Cedar can only have told Dipper. Choose Dipper on the map to draw that arrow.
+4. Acorn swapped one of Dipper's words, and Birch dropped another. On the map, drag from Dipper to Acorn, and from Dipper to Birch.
+5. Press "Check my tree". The page says that Cedar started it, and you keep all three stars.
 
-- There's no dropping between rows. A drop on the dragged row itself, or on no row, changes nothing. Alt, Shift and an arrow move a row by keyboard.
-- During a drag, only the row that would take the drop is outlined.
+## The rules
 
-**No touch or key changes an arrow or a word that she didn't aim at.**
+### How a rumor travels
 
-- Only the finger that lifted a row can aim or drop it.
-- An eraser acts only if it was showing before her finger came down. Otherwise the tap chooses the row. It shows on a row that she has tapped, and works by finger, mouse and keyboard. Once it's used, the focus goes to the list, and never to another tent's eraser.
-- Choosing a word, emptying a place and copying open no folded branch, and leave the focus on the control that she used. A new arrow never leaves its tent hidden in a folded branch.
+- A message passes only between tents with a clear line of sight. A line is blocked if it touches a rocky crag in the picture, and hills and trees block nothing.
+- Each relay drops or swaps at most one word. A swap trades a dull word for a wild one, and later copies inherit a change and never change that word again.
+- Every night has exactly one answer. So on no night do a drop and a swap read as one swap, as TWO MICE and GIANT MICE would after TWO DAMP MICE.
 
-Four limits stay. N is the page's key even in the middle of a word that she's typing in a place, so ANCIENT can't be typed in full. And a drag on the map that ends over a pin joins it, even where the notebook's foot covers that pin. A quick double tap on a row's bare end rubs out its arrow, since the eraser shows by the second tap. A drop near a row's edge isn't announced to a screen reader.
+### Reading and comparing
 
-**The buttons are always in sight.** The stars, Hint and "Check my tree" show without scrolling. On a phone held sideways, the notebook lies beside the valley.
+- Choose a tent in the valley, or zoom and drag, to hold its light in the ring and spell it out. Every tent repeats its message, so looking away loses nothing for good.
+- You can slow the lights, and the pace is remembered. They only flicker gently on a device that asks for reduced motion.
+- N turns to the next unread light, and ? opens the help. Both work wherever the focus is, except in an open menu or dialog. That includes a misted row's places, so no word there begins with N.
+- Choosing a tent in the notebook lights up the ground that it can see, and marks each word that differs from its version. Rows that it can't see say "behind a ridge", and no row moves.
+- Each marked word is labeled "dull" or "wild", for a screen reader too. Other words have no label, but a screen reader hears "struck out" after one that the tent didn't send.
 
-**Nothing is a matter of taste.** Wherever the notebook marks a word as different, it labels that word "dull" or "wild", in text that a screen reader reads too. Words that aren't marked have no label, so that the starter isn't given away at a glance. Struck-out words have none either.
+### Drawing arrows
 
-**A screen reader can tell the words that a tent sent from those that are struck out.** In a row's name, each struck-out word is followed by "struck out", which isn't drawn.
+- On the map, drag from a teller to its listener, or choose one and then the other. In the list, drop a row anywhere on its teller's row, or press Alt, Shift and an arrow key.
+- An arrow has the same result in the list as on the map. Drawing one backward turns it round, and one that crosses a ridge or closes a circle is refused. Only the latest refusal shows.
+- During a drag, only the row that would take the drop is outlined, and only the finger that lifted a row can aim or drop it. A drop on the row itself or on no row changes nothing, and there's no dropping between rows.
+- A row's eraser shows once you tap or point at the row, and works by finger, mouse and keyboard. A touch rubs out the arrow only if the eraser was already showing, and otherwise chooses the row. Afterward the focus goes to the list, and never to another eraser.
+- A new arrow never leaves its tent in a folded branch. Choosing a word, emptying a place and copying open no branch, and leave the focus where it was.
+- No touch or key changes an arrow or a word that you didn't aim at, apart from the limits below.
 
-**A save that can't be read isn't passed over.** The page says that her notes couldn't be read and that the nights start afresh, until she dismisses the notice, even after a reload. A save that can be read is believed, even if it was edited by hand.
+### Checks, hints and stars
 
-**Mist hides a light from her alone.** Nights 25 to 30 have one misted tent, and nights 31 to 36 have two. Each of these nights has a new six-word story, and its true relays clear the rock by a visible gap. The starter is misted on four to eight of them, but not on night 25.
+- To check a tree, you need every readable light, every arrow and every place of a misted row. The verdict counts the wrong arrows and words.
+- A wrong tree or a hint costs one of three stars, but never the last. That hint or verdict is then free, in whatever order the tree's arrows and words went in, even after a reload or a visit to another night. Starting a night over forgets that night's payments alone.
+- Hints deal with arrows first, and then give the first wrong or empty place, taking tents alphabetically. "A didn't tell B" gives no reason if either is misted.
+- A hint stays, with Hint turned off, until you draw its arrow, remove the arrow that it denies or choose its word. "Your tree looks right" goes when an arrow or a word changes. A used hint doesn't come back by itself.
 
-- A misted tent sees, hears and tells like any other. It shows as misted in the valley, on the map and to a screen reader, and can be chosen and joined from the start. In the ring it gives no letters or beeps, and the page says why. N, "Next light" and the count of lights pass it over, and the notebook never quotes it. The mist lifts when the night is solved.
-- Its row has six places. Each offers the words in that place in the lights that she has read, alphabetically and unlabeled, and then "dropped". Choosing is free. The row is compared and marked, by her words, only while all six are filled. Guesses are saved, fixed and forgotten as arrows are.
-- Checking needs every readable light, every arrow and every place, and the verdict counts wrong places as words.
-- Hints deal with arrows first, and "A didn't tell B" gives no reason if either is misted. Then they give the first wrong or empty place, taking tents alphabetically.
-- Every night has exactly one answer, arrows and misted words together, even allowing for words that no light shows. Each word of it can be read in some light.
-- Until a night is solved, nothing that the page shows, says or sounds depends on a misted tent's true words, except a hint or a verdict that she asked for.
+### Mist
 
-**A misted row can start from a copy.** Its "Copy from" lists the night's other tents alphabetically, whatever the ridges and the arrows. Choosing one fills all six places with that tent's words, and a dropped word becomes "dropped" in its own place.
+- Nights 25 to 30 have one misted tent, and nights 31 to 36 have two. Each has a new six-word story, and its true relays clear the rock by a visible gap. The starter is misted on four to eight of them, but not on night 25.
+- A misted tent sees, hears and tells like any other, and can be chosen and joined from the start. It shows as misted in the valley, on the map and to a screen reader. In the ring it gives no letters or beeps, and the page says why. N, "Next light" and the count of lights pass it over, and the notebook never quotes it.
+- Mist goes only on a tent that two others must have heard from, each changing a different word. One of those may be a misted tent that you've already worked out. So each misted word shows in some light, and no other words fit, even ones that no light shows.
+- A misted row has six places for its words. Each offers the words that you've read in that place, alphabetically and unlabeled, and then "dropped". Choosing is free, and guesses are saved, fixed and forgotten as arrows are. The row is compared, by your words, only while all six are filled.
+- "Copy from" lists every other tent alphabetically, and fills the six places with one's words, "dropped" included, just as if you'd chosen them by hand. It leaves no link, and changes no other row, no arrow and no star. If the places already hold those words, a verdict or a hint stays.
+- An unread light or an unfilled misted row is listed there, but can't be copied, and says why. A filled one gives your words, never its true ones.
+- Until the night is solved, nothing that the page shows, says or sounds depends on a misted tent's true words, except a hint or a verdict that you asked for. Then the mist lifts, the tent counts as read, and its words replace the places and "Copy from".
 
-- A copy has the same result as putting those six words in by hand, and changes no other row's words, no arrow and no star. If the places already hold those words, a verdict or a hint stays.
-- It copies once and leaves no link, and it goes with the places once the night is solved.
-- It works by mouse, finger and keyboard, tells a screen reader whose row it fills, and fits inside the row on the smallest phone.
+### Saves
 
-**The list can be used without the map.** While a tent is chosen, each row that it can't see says "behind a ridge", and choosing moves no row. Only the latest refusal shows. The arrow that folds a branch is level with its tent's name.
+- Your notes are kept in the browser. A save that can be read is believed, even if it was edited by hand. In one from before payments were recorded, a hint or a verdict that's showing counts as paid for.
+- If a save can't be read, the page says so, and that the nights start afresh. The notice stays until you dismiss it, even after a reload.
 
-**The pace is remembered.** Its buttons keep clear of the moon, and "It was me!" keeps clear of the tents' names.
+### The layout
 
-## How to play
+- The stars, Hint and "Check my tree" show without scrolling. On a phone held sideways, the notebook lies beside the valley.
+- "Copy from" works by mouse, finger and keyboard, tells a screen reader whose row it fills, and fits its row on the smallest phone.
+- The arrow that folds a branch is level with its tent's name. The pace's buttons keep clear of the moon, and "It was me!" keeps clear of the tents' names.
 
-1. **Read the lights.** Choose a tent, or zoom and drag until its light is in the ring. Hold it there, and its blinks become letters. N turns to the next unread light.
-2. **Draw who told whom.** Choosing a tent in the notebook lights up the ground that it can see, and marks each word that differs from its version as dull or wild. On the map, drag from a teller to a listener, or choose one and then the other. In the list, drag a message onto the one that it came from.
-3. **See through the mist,** from night 25 on. Work out a misted tent's words from the tents round it, and choose them in its row. "Copy from" starts you off with another tent's words.
-4. **Check your tree.** A new wrong tree or a new hint costs one of three stars, but never the last.
+### Limits that stay
 
-The lights blink quickly. They can be slowed, and they only flicker gently on a device that asks for reduced motion.
+- N is the page's key even in the middle of a word, so ANCIENT can't be typed in full in a place.
+- A drag on the map that ends over a pin joins it, even where the notebook's foot covers that pin.
+- A quick double tap on a row's bare end rubs out its arrow, since the eraser shows by the second tap.
+- A drop near a row's edge isn't announced to a screen reader.
 
-## The rules that it keeps
+## What's proved, and what's only tested
 
-From the brief:
+The proofs cover the rules in site/src/rules, and don't depend on which 36 nights were chosen. A save that was edited by hand can break those for verdicts and stars.
 
-- A message passes only between tents with a clear line of sight.
-- Each relay changes at most one word, and later copies inherit that change exactly.
-- Every tent repeats its message, so looking away never loses a clue for good.
+- **Relays.** Each is along a line that touches no crag, changes at most one word and keeps earlier changes. A message is spelled as just its words, in order.
+- **One answer.** Only the true tree fits, whether you go by the notebook's marks, which are right, or by telling dull words from wild ones. In mist, only the true tree and words fit, if you know which words are wild and where one was dropped, and each misted word is in some light.
+- **Mist.** The crags, tents and quoted rumor that the page is given don't depend on a misted tent's words. A place offers just the words of the messages that it's given, and "dropped", and a row can be compared just when it's full. Guessing moves no arrow, and drawing changes no word. Until the night is solved, a copy puts each word in its place, and it changes no other row, arrow, star or night.
+- **Reading.** One repeat of watching reads any light that isn't misted, whenever you start, and you get only the letters that end meanwhile. Only starting over loses a letter. That clears just its own night, and the page never does it without a yes.
+- **The verdict.** Only checking the right tree and words solves a night, and they're never turned down. Its tree and stars then stay until you start over.
+- **Paying.** A wrong tree or a hint costs one star, once, and never the last. No other move costs any. A hint goes just when it's used, and only asking brings one.
 
-Decided here:
+The first two hold because each relay, and then the whole night, is checked as it's made, and thrown away if it fails. That a word has only the letters A to Z is checked as it's made too.
 
-- Sight is judged in the picture. A line between two lights is blocked if it touches a rocky crag. Hills and trees block nothing.
-- "Exactly" means that a word which was swapped or dropped is never changed again.
-- A swap always trades a dull word for a wild one. Otherwise nothing would show which way it went.
-- Each night has exactly one answer. So none has two versions in which a drop and a swap would read as one swap, as TWO MICE and GIANT MICE would after TWO DAMP MICE.
-- Mist goes only on a tent that two others must have heard from, each of which changed a different word. One of those two may be a misted tent that she has already worked out.
-- "Copy from" gives only words that the notebook already has. A light that she hasn't read to its end is listed, but can't be chosen, and says why. So is the other misted tent until its six places are filled, and then it gives her words for it, never its true ones.
-- Once the mist lifts, that tent counts as read, and its row shows its words in place of the six places.
-- N and ? work in a place too, so N doesn't jump to a word there. No word of the new stories begins with it. They work on "Copy from" as well, but not while its menu is open.
+Everything else is only tested, including these things.
 
-## What's proved
+- Each night can be made, stays the same between builds and has the mist that the rules give. No word is both dull and wild, and a night of mist has one answer even if you don't know where a word was dropped.
+- The Morse is right, each hint is true and has its own sentence, and a verdict's counts are right.
+- A place and "Copy from" are given only what you've read, in alphabetical order, and a copy is otherwise the same as choosing the words by hand.
+- Notes outlast a reload, and older saves open with their payments.
+- The page draws what the rules say, checks against tonight's rumor, and makes the move that a click, a key or a drag meant. That it learns a misted tent's words in no other way rests on game.stet.
 
-The proofs are about the rules in site/src/rules, and don't depend on which 36 nights were chosen. They stop short of the page. It's only tested that the page draws what the rules say, that a click, a key or a drag makes the move that she meant and no other, and that her notes outlast a reload. A save that was edited by hand is believed, so it can break the rules for verdicts and stars.
-
-**Sight.** Two tents can see each other just when the line between them touches no crag. Every relay is between two such tents, and is recorded under the one that told it.
-
-**Relays.** A listener's words differ from its teller's in at most one place, and every copy that descends from it has the same change. A message is spelled as just its words, in order, without those that were dropped.
-
-**One answer.** Given every tent's words, the true tree fits the notebook's marks and the lines of sight, and no other tree does, whatever she thinks of the words. A word is marked just when it differs from the version that it's compared with, and is rightly labeled dull or wild. Someone who can tell dull words from wild ones gets the same answer without the marks, and needn't know where a word was dropped. That no word is both dull and wild is only tested.
-
-**One answer in mist.** The truth fits the lights and the lines of sight, and no other tree or misted words do, even with words that no light shows. Each misted word is in the same place in some light. This assumes that she knows which words are wild and where one was dropped, as the marks show. That she can manage without knowing where is only tested, by a slow search of each night of mist.
-
-Those four hold for a night because each relay, and then the whole night, is checked as it's made, and thrown away if it fails. That a night is ever found is only tested.
-
-**Mist hides every word.** The crags, the tents and the quoted rumor that the page is given don't depend on a misted tent's words. That the page learns those words in no other way isn't proved. It rests on game.stet, which gives out nothing else of the truth but a hint or a verdict that's showing, and a solved night's answer.
-
-**Her guess.** A place offers just the words that the lights have there, and "dropped". Her words can be compared just when all six places are filled. Guessing moves no arrow, and drawing changes no word. It's only tested that unread lights are left out, and that the words are in alphabetical order.
-
-**Copying.** Until the night is solved, a copy puts each word in its own place. It changes no other row's words, no arrow, no star and no other night, and if the places already hold those words, it changes nothing. It's only tested that a copy is in every other way the same as putting the words in by hand, that the words are the chosen tent's, and that she can't copy an unread light or an unfilled row.
-
-**Looking away.** Whenever she starts watching a light that isn't misted, one repeat of it leaves that tent read. It counts as read just when its whole message is written down. She gets only the letters that end while she's watching, even if she missed their first blinks. No move loses a letter from any night, except starting over. That clears its own night and no other, and the page never does it without a yes.
-
-**The verdict.** A night is solved only by checking the right tree, with the right word in every misted place, and such a tree is never turned down. After that, its tree and its stars stay as they are, unless she starts over. It's only tested that the page checks against tonight's rumor.
-
-**Paying once.** A wrong tree or a hint costs one star the first time, but never the last star, and no other move costs any. It's then free until she starts that night over, in whatever order the arrows and words were put in. A hint goes just when it's used, and only asking brings one. It's only tested that a hint is true, that two different hints never have the same sentence, and that an older save's hint and verdict count as paid for.
-
-## What's only tested
-
-- That each of the 36 nights can be made and stays the same between builds, and that from the second on the words alone allow a wrong answer.
-- That the nights of mist have new stories and the right number of misted tents and starters, and that their relays clear the rock by 25 of the valley's 1,600 units.
-- That on every night, the marks and shadows on the page lead to the one answer, without a word being read, once any misted words are filled in.
-- That a signal is correct Morse for its text, and that on night 2 each light in the valley blinks its own tent's signal, beat for beat.
-- That on every night the valley and the map show just that night's crags and tents, each in its place, and that shadows fall on just the tents that are out of sight.
-- That arrows can be drawn, but never across a ridge or in a circle, and that from four trees on night 1 and two on night 25, each arrow has the same result in the list as on the map.
-- That on four nights, a row that's dropped on a random point of another, edges included, has the map's result too, by finger or by mouse. A drop on itself or on no row changes nothing, the outline keeps to the pointer as the list scrolls, and a second finger makes no difference.
-- That a touch on the end of a row rubs out its arrow just when the eraser was showing, and that a key pressed afterward rubs out no other.
-- That on three nights of mist, whichever branch is folded, changing a row's words opens none and moves no focus.
-- That on five nights, whatever a row is compared with, its name gives just the words that its tent sent, apart from those that it says are struck out. No real screen reader has been tried.
-- What hints say, the count of wrong arrows and words, saving, the pace, and the notice of a save that can't be read.
-- That a misted tent shows as misted, gives no letters and is passed over, and that the mist lifts.
-- That "Copy from" lists the other tents, works by mouse, finger and keyboard without choosing or dragging its row, and fits that row on the smallest phone, even at the foot of the deepest tree.
-- That on nights 1 and 25, in four shapes of window, the arrows that fold branches are level with their names.
-- That on nights 1, 14 and 36, in five shapes of window, choosing a tent marks the rows behind a ridge and moves none.
-- That whenever the ring shows, the outermost lights can be swept into it, in four shapes of window.
-- That the stars and the buttons are in the window, and the moon is clear of the valley's buttons, at about a hundred sizes from 568 by 280 or 320 by 568 upward.
-- That on every night, in three sizes of window, "It was me!" covers no name.
-- That wherever Tab stops, the focus can be seen, and N and ? work.
-- The page itself: aiming, spelling, dragging, the keys, the marked differences and the phone layout. Nights 1, 2, 4, 24, 25 and 36 are played to their ends, the last both by finger and by keyboard alone. A test can tap a place, but has to type its word, since the list that opens is the browser's own.
-
-That a word has only the letters A to Z is checked as it's made.
-
-test/pixels.mjs reads screenshots, to see the focus, the outline during a drag and the glow of a lit flashlight. Other colors and the scenery were checked only by eye. A test turns the sound on, and one message's beeps were timed once and were right, but nobody has listened to them.
+Screenshots test the focus, a drag's outline and a light's glow. Other colors were checked only by eye. Nobody has tried a real screen reader or phone, or listened to the sound.
 
 ## The code
 
-In site/src, rules/ has the rules and their proofs, with no vars or views. Start with rumor.stet, and then inquiry.stet and progress.stet. mist.stet decides whether a night of mist can be solved, and scene.stet what the page may know of it. The longer lemmas are in rules/proofs/. The state is in game.stet, binoculars.stet and pencil.stet, and valley/ and notebook/ draw the two halves of the page.
-
-It uses Stet's look, zoomable, panes, tree_view, sortable's dragging, icons, dialog, menus, toasts, tooltips and shortcuts. tree_view's movable won't drop a row into its own branch, and takes a row's top and bottom as the gaps beside it. So it lifts a row, scrolls the list and hears the keys, but family_tree.stet decides where a drag lands, going by the class that movable gives a held row and the pointer that it captures. Only a toast with a button can be taken back, so a refusal has one, which style.css hides. "Copy from" is a menu, since the browser's select would copy the first tent as soon as an arrow key reached it. Four parts that might fit were left. menus' Select is for options with markup and combobox for picking by typing, where a place has a few plain words, and the browser's own select suits a finger. diff_view draws a pair of documents, where the notebook marks single words inside a tree's rows. tabs would hide the valley or the notebook on a phone, and the two are used together. The notice of lost notes is the look's alert and not a toast, which would cover a hint or the map for as long as it stayed.
+In site/src, rules/ has the rules and their proofs. Start with rumor.stet, and then read inquiry.stet and progress.stet. one_answer.stet and mist.stet show that a night can be solved, and scene.stet says what the page may know of it. The page's state is in game.stet, binoculars.stet and pencil.stet, and valley/ and notebook/ draw its two halves. The page tests share their steps in playing.tests, and read the page back through showing.tests.

@@ -1,12 +1,42 @@
-// Later nights, each played from its first light to its ending.
-import test_tabs { BrowserTab, css, wait }
+// Whole nights, each played from its first light to its ending.
+import test_tabs { BrowserTab, becomes_true, css, wait }
 import ./playing {
   draw, draw_all, first_tents, go_to_night, open_game, open_phone, pin, place, press_until,
   read_lights, trail,
 }
-import ./showing { chosen, remarks, stars }
+import ./showing { chosen, remarks, rows, stars }
 
 with test_tabs
+
+test "the first night can be solved just as the README says" {
+  set_time_limit(120s)
+  tab = open_game()
+  for name in first_tents {
+    tab.press("n")
+    expect becomes_true(
+      30s,
+      () => tab.is_visible("{name} tent") and tab.is_visible("In your notebook"),
+    )
+  }
+
+  expect rows(tab) == ["Acorn", "Birch", "Cedar", "Dipper"]
+  expect tab.texts(css(".wording")) == [
+    "TWO DAMP TROLLS FOUND PIRATE TOAST",
+    "DAMP MICE FOUND PIRATE TOAST",
+    "TWO DAMP MICE FOUND OUR TOAST",
+    "TWO DAMP MICE FOUND PIRATE TOAST",
+  ]
+
+  tab.click(pin("Cedar"))
+  expect tab.texts(css(".marked")).count(text => text == "PIRATE wild") == 3
+  expect tab.texts(css(".version:has(.behind) b")) == ["Acorn", "Birch"]
+  tab.click(pin("Dipper"))
+  for listener in ["Acorn", "Birch"] { tab.drag(pin("Dipper"), pin(listener)) }
+
+  tab.click("Check my tree")
+  wait(2s)
+  expect tab.is_visible("Cedar started it. All they said was") and stars(tab) == 3
+}
 
 test "on the second night, a ridge decides between two tents whose words both fit" {
   set_time_limit(120s)
